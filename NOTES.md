@@ -1,0 +1,26 @@
+# Notes
+
+## Open questions for the owner
+SPEC.md is silent on these. Each has the answer that the program gives today.
+
+- **Does a change on a mailing day come before that mailing?** Yes. A payment or a resumption on
+  that day gets the issue, and a pause or a cancellation stops it.
+- **Does a renewal end a pause?** No. Only a resumption or a cancellation does.
+- **Should the expected final issue count history that's dated after the report?** It does, so a
+  holiday pause that's booked ahead moves it. No other figure counts such lines.
+- **Should one bad line stop the whole report?** It does, since a line with a mistyped name may
+  belong to any subscriber.
+
+## Rules that must always hold
+1. For every payment, what's earned, what's refunded and what's still owed add up to exactly what
+   was paid.
+2. Each undelivered issue is refunded at the price of the payment that bought it. Rounding never
+   gives back extra, and keeps less than a cent of each payment.
+3. Every issue that I paid for is delivered, still owed or refunded, and only one of those. My
+   oldest payment is used first.
+4. While I'm paused, or after I cancel, I'm sent nothing and charged nothing. A pause loses none of
+   my issues.
+5. While I'm active and owed an issue, I get every mailing. A single issue uses one of mine, and a
+   double uses two, or my last one.
+6. The final issue that I'm told to expect is the last one that I get, unless the files change.
+7. A mistake in a file is reported with its line, and never turned into a figure.
