@@ -1,6 +1,6 @@
 // One subscriber's payments, and the rules for what each event and each mailing does to them.
 import time
-import ./payments { Count, IssuesBought, Payment, Price }
+import ./payments { Count, IssuesBought, Money, Payment, Price }
 
 // How many issues a mailing counts as.
 pub type MailingSize = Int where 1 <= it <= 2
@@ -8,9 +8,23 @@ pub type MailingSize = Int where 1 <= it <= 2
 // `mailing` is a position in the calendar. `free` is the part of it that no payment covered.
 pub data Delivery { mailing: Size, used: MailingSize, free: Count }
 
+pub data Refund { date: time.Date, issues: Int, amount: Money }
+
+pub type Standing = active | paused | canceled
+
+// Why an event makes no sense for an account. That usually means a mistyped name or date.
+pub table Refusal | reason: Str {
+  never_paid      | "has made no payment by then"
+  paused          | "is already paused"
+  not_paused      | "isn't paused"
+  canceled        | "has canceled, and hasn't paid since"
+}
+
 pub type Account {
+  pub readonly standing: Standing = :active,
   pub readonly payments: List<Payment> = [],
   pub readonly deliveries: List<Delivery> = [],
+  pub readonly refunds: List<Refund> = [],
   // The position of the oldest payment that has issues left, or the list's size if none has.
   oldest_open: Size = 0,
 }
@@ -22,8 +36,18 @@ pub type Account {
   }
   // The payments were charged for just what was mailed.
   claim @payments.sum(payment => payment.delivered) == @deliveries.sum(delivery => delivery.used)
+  // The refunds handed out are just what the payments record as refunded.
+  claim @refunds.sum(refund => refund.issues) == @payments.sum(payment => payment.canceled)
+  claim @refunds.sum(refund => refund.amount.units)
+    == @payments.sum(payment => cents_for(payment, payment.canceled))
+  claim if @standing == :canceled { @oldest_open == @payments.size }
 
 pub spec fn issues_left(payments: [Payment]) -> Int { payments.sum(payment => payment.remaining) }
+
+// The price in cents of some of a payment's issues, rounded down.
+spec fn cents_for(payment: Payment, issues: Int) -> Int {
+  payment.paid.units * issues / payment.bought
+}
 
 // The same purchases, whatever has become of their issues.
 spec fn are_same_purchases(before: [Payment], after: [Payment]) -> Bool {
@@ -35,7 +59,8 @@ spec fn are_same_purchases(before: [Payment], after: [Payment]) -> Bool {
 }
 
 pub fn Account.new() -> Account {
-  claim result.payments.is_empty() and result.deliveries.is_empty()
+  claim result.payments.is_empty() and result.deliveries.is_empty() and result.refunds.is_empty()
+  claim result.standing == :active
 
   Account {}
 }
@@ -47,16 +72,72 @@ pub fn Account.remaining(self) -> Int {
 }
 
 pub fn Account.is_receiving(self) -> Bool {
-  claim result == (issues_left(@payments) > 0)
+  claim result == (@standing == :active and issues_left(@payments) > 0)
 
-  @oldest_open < @payments.size
+  @standing == :active and @oldest_open < @payments.size
 }
 
+// A payment restarts a canceled subscription, but doesn't end a pause.
 pub fn Account.pay(edit self, date: time.Date, price: Price, issues: IssuesBought) {
   claim @payments == old @payments + [Payment(date, price, issues)]
-  claim @deliveries == old @deliveries
+  claim @deliveries == old @deliveries and @refunds == old @refunds
+  claim @standing == if old @standing == :paused { :paused } else { :active }
 
   @payments.push(Payment(date, price, issues))
+  if @standing == :canceled { @standing = :active }
+}
+
+pub fn Account.pause(edit self) {
+  claim succeeds == (not (old @payments).is_empty() and old @standing == :active)
+  claim self == if succeeds { Account { ..old self, standing: :paused } } else { old self }
+
+  @check_is_subscribed()
+  if @standing == :paused { fail Refusal.paused }
+  @standing = :paused
+}
+
+pub fn Account.resume(edit self) {
+  claim succeeds == (not (old @payments).is_empty() and old @standing == :paused)
+  claim self == if succeeds { Account { ..old self, standing: :active } } else { old self }
+
+  @check_is_subscribed()
+  if @standing != :paused { fail Refusal.not_paused }
+  @standing = :active
+}
+
+// Refunds every remaining issue, each at the price of the payment that bought it.
+pub fn Account.cancel(edit self, date: time.Date) {
+  claim succeeds == (not (old @payments).is_empty() and old @standing != :canceled)
+  claim if fails {
+    self == old self
+  } else {
+    @standing == :canceled
+      and issues_left(@payments) == 0
+      and @refunds.last() is some(refund)
+      and @refunds == old @refunds + [refund]
+      and refund.date == date
+      and refund.issues == issues_left(old @payments)
+      and refund.amount.units
+        == (old @payments).sum(payment => cents_for(payment, payment.remaining))
+  }
+
+  claim are_same_purchases(old @payments, @payments) and @deliveries == old @deliveries
+
+  @check_is_subscribed()
+  var refund = Refund { date, issues: 0, amount: 0 }
+  for at in @oldest_open..@payments.size {
+    refund.issues += @payments[at].remaining
+    refund.amount += @payments[at].cancel()
+  }
+
+  @refunds.push(refund)
+  @oldest_open = @payments.size
+  @standing = :canceled
+}
+
+fn Account.check_is_subscribed(self) {
+  if @payments.is_empty() { fail Refusal.never_paid }
+  if @standing == :canceled { fail Refusal.canceled }
 }
 
 // Sends a mailing, if the subscriber is due one. Someone with one issue left gets the whole of a
@@ -73,6 +154,7 @@ pub fn Account.mail(edit self, mailing: Size, size: MailingSize) {
   }
 
   claim are_same_purchases(old @payments, @payments)
+  claim @standing == old @standing and @refunds == old @refunds
 
   if not @is_receiving() { return }
   use_oldest_issue(edit @payments, edit @oldest_open)
