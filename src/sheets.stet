@@ -1,0 +1,72 @@
+// What the two input files share: CSV with named columns, whose mistakes are reported by line.
+import csv
+import time
+import unicode
+
+pub data Mistake { line: Int, message: Text }
+
+// The failure for a whole file, with its mistakes in the order of their lines.
+pub data Mistakes { all: List<Mistake> }
+
+// The failure for one row.
+pub data BadRow { message: Text }
+
+pub type Row { reader: read csv.Reader }
+
+pub fn Row.line(self) -> Int { @reader.line }
+
+pub fn Row.cell(self, column: Str) -> Str {
+  unicode.trim(@reader.get(column) else panic("the header was checked for this column"))
+}
+
+// Fails, saying what the cell should have been and what it was.
+pub fn Row.reject(self, column: Str, expected: Str) -> never {
+  cell = @cell(column)
+  found = if cell.is_empty() { "blank" } else { "\"{cell}\"" }
+  fail BadRow { message: "{column} must be {expected}, but is {found}" }
+}
+
+pub fn Row.date(self, column: Str) -> time.Date {
+  time.Date.parse(@cell(column)) else @reject(column, "a real date, written as 2027-01-31")
+}
+
+pub fn Row.name(self, column: Str) -> Str {
+  name = @cell(column)
+  if name.is_empty() { @reject(column, "a name") }
+  name
+}
+
+// Parses each row that isn't blank. It goes on past a bad one, so that a clerk can mend them all at
+// once, but has to stop at broken CSV.
+//
+// A row needs a cell for every column. If short rows were allowed, an unquoted 1,200.00 could be
+// read as an amount of 1 and a note.
+pub fn read_rows<T: Owned>(text: Str, columns: [Str], parse: fn(Row) -> T fails BadRow) -> List<T> {
+  var values = List<T>(), mistakes = List<Mistake>()
+  {
+    var reader = open(text, columns)
+    while reader.next() {
+      if reader.row.all(cell => cell.is_blank()) { continue }
+      values.push(parse(Row { reader })) catch bad {
+        mistakes.push(Mistake { line: reader.line, message: bad.message })
+      }
+    }
+  } catch csv.ParseError(broken) {
+    mistakes.push(Mistake { line: broken.line, message: "{broken.kind.message()}" })
+  }
+
+  if not mistakes.is_empty() { fail Mistakes { all: mistakes } }
+  values
+}
+
+fn open(text: Str, columns: [Str]) -> csv.Reader {
+  var reader = csv.named_reader(text, ',')
+  reader.rename_columns(name => name.trim().lower_ascii())
+  missing = columns.filter(column => not reader.names.any(name => name == column))
+  if not missing.is_empty() {
+    message = "the header has no column for {missing.join(", ")}"
+    fail Mistakes { all: [Mistake { line: reader.line, message }] }
+  }
+
+  reader
+}
