@@ -1,0 +1,70 @@
+import ./sheets { Mistakes }
+
+const header = "date,subscriber,event,issues,amount\n"
+
+fn mistakes_in(rows: Str) -> List<Text> {
+  _ = parse(header + rows) catch Mistakes(found) {
+    return found.all.map(each => "{each.line}: {each.message}")
+  }
+
+  []
+}
+
+test "events are grouped by subscriber, and ordered by date and then by line" {
+  subscribers = parse(
+    header + """
+      2027-03-01,Zoë,resume,,
+      2027-01-01,Ann,pay,6,18
+      2027-03-01, ZOË ,Cancel,,
+      2027-01-01,zoë,pay,12,36.5
+      2027-02-01,Zoë,pause,,
+      """
+  )
+  expect subscribers.map(subscriber => subscriber.name) == ["Zoë", "Ann"]
+  expect subscribers[0].events.map(event => event.line) == [5, 6, 2, 4]
+  expect subscribers[0].events.map(event => event.action)
+    == [:pay(36.50, 12), :pause, :resume, :cancel]
+}
+
+expect parse(header).is_empty()
+expect mistakes_in("2027-01-01,Ann,pay,3,0").is_empty()
+
+test "an amount that could be misread is refused" {
+  amount =
+    each("-1", "+1", "1.000", "1.005", "1e3", "$5", ".5", "5.", "1,200", "92233720368547758.08")
+  expect mistakes_in("2027-01-01,Ann,pay,3,\"{amount}\"")
+    == ["2: amount must be an amount such as 36 or 36.50, but is \"{amount}\""]
+}
+
+test "a payment buys a whole number of issues" {
+  issues = each("0", "-1", "1.5", "six", "9223372036854775808")
+  expect mistakes_in("2027-01-01,Ann,pay,{issues},5")
+    == ["2: issues must be a whole number, 1 or more, but is \"{issues}\""]
+}
+
+test "every bad line is reported" {
+  rows = """
+    1/2/27,Ann,pay,3,5
+    2027-01-01,,pay,3,5
+    2027-01-01,Ann,renew,3,5
+    2027-01-01,Ann,pay,3,
+    2027-01-01,Ann,pause,2,
+    2027-01-01,Ann,cancel,,5.00
+    2027-01-01,Ann,pay,3,1,200.00
+    """
+  expect mistakes_in(rows) == [
+    `2: date must be a real date, written as 2027-01-31, but is "1/2/27"`,
+    "3: subscriber must be a name, but is blank",
+    `4: event must be pay, pause, resume or cancel, but is "renew"`,
+    "5: amount must be an amount such as 36 or 36.50, but is blank",
+    `6: issues must be blank unless the event is pay, but is "2"`,
+    `7: amount must be blank unless the event is pay, but is "5.00"`,
+    "8: a row has a different number of cells than the header",
+  ]
+}
+
+test "totals that would overflow are refused" {
+  largest = each("1,92233720368547758.07", "9223372036854775807,1")
+  expect mistakes_in("2027-01-01,Ann,pay,{largest}\n2027-01-02,Ann,pay,1,0.01")
+    == ["3: the payments so far are too large to add up"]
+}
