@@ -6,6 +6,14 @@ import ./sheets { BadRow, Row }
 
 pub type Action = pay(price: Price, issues: IssuesBought) | pause | resume | cancel
 
+// The word for it in the file.
+pub table Action.word(self) -> Str {
+  :pay(_, _) => "pay"
+  :pause     => "pause"
+  :resume    => "resume"
+  :cancel    => "cancel"
+}
+
 pub data Event { line: Int, date: time.Date, action: Action }
 
 // `events` is in order of date, and those of one day are in the file's order.
