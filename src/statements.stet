@@ -55,7 +55,7 @@ fn Replay.mail_up_to(edit self, end: Size) {
     @account.mail(at, @mailings[at].kind.size)
   }
 
-  @next_mailing = max(@next_mailing, end)
+  @next_mailing = end
 }
 
 fn Replay.apply_next_event(edit self) {
