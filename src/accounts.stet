@@ -170,3 +170,9 @@ fn use_oldest_issue(edit payments: List<Payment>, edit oldest_open: Size) {
   payments[oldest_open].deliver_one()
   if payments[oldest_open].remaining == 0 { oldest_open += 1 }
 }
+
+// However often a subscriber pays and cancels, the publisher never hands back more than it took.
+pub proof fn refunds_never_exceed_payments(account: Account) {
+  claim account.refunds.sum(refund => refund.amount.units)
+    <= account.payments.sum(payment => payment.paid.units)
+}
