@@ -24,3 +24,19 @@ SPEC.md is silent on these. Each has the answer that the program gives today.
    double uses two, or my last one.
 6. The final issue that I'm told to expect is the last one that I get, unless the files change.
 7. A mistake in a file is reported with its line, and never turned into a figure.
+
+## Other rules that a user would notice
+- Subscribers are listed in the order that the history first names them, with that spelling.
+- A subscriber is `active`, `paused`, `canceled`, `expired` (no issues left) or `not started` (the
+  first payment is after the report's day).
+- A payment after a cancellation or an expiry starts with the next mailing. No back issues are sent.
+- A payment may be 0, for a complimentary subscription. Two identical lines are two payments.
+- An amount is digits with at most two decimal places, and no sign, symbol or thousands mark.
+- These are mistakes, even when they're dated after the report: any event before the first payment,
+  a pause while paused, a resumption while not paused, and anything but a payment while canceled.
+- An expired subscriber may pause, or cancel for a refund of 0.00. A paused one may cancel.
+- Mistakes come in rounds: the calendar's, the history's malformed lines, and then each subscriber's
+  first senseless event. Broken CSV, or a row with the wrong number of cells, ends its file's list.
+- Nothing counts as mailed after the calendar's last date, and a report for a later day says so.
+- The final issue isn't guessed when the pause has no booked end or the calendar is too short. The
+  report says which it is.
