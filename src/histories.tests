@@ -63,6 +63,17 @@ test "every bad line is reported" {
   ]
 }
 
+test "a mistake's line counts blank lines, and the line breaks inside a cell" {
+  rows =
+    "\n2027-01-01,\"Ann\nLee\",pay,3,5\r\n,,,,\n2027-01-01,Bo,pay,x,5\n2027-01-01,\"Cy,pay,3,5\n"
+  expect mistakes_in(rows)
+    == [`6: issues must be a whole number, 1 or more, but is "x"`, "7: a quote isn't closed"]
+}
+
+test "columns with no name may repeat, as a spreadsheet exports them" {
+  expect parse("{header.trim()},,\n2027-01-01,Ann,pay,3,5,,\n")[0].events[0].action == :pay(5, 3)
+}
+
 test "totals that would overflow are refused" {
   largest = each("1,92233720368547758.07", "9223372036854775807,1")
   expect mistakes_in("2027-01-01,Ann,pay,{largest}\n2027-01-02,Ann,pay,1,0.01")

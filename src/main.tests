@@ -50,6 +50,24 @@ test "mistakes are listed by file and line, and there's no report" with scenario
   })
 }
 
+test "a header with the same column twice is a mistake, however it's spelled" with scenarios {
+  with_tool(() => {
+    for repeat in ["amount", " Amount "] {
+      write_file("history.csv", "{header.trim()},{repeat}\n2027-01-01,Ann,pay,3,9,12\n")
+      expect run_in_july() == CommandResult {
+        exit_code: 1,
+        stderr: "entitlements: history.csv:1: two columns have the same name\n",
+      }
+    }
+
+    write_file("calendar.csv", "date,issue,kind,DATE\n2027-01-10,January,single,2027-02-10\n")
+    expect run_in_july() == CommandResult {
+      exit_code: 1,
+      stderr: "entitlements: calendar.csv:1: two columns have the same name\n",
+    }
+  })
+}
+
 test "a calendar that has run out gets a warning" with scenarios {
   with_tool(() => {
     write_file("history.csv", header)

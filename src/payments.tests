@@ -1,4 +1,6 @@
 fn after_deliveries(paid: Price, bought: IssuesBought, deliveries: Int) -> Payment {
+  require deliveries <= bought
+
   var payment = Payment(time.date(Moment.epoch()), paid, bought)
   for _ in 0..deliveries { payment.deliver_one() }
   payment

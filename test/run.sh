@@ -33,6 +33,14 @@ for zone in EAST-14 WEST+12; do
   expect_text today "$(head -n 1 out)"
 done
 
+# A report that can't be written mustn't look like a success, whether the output is closed or full.
+expect_exit 3 sh -c '"$PROGRAM" calendar.csv history.csv >&-'
+expect_text err 'the report is incomplete'
+if [ -c /dev/full ]; then
+  expect_exit 3 sh -c '"$PROGRAM" calendar.csv history.csv > /dev/full'
+  expect_text err 'the report is incomplete: "standard output": the disk is full'
+fi
+
 echo '2001-01-21,Ann,cancel,,' >> history.csv
 expect_exit 1 "$PROGRAM" calendar.csv history.csv
 expect_text err 'history.csv:4:'
