@@ -37,6 +37,8 @@ SPEC.md is silent on these. Each has the answer that the program gives today.
 - An expired subscriber may pause, or cancel for a refund of 0.00. A paused one may cancel.
 - Mistakes come in rounds: the calendar's, the history's malformed lines, and then each subscriber's
   first senseless event. Broken CSV, or a row with the wrong number of cells, ends its file's list.
+- A file that isn't UTF-8 counts as one that can't be read, so the exit code is 2. Only its first
+  such line is named.
 - Nothing counts as mailed after the calendar's last date, and a report for a later day says so.
 - The final issue isn't guessed when the pause has no booked end or the calendar is too short. The
   report says which it is.

@@ -26,7 +26,13 @@ Options is cli.Cli {
 type Failure = bad_file(name: Text, found: Mistakes) | cannot_start(Text) | output_lost(Text)
 
 fn read_file(file: cli.File) -> Text {
-  io.read_text(file.path()) catch e { fail Failure.cannot_start("{e}") }
+  bytes = io.read(file.path()) catch e { fail Failure.cannot_start("{e}") }
+  if bytes.find_invalid_utf8() is some(at) {
+    line = 1 + bytes[..at].count(byte => byte == '\n')
+    fail Failure.cannot_start("{file.text()}:{line}: it isn't UTF-8 text")
+  }
+
+  bytes.into_text() else never
 }
 
 fn today() -> time.Date {

@@ -96,6 +96,25 @@ test "a missing file or a bad option exits with 2" with scenarios {
   })
 }
 
+test "a file that isn't UTF-8 can't be read, and its first such line is named" with scenarios {
+  with_tool(() => {
+    // Zoë in Latin-1, and then a last character that's cut off.
+    for ending in [concat([[0xeb], ",pay,3,9\n2027-01-03,Zo", [0xeb], ",pause,,\n"]), [0xc3]] {
+      write_file("history.csv", concat([header, "2027-01-01,Éa,pay,3,9\r\n2027-01-02,Zo", ending]))
+      expect run_in_july() == CommandResult {
+        exit_code: 2,
+        stderr: "entitlements: history.csv:3: it isn't UTF-8 text\n",
+      }
+    }
+
+    write_file("calendar.csv", [0xff, 0xfe, 'd', 0, 'a', 0, 't', 0, 'e', 0])  // UTF-16
+    expect run_in_july() == CommandResult {
+      exit_code: 2,
+      stderr: "entitlements: calendar.csv:1: it isn't UTF-8 text\n",
+    }
+  })
+}
+
 test "a reader that goes away ends the tool with 141" with scenarios {
   with_tool(() => {
     process = start_command("calendar.csv history.csv")
