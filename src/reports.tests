@@ -2,19 +2,9 @@
 // bought, lives through one day at a time, and calls nothing of the program's.
 import ./calendars
 import ./histories
+import ./samples { Deed, Line, Person, Sample, Slot, SmallSample, money }
 
-type Day = Int where 1 <= it <= 14
-type Cents = Int where 0 <= it <= 10_000
-type Few = Int where 1 <= it <= 5
-type Slot = nothing | single | double
-type Deed = pay(Cents, Few) | pause | resume | cancel
-type Person = ann | bo
-data Line { day: Day, person: Person, deed: Deed }
-
-// The calendar has a slot for each of the first ten days, so the history can run past its end.
-type Slots = [Slot; 10]
-
-data Purchase { day: Int, cents: Int, issues: Int, delivered: Int = 0, refunded: Int = 0 }
+data Purchase { date: time.Date, cents: Int, issues: Int, delivered: Int = 0, refunded: Int = 0 }
 
 data Model {
   purchases: List<Purchase> = [],
@@ -26,19 +16,6 @@ data Model {
   last_day_waiting: Int = 0,  // the last day on which they were active with a ticket
 }
 
-fn date(day: Int) -> Text { "2027-01-{day.zero_pad(2)}" }
-fn issue(day: Int) -> Text { "No.{day} ({date(day)})" }
-fn money(cents: Int) -> Text { "{cents / 100}.{(cents % 100).zero_pad(2)}" }
-
-fn Deed.word(self) -> Str {
-  match self {
-    :pay(_, _) => "pay"
-    :pause => "pause"
-    :resume => "resume"
-    :cancel => "cancel"
-  }
-}
-
 fn Model.allows(self, deed: Deed) -> Bool {
   match deed {
     :pay(_, _) => true
@@ -48,11 +25,11 @@ fn Model.allows(self, deed: Deed) -> Bool {
   }
 }
 
-fn Model.record(edit self, line: Line) {
+fn Model.record(edit self, line: Line, date: time.Date) {
   match line.deed {
     :pay(cents, issues) => {
       for _ in 0..issues { @tickets.push(@purchases.size) }
-      @purchases.push(Purchase { day: line.day, cents, issues })
+      @purchases.push(Purchase { date, cents, issues })
       if @state == "canceled" { @state = "active" }
     }
     :pause => @state = "paused"
@@ -66,7 +43,7 @@ fn Model.record(edit self, line: Line) {
       }
 
       issues = @tickets.size.with_noun("issue")
-      @refund_lines.add("Refund {money(cents)} for {issues}, canceled on {date(line.day)}\n")
+      @refund_lines.add("Refund {money(cents)} for {issues}, canceled on {date}\n")
       @tickets.clear()
       @state = "canceled"
     }
@@ -89,32 +66,23 @@ fn Model.receive(edit self, day: Int, slot: Slot) {
 }
 
 // Returns the model at the end of `last_day`, and the positions of the lines that it had to skip.
-fn live(slots: Slots, lines: [Line], person: Person, last_day: Int) -> (Model, List<Int>) {
+fn live(sample: Sample, person: Person, last_day: Int) -> (Model, List<Int>) {
   var model = Model {}, skipped = List<Int>()
   for day in 1..=last_day {
     if model.is_waiting() { model.last_day_waiting = day }
-    for at, line in lines {
+    for at, line in sample.lines {
       if line.day != day or line.person != person { continue }
-      if model.allows(line.deed) { model.record(line) } else { skipped.push(at) }
+      if model.allows(line.deed) { model.record(line, sample.date(day)) } else { skipped.push(at) }
       if model.is_waiting() { model.last_day_waiting = day }
     }
 
-    model.receive(day, slots.get(day - 1) else :nothing)
+    model.receive(day, sample.slots.get(day - 1) else :nothing)
   }
 
   (model, skipped)
 }
 
-fn mailing_days(slots: Slots) -> List<Int> {
-  var days = List<Int>()
-  for at, slot in slots {
-    if slot != :nothing { days.push(at + 1) }
-  }
-
-  days
-}
-
-fn Model.final_issue(self, last_known_day: Int) -> Text {
+fn Model.final_issue(self, sample: Sample, last_known_day: Int) -> Text {
   if @tickets.size > 0 and @state == "paused" { return "unknown until the pause ends" }
   if @tickets.size > 0 {
     return "{@tickets.size.with_noun("issue")} past the end of the calendar"
@@ -124,16 +92,16 @@ fn Model.final_issue(self, last_known_day: Int) -> Text {
     return "unknown until the calendar reaches the cancellation"
   }
 
-  if @days_mailed.last() is some(day) { issue(day) } else { "none" }
+  if @days_mailed.last() is some(day) { sample.issue(day) } else { "none" }
 }
 
-fn Model.delivery_lines(self, slots: Slots) -> Text {
+fn Model.delivery_lines(self, sample: Sample) -> Text {
   used = @purchases.sum(purchase => purchase.delivered)
   var text = "Delivered {used.with_noun("issue")} in {@days_mailed.size.with_noun("mailing")}"
   if @free > 0 { text.add(", plus {@free} free to complete a double") }
-  for run in mailing_days(slots).split_where(day => not @days_mailed.has(day)) {
-    if run.size > 0 { text.add("\n{issue(run[0])}") }
-    if run.size > 1 { text.add(" to {issue(run[run.size - 1])}") }
+  for run in sample.mailing_days().split_where(day => not @days_mailed.has(day)) {
+    if run.size > 0 { text.add("\n{sample.issue(run[0])}") }
+    if run.size > 1 { text.add(" to {sample.issue(run[run.size - 1])}") }
   }
 
   text + "\n"
@@ -142,52 +110,41 @@ fn Model.delivery_lines(self, slots: Slots) -> Text {
 fn Model.payment_lines(self) -> Text {
   if @purchases.is_empty() { return "" }
   var text = "Payment Issues Delivered Remaining Paid Earned Refunded Owed\n"
-  for at, Purchase { day, cents, issues, delivered, refunded } in @purchases {
+  for at, Purchase { date, cents, issues, delivered, refunded } in @purchases {
     left = @tickets.count(ticket => ticket == at)
     given_back = cents * refunded / issues
     owed = cents * left / issues
-    text.add("{date(day)} {issues} {delivered} {left} {money(cents)} ")
+    text.add("{date} {issues} {delivered} {left} {money(cents)} ")
     text.add("{money(cents - given_back - owed)} {money(given_back)} {money(owed)}\n")
   }
 
   text
 }
 
-fn model_statement(slots: Slots, lines: [Line], person: Person, as_of: Int) -> Text {
-  now = live(slots, lines, person, as_of).0
-  end = live(slots, lines, person, 14).0
+fn model_statement(sample: Sample, person: Person, as_of: Int) -> Text {
+  now = live(sample, person, as_of).0
+  end = live(sample, person, sample.last_day()).0
   var state = copy now.state
   if state == "active" and now.tickets.is_empty() { state = "expired" }
   if now.purchases.is_empty() { state = "not started" }
 
-  var text = "{person.name}: {state}\n{now.delivery_lines(slots)}"
+  var text = "{person.name}: {state}\n{now.delivery_lines(sample)}"
   text.add("Remaining {now.tickets.size.with_noun("issue")}\n")
-  text.add("Final issue {end.final_issue(max(as_of, mailing_days(slots).last() else 0))}\n")
+  last_known_day = max(as_of, sample.mailing_days().last() else 0)
+  text.add("Final issue {end.final_issue(sample, last_known_day)}\n")
   text.add(now.refund_lines)
-  for line in lines.sorted_by(each => each.day) {
+  for line in sample.lines.sorted_by(each => each.day) {
     if line.person == person and line.day > as_of {
-      text.add("Booked {line.deed.word()} on {date(line.day)}\n")
+      text.add("Booked {line.deed.word()} on {sample.date(line.day)}\n")
     }
   }
 
   text + now.payment_lines()
 }
 
-// Runs the program's code on files that are written from the generated values. The calendar is
-// written backward, and the history in no order.
-fn real_report(slots: Slots, lines: [Line], as_of: Int) -> Text {
-  var calendar = "date,issue,kind\n", history = "date,subscriber,event,issues,amount\n"
-  for day in mailing_days(slots).reversed() {
-    calendar.add("{date(day)},No.{day},{slots[day - 1].name}\n")
-  }
-
-  for line in lines {
-    numbers = if line.deed is :pay(cents, issues) { "{issues},{money(cents)}" } else { "," }
-    history.add("{date(line.day)},{line.person.name},{line.deed.word()},{numbers}\n")
-  }
-
-  day = time.Date.of(2027, 1, as_of) else panic("January has that day")
-  report(calendars.parse(calendar), histories.parse(history), day)
+fn real_report(sample: Sample, as_of: Int) -> Text {
+  calendar = calendars.parse(sample.calendar_file())
+  report(calendar, histories.parse(sample.history_file()), sample.date(as_of))
 }
 
 // Leaves out the heading, and the spaces that line up the columns.
@@ -199,30 +156,56 @@ fn statements_in(text: Str) -> List<Text> {
   copy blocks[1..]
 }
 
-test "the report matches the model" (slots: Slots, drawn: List<Line>, as_of: Day) {
-  skipped = Person.all.flat_map(person => live(slots, drawn, person, 14).1)
-  var lines = List<Line>(), people = List<Person>()
-  for at, line in drawn {
-    if skipped.has(at) { continue }
-    lines.push(line)
-    people.push_unique(line.person)
+// The positions of the lines that make no sense for one person, in the order that they happen.
+fn senseless_lines(sample: Sample, person: Person) -> List<Int> {
+  live(sample, person, sample.last_day()).1
+}
+
+fn without_senseless_lines(drawn: Sample) -> Sample {
+  skipped = Person.all.flat_map(person => senseless_lines(drawn, person))
+  var lines = List<Line>()
+  for at, line in drawn.lines {
+    if not skipped.has(at) { lines.push(line) }
   }
 
-  expect statements_in(real_report(slots, lines, as_of))
-    == people.map(person => model_statement(slots, lines, person, as_of))
+  Sample { ..drawn, lines }
+}
+
+fn expect_model_report(drawn: Sample, as_of: Int) {
+  sample = without_senseless_lines(drawn)
+  var people = List<Person>()
+  for line in sample.lines { people.push_unique(line.person) }
+  expect statements_in(real_report(sample, as_of))
+    == people.map(person => model_statement(sample, person, as_of))
+}
+
+test "the report matches the model over two weeks" (drawn: SmallSample, as_of: samples.SmallDay) {
+  expect_model_report(drawn.sample(), as_of)
+}
+
+test "the report matches the model over several years" (seed: u64, as_of: samples.LongDay) {
+  expect_model_report(samples.long_sample(seed), as_of)
+}
+
+fn expect_model_mistakes(sample: Sample, as_of: Int) {
+  firsts =
+    Person.all.filter_map(person => senseless_lines(sample, person).first().map(at => at + 2))
+  var reported = List<Int>()
+  _ = real_report(sample, as_of) catch found { reported = found.all.map(mistake => mistake.line) }
+
+  expect reported == firsts.sorted()
 }
 
 test "each subscriber's first senseless line is reported" (
-  slots: Slots,
-  lines: List<Line>,
-  as_of: Day,
+  drawn: SmallSample,
+  as_of: samples.SmallDay,
 ) {
-  firsts =
-    Person.all.filter_map(person => live(slots, lines, person, 14).1.first().map(at => at + 2))
-  var reported = List<Int>()
-  _ = real_report(slots, lines, as_of) catch found {
-    reported = found.all.map(mistake => mistake.line)
-  }
+  expect_model_mistakes(drawn.sample(), as_of)
+}
 
-  expect reported == firsts.sorted()
+test "a senseless line is reported wherever it falls in several years" (
+  seed: u64,
+  as_of: samples.LongDay,
+) {
+  expect_model_mistakes(samples.long_sample(seed), as_of)
 }
