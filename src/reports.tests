@@ -209,3 +209,72 @@ test "a senseless line is reported wherever it falls in several years" (
 ) {
   expect_model_mistakes(samples.long_sample(seed), as_of)
 }
+
+// The tests below compare the program's reports with each other, so they'd catch a mistake in the
+// forecast even if the model had it too.
+
+// The rest of the line that begins with `label`.
+fn row(statement: Str, label: Str) -> Text {
+  statement.lines().filter_map(line => line.strip_prefix("{label} ")).join("\n")
+}
+
+// The last mailing that a statement lists as delivered, or "none".
+fn last_delivered(statement: Str) -> Text {
+  run = statement.lines().last_where(line => line.starts_with("No.")) else return "none"
+  run.cut_text(" to ").1 else run
+}
+
+fn names_final_issue(statement: Str) -> Bool {
+  final = row(statement, "Final issue")
+  final == "none" or final.starts_with("No.")
+}
+
+// Whatever any day's report says of the final issue, the last day's report has to bear out.
+fn expect_forecasts_come_true(sample: Sample) {
+  endings = statements_in(real_report(sample, sample.last_day()))
+  for as_of in 1..=sample.last_day() {
+    for at, statement in statements_in(real_report(sample, as_of)) {
+      final = row(statement, "Final issue")
+      status = endings[at].lines()[0].cut_text(": ").1 else ""
+      remaining = row(endings[at], "Remaining")
+      if names_final_issue(statement) {
+        expect last_delivered(endings[at]) == final and remaining == "0 issues"
+      } else if final == "unknown until the pause ends" {
+        expect status == "paused" and remaining != "0 issues"
+      } else if final == "unknown until the calendar reaches the cancellation" {
+        expect remaining == "0 issues" and row(endings[at], "Refund") != ""
+      } else {
+        expect status == "active" and final == "{remaining} past the end of the calendar"
+      }
+    }
+  }
+}
+
+test "each day's final issue is the last one delivered, over two weeks" (drawn: SmallSample) {
+  expect_forecasts_come_true(without_senseless_lines(drawn.sample()))
+}
+
+test "each day's final issue is the last one delivered, over several years" (seed: u64) {
+  expect_forecasts_come_true(without_senseless_lines(samples.long_sample(seed)))
+}
+
+// A final issue that's named isn't a guess, so it doesn't move when more mailings are planned.
+fn expect_forecasts_outlast_calendar(sample: Sample) {
+  endings = statements_in(real_report(sample, sample.last_day()))
+  for calendar_end in sample.mailing_days() {
+    shorter = Sample { ..sample, slots: sample.slots[..calendar_end] }
+    for at, statement in statements_in(real_report(shorter, calendar_end)) {
+      if names_final_issue(statement) {
+        expect last_delivered(endings[at]) == row(statement, "Final issue")
+      }
+    }
+  }
+}
+
+test "a longer calendar keeps a named final issue, over two weeks" (drawn: SmallSample) {
+  expect_forecasts_outlast_calendar(without_senseless_lines(drawn.sample()))
+}
+
+test "a longer calendar keeps a named final issue, over several years" (seed: u64) {
+  expect_forecasts_outlast_calendar(without_senseless_lines(samples.long_sample(seed)))
+}
