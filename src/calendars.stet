@@ -10,12 +10,24 @@ pub table Kind | size: MailingSize {
 
 pub data Mailing { date: time.Date, name: Text, kind: Kind }
 
-// `mailings` is in order of date.
 pub type Calendar { pub readonly mailings: List<Mailing> }
+  claim are_in_order(@mailings)
+
+// In order of date, with at most one on a day.
+pub spec fn are_in_order(mailings: [Mailing]) -> Bool {
+  every later in 0..mailings.size {
+    every earlier in 0..later { mailings[earlier].date < mailings[later].date }
+  }
+}
 
 pub fn parse(text: Str) -> Calendar {
-  var lines = Map<time.Date, Int>()
-  mailings = sheets.read_rows(text, ["date", "issue", "kind"], row => {
+  var lines = Map<time.Date, Int>(), mailings = List<Mailing>()
+  sheets.each_row(text, ["date", "issue", "kind"], row => {
+    invariant every each in mailings { lines.has(each.date) }
+    invariant every later in 0..mailings.size {
+      every earlier in 0..later { mailings[earlier].date != mailings[later].date }
+    }
+
     mailing = parse_mailing(row)
 
     // A line that was entered twice would cost every subscriber an issue.
@@ -24,7 +36,7 @@ pub fn parse(text: Str) -> Calendar {
     }
 
     lines[mailing.date] = row.line()
-    mailing
+    mailings.push(mailing)
   })
 
   Calendar { mailings: mailings.sorted_by(mailing => mailing.date) }

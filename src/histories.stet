@@ -16,30 +16,41 @@ pub table Action.word(self) -> Str {
 
 pub data Event { line: Int, date: time.Date, action: Action }
 
-// `events` is in order of date, and those of one day are in the file's order.
-pub data Subscriber { name: Text, events: List<Event> }
+pub type Subscriber { pub readonly name: Text, pub readonly events: List<Event> }
+  claim are_in_order(@events)
 
-data Entry { name: Text, event: Event }
+// In order of date, and those of one day in the file's order.
+pub spec fn are_in_order(events: [Event]) -> Bool {
+  every later in 0..events.size {
+    every earlier in 0..later {
+      events[earlier].date <= events[later].date
+        and if events[earlier].date == events[later].date {
+          events[earlier].line <= events[later].line
+        }
+    }
+  }
+}
+
+fn Subscriber.new(name: Str, events: [Event]) -> Subscriber {
+  claim result.name == name and is_permutation(result.events, events)
+
+  Subscriber { name, events: events.sorted_by(event => (event.date, event.line)) }
+}
+
+// One subscriber's events, as the file has them.
+data Group { name: Text, events: List<Event> }
 
 // Returns the subscribers in the order in which the file first names them.
 pub fn parse(text: Str) -> List<Subscriber> {
-  var totals = Totals {}
-  entries = sheets.read_rows(text, ["date", "subscriber", "event", "issues", "amount"], row => {
+  var totals = Totals {}, groups = Map<Text, Group>()
+  sheets.each_row(text, ["date", "subscriber", "event", "issues", "amount"], row => {
     event = Event { line: row.line(), date: row.date("date"), action: parse_action(row) }
     if event.action is :pay(price, issues) { totals.add(price, issues) }
-    Entry { name: row.name("subscriber"), event }
+    name = row.name("subscriber")
+    groups.get_or_insert(unicode.name_key(name), Group { name, events: [] }).events.push(event)
   })
 
-  var subscribers = Map<Text, Subscriber>()
-  for Entry { name, event } in entries {
-    key = unicode.name_key(name)
-    subscribers.get_or_insert(key, Subscriber { name, events: [] }).events.push(event)
-  }
-
-  subscribers.map((_, each) => Subscriber {
-    ..each,
-    events: each.events.sorted_by(event => event.date),
-  })
+  groups.map((_, group) => Subscriber(group.name, group.events))
 }
 
 // Once the whole file's totals are known to fit, no sum in a report can overflow.

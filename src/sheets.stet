@@ -41,13 +41,13 @@ pub fn Row.name(self, column: Str) -> Str {
 //
 // A row needs a cell for every column. If short rows were allowed, an unquoted 1,200.00 could be
 // read as an amount of 1 and a note.
-pub fn read_rows<T: Owned>(text: Str, columns: [Str], parse: fn(Row) -> T fails BadRow) -> List<T> {
-  var values = List<T>(), mistakes = List<Mistake>()
+pub fn each_row(text: Str, columns: [Str], parse: fn(Row) fails BadRow) {
+  var mistakes = List<Mistake>()
   {
     var reader = open(text, columns)
     while reader.next() {
       if reader.row.all(cell => cell.is_blank()) { continue }
-      values.push(parse(Row { reader })) catch bad {
+      parse(Row { reader }) catch bad {
         mistakes.push(Mistake { line: reader.line, message: bad.message })
       }
     }
@@ -56,7 +56,6 @@ pub fn read_rows<T: Owned>(text: Str, columns: [Str], parse: fn(Row) -> T fails 
   }
 
   if not mistakes.is_empty() { fail Mistakes { all: mistakes } }
-  values
 }
 
 fn open(text: Str, columns: [Str]) -> csv.Reader {
