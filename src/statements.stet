@@ -1,8 +1,13 @@
 // Plays a subscriber's history against the calendar, to find where they stand on a given day and
 // which issue will be their last.
 import time
-import ./accounts { Account }
+import ./accounts { Account, issues_left }
 import ./calendars { Calendar, Mailing }
+import ./entitlements {
+  are_deliveries_due, events_through, events_through_is_prefix, mailings_through,
+  mailings_through_is_prefix, nothing_is_due_while_idle, one_more_mailing, owed_after,
+  standing_after,
+}
 import ./histories { Event, Subscriber }
 import ./sheets { Mistake }
 
@@ -19,29 +24,98 @@ pub data Statement { name: Text, account: Account, booked: List<Event>, final_is
 
 // Fails with a Mistake at the first event that makes no sense, even one that's after `as_of`.
 pub fn prepare(calendar: Calendar, subscriber: Subscriber, as_of: time.Date) -> Statement {
+  spec mailed = mailings_through(calendar.mailings, as_of)
+  spec past = events_through(subscriber.events, as_of)
+  claim if succeeds {
+    are_deliveries_due(result.account.deliveries, calendar.mailings, subscriber.events, mailed.size)
+  }
+
+  claim if succeeds {
+    result.account.standing == standing_after(past)
+      and issues_left(result.account.payments) == owed_after(mailed, past)
+  }
+
   var replay = Replay {
     mailings: calendar.mailings,
     name: subscriber.name,
-    pending: subscriber.events,
+    events: subscriber.events,
   }
 
   replay.advance_through(as_of)
+  proof events_through_is_prefix(replay.events, as_of, replay.next_event)
+  proof mailings_through_is_prefix(replay.mailings, as_of, replay.next_mailing)
   account = copy replay.account
-  booked = copy replay.pending
+  booked = copy replay.events[replay.next_event..]
   Statement { name: subscriber.name, account, booked, final_issue: replay.forecast() }
 }
 
 type Replay {
   mailings: [Mailing],
   name: Str,
-  pending: [Event],
+  events: [Event],
   next_mailing: Size = 0,
+  next_event: Size = 0,
   account: Account = Account(),
+}
+  claim calendars.are_in_order(@mailings) and histories.are_in_order(@events)
+  claim is_in_step(@mailings, @events, @next_mailing, @next_event)
+  claim is_account_after(@account, @mailings, @events, @next_mailing, @next_event)
+
+// Nothing that has been played comes after something that hasn't.
+spec fn is_in_step(
+  mailings: [Mailing],
+  events: [Event],
+  next_mailing: Int,
+  next_event: Int,
+) -> Bool {
+  0 <= next_mailing <= mailings.size
+    and 0 <= next_event <= events.size
+    and every m in 0..next_mailing {
+      every e in next_event..events.size { mailings[m].date < events[e].date }
+    }
+    and every m in next_mailing..mailings.size {
+      every e in 0..next_event { events[e].date <= mailings[m].date }
+    }
+}
+
+spec fn is_account_after(
+  account: Account,
+  mailings: [Mailing],
+  events: [Event],
+  next_mailing: Int,
+  next_event: Int,
+) -> Bool {
+  0 <= next_mailing <= mailings.size
+    and 0 <= next_event <= events.size
+    and account.standing == standing_after(events[..next_event])
+    and issues_left(account.payments) == owed_after(mailings[..next_mailing], events[..next_event])
+    and are_deliveries_due(account.deliveries, mailings, events, next_mailing)
+}
+
+spec fn Replay.has_same_files(self, other: Replay) -> Bool {
+  @mailings == other.mailings and @events == other.events
 }
 
 // A day's events come before that day's mailing.
 fn Replay.advance_through(edit self, last_day: time.Date) {
-  while @pending.first() is some(event) and event.date <= last_day {
+  proved require every at in 0..@next_mailing { @mailings[at].date <= last_day }
+  claim @has_same_files(old self)
+  claim if succeeds {
+    every at, mailing in @mailings { (at < @next_mailing) == (mailing.date <= last_day) }
+  }
+
+  claim if succeeds {
+    every at, event in @events {
+      (at < @next_event) == (at < old @next_event or event.date <= last_day)
+    }
+  }
+
+  while @events.get(@next_event) is some(event) and event.date <= last_day {
+    invariant @has_same_files(old self)
+    invariant @next_event >= old @next_event
+    invariant every at in (old @next_event)..@next_event { @events[at].date <= last_day }
+    invariant every at in 0..@next_mailing { @mailings[at].date <= last_day }
+
     @mail_up_to(@mailings.partition_point(mailing => mailing.date < event.date))
     @apply_next_event()
   }
@@ -50,8 +124,22 @@ fn Replay.advance_through(edit self, last_day: time.Date) {
 }
 
 fn Replay.mail_up_to(edit self, end: Size) {
+  proved require @next_mailing <= end <= @mailings.size
+  proved require every m in 0..end {
+    every e in @next_event..@events.size { @mailings[m].date < @events[e].date }
+  }
+
+  claim @has_same_files(old self) and @next_event == old @next_event and @next_mailing == end
+
   for at in @next_mailing..end {
-    if not @account.is_receiving() { break }  // Only an event can change that.
+    invariant is_account_after(@account, @mailings, @events, at, @next_event)
+
+    if not @account.is_receiving() {
+      proof nothing_is_due_while_idle(@mailings, @events, @next_event, at, end)
+      break  // Only an event can change that.
+    }
+
+    proof one_more_mailing(@mailings, @events, @next_event, at)
     @account.mail(at, @mailings[at].kind.size)
   }
 
@@ -59,8 +147,15 @@ fn Replay.mail_up_to(edit self, end: Size) {
 }
 
 fn Replay.apply_next_event(edit self) {
-  event = @pending[0]
-  @pending = @pending[1..]
+  proved require @next_event < @events.size
+  proved require every m in @next_mailing..@mailings.size {
+    @events[@next_event].date <= @mailings[m].date
+  }
+
+  claim @has_same_files(old self) and @next_mailing == old @next_mailing
+  claim if succeeds { @next_event == old @next_event + 1 }
+
+  event = @events[@next_event]
   {
     match event.action {
       :pay(price, issues) => @account.pay(event.date, price, issues)
@@ -72,6 +167,8 @@ fn Replay.apply_next_event(edit self) {
     message = "can't {event.action.word()} on {event.date}: {@name} {refusal.reason}"
     fail Mistake { line: event.line, message }
   }
+
+  @next_event += 1
 }
 
 // The forecast is the same replay carried on to the end, so it can't disagree with later reports.
@@ -79,14 +176,14 @@ fn Replay.forecast(edit self) -> FinalIssue {
   if @mailings.last() is some(last) { @advance_through(last.date) }
 
   var outlasts_calendar = @account.is_receiving()
-  while not @pending.is_empty() {
+  while @next_event < @events.size {
     @apply_next_event()
     if @account.is_receiving() { outlasts_calendar = true }
   }
 
-  issues_left = @account.remaining()
-  if issues_left > 0 {
-    return if @account.standing == :paused { :paused } else { :after_calendar(issues_left) }
+  remaining = @account.remaining()
+  if remaining > 0 {
+    return if @account.standing == :paused { :paused } else { :after_calendar(remaining) }
   }
 
   if outlasts_calendar { return :canceled_after_calendar }

@@ -1,0 +1,140 @@
+// What a subscriber is entitled to, worked out from the calendar and their events alone. Only
+// claims use this. It shares no code with the replay or the account, so that it can judge them.
+import time
+import ./accounts { Delivery, Standing }
+import ./calendars { Mailing }
+import ./histories { Event }
+
+pub spec fn events_through(events: [Event], day: time.Date) -> [Event] {
+  events.filter(event => event.date <= day)
+}
+
+pub spec fn mailings_through(mailings: [Mailing], day: time.Date) -> [Mailing] {
+  mailings.filter(mailing => mailing.date <= day)
+}
+
+pub spec fn standing_after(events: [Event]) -> Standing {
+  event = events.last() else return :active
+  match event.action {
+    :pay(_, _) => if standing_after(events[..events.size - 1]) == :paused {
+      :paused
+    } else {
+      :active
+    }
+    :pause => :paused
+    :resume => :active
+    :cancel => :canceled
+  }
+}
+
+pub spec fn issues_in(mailing: Mailing) -> Int {
+  if mailing.kind == :double { 2 } else { 1 }
+}
+
+// The issues that are owed once all of these have happened. A day's mailing comes after its events.
+pub spec fn owed_after(mailings: [Mailing], events: [Event]) -> Int {
+  decreases mailings.size + events.size
+  claim result >= 0
+
+  event = events.last() else return 0
+  if mailings.last() is some(mailing) and event.date <= mailing.date {
+    owed = owed_after(mailings[..mailings.size - 1], events)
+    return if standing_after(events) == :active { max(owed - issues_in(mailing), 0) } else { owed }
+  }
+
+  owed = owed_after(mailings, events[..events.size - 1])
+  match event.action {
+    :pay(_, issues) => owed + issues
+    :pause | :resume => owed
+    :cancel => 0
+  }
+}
+
+// How many issues the mailing at that position should use. It's 0 if it shouldn't be sent.
+pub spec fn issues_due(mailings: [Mailing], events: [Event], at: Int) -> Int {
+  mailing = mailings.get(at) else return 0
+  so_far = events_through(events, mailing.date)
+  if standing_after(so_far) != :active { return 0 }
+  min(issues_in(mailing), owed_after(mailings[..at], so_far))
+}
+
+// Of the first `count` mailings, just those that are due were delivered, each once and in order.
+pub spec fn are_deliveries_due(
+  deliveries: [Delivery],
+  mailings: [Mailing],
+  events: [Event],
+  count: Int,
+) -> Bool {
+  0 <= count <= mailings.size
+    and every later in 0..deliveries.size {
+      every earlier in 0..later { deliveries[earlier].mailing < deliveries[later].mailing }
+    }
+    and every delivery in deliveries {
+      delivery.mailing < count
+        and delivery.used == issues_due(mailings, events, delivery.mailing)
+        and delivery.used + delivery.free == issues_in(mailings[delivery.mailing])
+    }
+    and every at in 0..count {
+      if issues_due(mailings, events, at) > 0 {
+        any delivery in deliveries { delivery.mailing == at }
+      }
+    }
+}
+
+// The rest are lemmas for the replay's proof.
+
+pub proof fn events_through_is_prefix(events: [Event], day: time.Date, count: Int) {
+  require 0 <= count <= events.size
+  require every at, event in events { (at < count) == (event.date <= day) }
+  claim events_through(events, day) == events[..count]
+}
+
+pub proof fn mailings_through_is_prefix(mailings: [Mailing], day: time.Date, count: Int) {
+  require 0 <= count <= mailings.size
+  require every at, mailing in mailings { (at < count) == (mailing.date <= day) }
+  claim mailings_through(mailings, day) == mailings[..count]
+}
+
+// `played` is the number of events that come before the mailing.
+pub proof fn one_more_mailing(mailings: [Mailing], events: [Event], played: Int, at: Int) {
+  require 0 <= played <= events.size and 0 <= at < mailings.size
+  require every e, event in events { (e < played) == (event.date <= mailings[at].date) }
+
+  spec owed = owed_after(mailings[..at], events[..played])
+  spec due = if standing_after(events[..played]) == :active {
+    min(issues_in(mailings[at]), owed)
+  } else {
+    0
+  }
+
+  claim issues_due(mailings, events, at) == due
+  claim owed_after(mailings[..at + 1], events[..played]) == owed - due
+
+  events_through_is_prefix(events, mailings[at].date, played)
+}
+
+// This is why the replay can skip to the next event.
+pub proof fn nothing_is_due_while_idle(
+  mailings: [Mailing],
+  events: [Event],
+  played: Int,
+  start: Int,
+  end: Int,
+) {
+  require 0 <= played <= events.size and 0 <= start <= end <= mailings.size
+  require every at in start..end {
+    every e, event in events { (e < played) == (event.date <= mailings[at].date) }
+  }
+
+  require standing_after(events[..played]) != :active
+    or owed_after(mailings[..start], events[..played]) == 0
+  decreases end - start
+  claim every at in start..end { issues_due(mailings, events, at) == 0 }
+  claim owed_after(mailings[..end], events[..played])
+    == owed_after(mailings[..start], events[..played])
+
+  if start < end {
+    one_more_mailing(mailings, events, played, start)
+    nothing_is_due_while_idle(mailings, events, played, start + 1, end)
+  }
+}
