@@ -1,9 +1,10 @@
 // What a subscriber is entitled to, worked out from the calendar and their events alone. Only
 // claims use this. It shares no code with the replay or the account, so that it can judge them.
 import time
-import ./accounts { Delivery, Standing }
+import ./accounts { Account, Delivery, Standing }
 import ./calendars { Mailing }
 import ./histories { Event }
+import ./payments { IssuesBought, Price }
 
 pub spec fn events_through(events: [Event], day: time.Date) -> [Event] {
   events.filter(event => event.date <= day)
@@ -81,6 +82,58 @@ pub spec fn are_deliveries_due(
     }
 }
 
+// Whether an event can follow those before it.
+pub spec fn makes_sense(events: [Event], at: Int) -> Bool {
+  event = events.get(at) else return false
+  has_paid = events[..at].any(earlier => earlier.action is :pay(_, _))
+  match event.action {
+    :pay(_, _) => true
+    :pause => has_paid and standing_after(events[..at]) == :active
+    :resume => has_paid and standing_after(events[..at]) == :paused
+    :cancel => has_paid and standing_after(events[..at]) != :canceled
+  }
+}
+
+pub spec fn all_make_sense(events: [Event], count: Int) -> Bool {
+  every at in 0..count { makes_sense(events, at) }
+}
+
+pub spec fn is_first_senseless_line(events: [Event], line: Int) -> Bool {
+  any at, event in events {
+    event.line == line and not makes_sense(events, at) and all_make_sense(events, at)
+  }
+}
+
+// The date, price and number of issues of each payment.
+pub spec fn purchases_in(events: [Event]) -> [(time.Date, Price, IssuesBought)] {
+  claim result.is_empty() == not events.any(event => event.action is :pay(_, _))
+
+  event = events.last() else return []
+  earlier = purchases_in(events[..events.size - 1])
+  if event.action is :pay(price, issues) {
+    earlier + [(event.date, price, issues)]
+  } else {
+    earlier
+  }
+}
+
+// The date of each cancellation, and the issues that were owed just before it.
+pub spec fn cancellations_in(mailings: [Mailing], events: [Event]) -> [(time.Date, Int)] {
+  event = events.last() else return []
+  earlier = events[..events.size - 1]
+  if event.action != :cancel { return cancellations_in(mailings, earlier) }
+  mailed = mailings.filter(mailing => mailing.date < event.date)
+  cancellations_in(mailings, earlier) + [(event.date, owed_after(mailed, earlier))]
+}
+
+// The account has a payment for each `pay` and a refund for each `cancel`, and no others.
+pub spec fn is_money_recorded(account: Account, mailings: [Mailing], events: [Event]) -> Bool {
+  account.payments.map(payment => (payment.date, payment.paid, payment.bought))
+      == purchases_in(events)
+    and account.refunds.map(refund => (refund.date, refund.issues))
+      == cancellations_in(mailings, events)
+}
+
 // The rest are lemmas for the replay's proof.
 
 pub proof fn events_through_is_prefix(events: [Event], day: time.Date, count: Int) {
@@ -93,6 +146,12 @@ pub proof fn mailings_through_is_prefix(mailings: [Mailing], day: time.Date, cou
   require 0 <= count <= mailings.size
   require every at, mailing in mailings { (at < count) == (mailing.date <= day) }
   claim mailings_through(mailings, day) == mailings[..count]
+}
+
+pub proof fn mailings_before_is_prefix(mailings: [Mailing], day: time.Date, count: Int) {
+  require 0 <= count <= mailings.size
+  require every at, mailing in mailings { (at < count) == (mailing.date < day) }
+  claim mailings.filter(mailing => mailing.date < day) == mailings[..count]
 }
 
 // `played` is the number of events that come before the mailing.

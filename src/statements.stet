@@ -4,6 +4,7 @@ import time
 import ./accounts { Account, issues_left }
 import ./calendars { Calendar, Mailing }
 import ./entitlements {
+  all_make_sense, is_first_senseless_line, is_money_recorded, mailings_before_is_prefix,
   are_deliveries_due, events_through, events_through_is_prefix, mailings_through,
   mailings_through_is_prefix, nothing_is_due_while_idle, one_more_mailing, owed_after,
   standing_after,
@@ -26,6 +27,14 @@ pub data Statement { name: Text, account: Account, booked: List<Event>, final_is
 pub fn prepare(calendar: Calendar, subscriber: Subscriber, as_of: time.Date) -> Statement {
   spec mailed = mailings_through(calendar.mailings, as_of)
   spec past = events_through(subscriber.events, as_of)
+  claim succeeds == all_make_sense(subscriber.events, subscriber.events.size)
+  claim if fails Mistake(mistake) { is_first_senseless_line(subscriber.events, mistake.line) }
+  claim if succeeds {
+    is_money_recorded(result.account, calendar.mailings, past)
+      and past + result.booked == subscriber.events
+      and result.name == subscriber.name
+  }
+
   claim if succeeds {
     are_deliveries_due(result.account.deliveries, calendar.mailings, subscriber.events, mailed.size)
   }
@@ -42,6 +51,14 @@ pub fn prepare(calendar: Calendar, subscriber: Subscriber, as_of: time.Date) -> 
   }
 
   replay.advance_through(as_of)
+
+  // Without these steps, the search takes half a minute.
+  prove replay.account.standing == standing_after(past)
+      and issues_left(replay.account.payments) == owed_after(mailed, past) by {
+    events_through_is_prefix(replay.events, as_of, replay.next_event)
+    mailings_through_is_prefix(replay.mailings, as_of, replay.next_mailing)
+  }
+
   proof events_through_is_prefix(replay.events, as_of, replay.next_event)
   proof mailings_through_is_prefix(replay.mailings, as_of, replay.next_mailing)
   account = copy replay.account
@@ -59,6 +76,7 @@ type Replay {
 }
   claim calendars.are_in_order(@mailings) and histories.are_in_order(@events)
   claim is_in_step(@mailings, @events, @next_mailing, @next_event)
+  claim all_make_sense(@events, @next_event)
   claim is_account_after(@account, @mailings, @events, @next_mailing, @next_event)
 
 // Nothing that has been played comes after something that hasn't.
@@ -90,6 +108,7 @@ spec fn is_account_after(
     and account.standing == standing_after(events[..next_event])
     and issues_left(account.payments) == owed_after(mailings[..next_mailing], events[..next_event])
     and are_deliveries_due(account.deliveries, mailings, events, next_mailing)
+    and is_money_recorded(account, mailings, events[..next_event])
 }
 
 spec fn Replay.has_same_files(self, other: Replay) -> Bool {
@@ -100,6 +119,7 @@ spec fn Replay.has_same_files(self, other: Replay) -> Bool {
 fn Replay.advance_through(edit self, last_day: time.Date) {
   proved require every at in 0..@next_mailing { @mailings[at].date <= last_day }
   claim @has_same_files(old self)
+  claim if fails Mistake(mistake) { is_first_senseless_line(@events, mistake.line) }
   claim if succeeds {
     every at, mailing in @mailings { (at < @next_mailing) == (mailing.date <= last_day) }
   }
@@ -154,8 +174,10 @@ fn Replay.apply_next_event(edit self) {
 
   claim @has_same_files(old self) and @next_mailing == old @next_mailing
   claim if succeeds { @next_event == old @next_event + 1 }
+  claim if fails Mistake(mistake) { is_first_senseless_line(@events, mistake.line) }
 
   event = @events[@next_event]
+  proof mailings_before_is_prefix(@mailings, event.date, @next_mailing)
   {
     match event.action {
       :pay(price, issues) => @account.pay(event.date, price, issues)
@@ -173,6 +195,10 @@ fn Replay.apply_next_event(edit self) {
 
 // The forecast is the same replay carried on to the end, so it can't disagree with later reports.
 fn Replay.forecast(edit self) -> FinalIssue {
+  claim @has_same_files(old self)
+  claim if succeeds { @next_event == @events.size }
+  claim if fails Mistake(mistake) { is_first_senseless_line(@events, mistake.line) }
+
   if @mailings.last() is some(last) { @advance_through(last.date) }
 
   var outlasts_calendar = @account.is_receiving()
