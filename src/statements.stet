@@ -4,7 +4,7 @@ import time
 import ./accounts { Account, issues_left }
 import ./calendars { Calendar, Mailing }
 import ./entitlements {
-  all_make_sense, is_first_senseless_line, is_money_recorded, mailings_before_is_prefix,
+  all_make_sense, issues_due, is_first_senseless_line, is_money_recorded, mailings_before_is_prefix,
   are_deliveries_due, events_through, events_through_is_prefix, mailings_through,
   mailings_through_is_prefix, nothing_is_due_while_idle, one_more_mailing, owed_after,
   standing_after,
@@ -44,6 +44,10 @@ pub fn prepare(calendar: Calendar, subscriber: Subscriber, as_of: time.Date) -> 
       and issues_left(result.account.payments) == owed_after(mailed, past)
   }
 
+  claim if succeeds {
+    is_final_issue(result.final_issue, calendar.mailings, subscriber.events, result.booked)
+  }
+
   var replay = Replay {
     mailings: calendar.mailings,
     name: subscriber.name,
@@ -64,6 +68,28 @@ pub fn prepare(calendar: Calendar, subscriber: Subscriber, as_of: time.Date) -> 
   account = copy replay.account
   booked = copy replay.events[replay.next_event..]
   Statement { name: subscriber.name, account, booked, final_issue: replay.forecast() }
+}
+
+// Only the last case depends on the report's day.
+spec fn is_final_issue(
+  final_issue: FinalIssue,
+  mailings: [Mailing],
+  events: [Event],
+  booked: [Event],
+) -> Bool {
+  owed = owed_after(mailings, events)
+  match final_issue {
+    :known(last) => owed == 0
+      and issues_due(mailings, events, last) > 0
+      and every at in last + 1..mailings.size { issues_due(mailings, events, at) == 0 }
+    :no_issue => owed == 0
+      and every at in 0..mailings.size { issues_due(mailings, events, at) == 0 }
+    :paused => owed > 0 and standing_after(events) == :paused
+    :after_calendar(issues) => owed > 0 and issues == owed and standing_after(events) == :active
+    :canceled_after_calendar => owed == 0 and any event in booked {
+      event.action == :cancel and every mailing in mailings { mailing.date < event.date }
+    }
+  }
 }
 
 type Replay {
@@ -198,11 +224,22 @@ fn Replay.forecast(edit self) -> FinalIssue {
   claim @has_same_files(old self)
   claim if succeeds { @next_event == @events.size }
   claim if fails Mistake(mistake) { is_first_senseless_line(@events, mistake.line) }
+  claim if succeeds {
+    is_final_issue(result, @mailings, @events, @events[old @next_event..])
+  }
 
   if @mailings.last() is some(last) { @advance_through(last.date) }
 
+  spec first_unplayed = @next_event
   var outlasts_calendar = @account.is_receiving()
   while @next_event < @events.size {
+    invariant @has_same_files(old self) and @next_mailing == @mailings.size
+    invariant first_unplayed <= @next_event
+    invariant if outlasts_calendar {
+      issues_left(@account.payments) > 0
+        or any at in first_unplayed..@next_event { @events[at].action == :cancel }
+    }
+
     @apply_next_event()
     if @account.is_receiving() { outlasts_calendar = true }
   }
@@ -214,4 +251,25 @@ fn Replay.forecast(edit self) -> FinalIssue {
 
   if outlasts_calendar { return :canceled_after_calendar }
   if @account.deliveries.last() is some(last) { :known(last.mailing) } else { :no_issue }
+}
+
+// The final issue that any report names is the last one delivered in every report from that issue's
+// day on, and if it says that there's none, no report ever has a delivery.
+pub proof fn final_issue_is_the_last_delivered(
+  calendar: Calendar,
+  subscriber: Subscriber,
+  one_day: time.Date,
+  other_day: time.Date,
+) {
+  claim if prepare(calendar, subscriber, one_day) returns told
+      and prepare(calendar, subscriber, other_day) returns other {
+    match told.final_issue {
+      :known(at) => at < calendar.mailings.size
+        and if calendar.mailings[at].date <= other_day {
+          other.account.deliveries.last() is some(last) and last.mailing == at
+        }
+      :no_issue => other.account.deliveries.is_empty()
+      else => true
+    }
+  }
 }
