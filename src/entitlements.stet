@@ -197,3 +197,32 @@ pub proof fn nothing_is_due_while_idle(
     nothing_is_due_while_idle(mailings, events, played, start + 1, end)
   }
 }
+
+// In a list that's in order, what comes up to a day is at the front.
+pub proof fn past_events_come_first(events: [Event], day: time.Date) {
+  require histories.are_in_order(events)
+
+  spec past = events_through(events, day)
+  claim past.size <= events.size and past == events[..past.size]
+  claim every at, event in events { (at < past.size) == (event.date <= day) }
+
+  events_through_is_prefix(
+    events,
+    day,
+    events.find_where(event => event.date > day) else events.size,
+  )
+}
+
+pub proof fn past_mailings_come_first(mailings: [Mailing], day: time.Date) {
+  require calendars.are_in_order(mailings)
+
+  spec past = mailings_through(mailings, day)
+  claim past.size <= mailings.size and past == mailings[..past.size]
+  claim every at, mailing in mailings { (at < past.size) == (mailing.date <= day) }
+
+  mailings_through_is_prefix(
+    mailings,
+    day,
+    mailings.find_where(mailing => mailing.date > day) else mailings.size,
+  )
+}

@@ -252,24 +252,3 @@ fn Replay.forecast(edit self) -> FinalIssue {
   if outlasts_calendar { return :canceled_after_calendar }
   if @account.deliveries.last() is some(last) { :known(last.mailing) } else { :no_issue }
 }
-
-// The final issue that any report names is the last one delivered in every report from that issue's
-// day on, and if it says that there's none, no report ever has a delivery.
-pub proof fn final_issue_is_the_last_delivered(
-  calendar: Calendar,
-  subscriber: Subscriber,
-  one_day: time.Date,
-  other_day: time.Date,
-) {
-  claim if prepare(calendar, subscriber, one_day) returns told
-      and prepare(calendar, subscriber, other_day) returns other {
-    match told.final_issue {
-      :known(at) => at < calendar.mailings.size
-        and if calendar.mailings[at].date <= other_day {
-          other.account.deliveries.last() is some(last) and last.mailing == at
-        }
-      :no_issue => other.account.deliveries.is_empty()
-      else => true
-    }
-  }
-}

@@ -1,0 +1,188 @@
+// The harms that a statement must never do. Their claims are worded from the subscriber's side,
+// without the definitions in entitlements.stet, so that they check those too.
+import time
+import ./accounts { Account, issues_left }
+import ./calendars { Calendar, Mailing }
+import ./entitlements {
+  all_make_sense, events_through, issues_due, mailings_through, makes_sense, owed_after,
+  past_events_come_first, past_mailings_come_first, purchases_in, standing_after,
+}
+import ./histories { Event, Subscriber }
+import ./statements { prepare }
+
+pub proof fn no_mailing_comes_twice_or_early(
+  calendar: Calendar,
+  subscriber: Subscriber,
+  as_of: time.Date,
+) {
+  claim if prepare(calendar, subscriber, as_of) returns statement {
+    sent = statement.account.deliveries
+    every later, delivery in sent {
+      delivery.mailing < calendar.mailings.size
+        and calendar.mailings[delivery.mailing].date <= as_of
+        and every earlier in sent[..later] {
+          calendar.mailings[earlier.mailing].date < calendar.mailings[delivery.mailing].date
+        }
+    }
+  }
+}
+
+// Each pause up to that day has been ended, and each cancellation followed by a new payment.
+spec fn is_wanted_on(events: [Event], day: time.Date) -> Bool {
+  every at, stop in events {
+    if stop.date <= day and stop.action is :pause | :cancel {
+      any next in at + 1..events.size {
+        events[next].date <= day
+          and if stop.action == :pause {
+            events[next].action is :resume | :cancel
+          } else {
+            events[next].action is :pay(_, _)
+          }
+      }
+    }
+  }
+}
+
+pub proof fn nothing_comes_while_paused_or_canceled(
+  calendar: Calendar,
+  subscriber: Subscriber,
+  as_of: time.Date,
+) {
+  claim if prepare(calendar, subscriber, as_of) returns statement {
+    every delivery in statement.account.deliveries {
+      is_wanted_on(subscriber.events, calendar.mailings[delivery.mailing].date)
+    }
+  }
+
+  prove every at, mailing in calendar.mailings {
+    if all_make_sense(subscriber.events, subscriber.events.size)
+        and issues_due(calendar.mailings, subscriber.events, at) > 0 {
+      is_wanted_on(subscriber.events, mailing.date)
+    }
+  } by {
+    past_events_come_first(subscriber.events, mailing.date)
+    stops_have_ended(subscriber.events, events_through(subscriber.events, mailing.date).size)
+  }
+}
+
+// Someone who is still active and owed an issue has had every mailing since their latest event.
+pub proof fn no_mailing_is_skipped(
+  calendar: Calendar,
+  subscriber: Subscriber,
+  as_of: time.Date,
+  at: Size,
+) {
+  require at < calendar.mailings.size and calendar.mailings[at].date <= as_of
+  require not subscriber.events.any(event => calendar.mailings[at].date < event.date <= as_of)
+  claim if prepare(calendar, subscriber, as_of) returns statement
+      and statement.account.is_receiving() {
+    statement.account.deliveries.any(delivery => delivery.mailing == at)
+  }
+
+  past_mailings_come_first(calendar.mailings, as_of)
+  past_events_come_first(subscriber.events, as_of)
+  past_events_come_first(subscriber.events, calendar.mailings[at].date)
+  spec past = events_through(subscriber.events, as_of)
+  prove past == events_through(subscriber.events, calendar.mailings[at].date)
+  mailings_add_no_issues(
+    calendar.mailings,
+    past,
+    at,
+    mailings_through(calendar.mailings, as_of).size,
+  )
+}
+
+spec fn issues_bought(event: Event) -> Int {
+  if event.action is :pay(_, issues) { issues } else { 0 }
+}
+
+// Whatever the pauses, each issue in the history was delivered, remains or was refunded.
+pub proof fn no_issue_is_lost(calendar: Calendar, subscriber: Subscriber, as_of: time.Date) {
+  claim if prepare(calendar, subscriber, as_of) returns statement {
+    account = statement.account
+    account.deliveries.sum(delivery => delivery.used)
+        + issues_left(account.payments)
+        + account.refunds.sum(refund => refund.issues)
+      == subscriber.events.filter(event => event.date <= as_of).sum(event => issues_bought(event))
+  }
+
+  spec past = events_through(subscriber.events, as_of)
+  if prepare(calendar, subscriber, as_of) returns statement {
+    account_has_each_issue(statement.account, past)
+  }
+}
+
+// The final issue that any report names is the last one delivered in every report from that issue's
+// day on, and if it says that there's none, no report ever has a delivery.
+pub proof fn final_issue_is_the_last_delivered(
+  calendar: Calendar,
+  subscriber: Subscriber,
+  one_day: time.Date,
+  other_day: time.Date,
+) {
+  claim if prepare(calendar, subscriber, one_day) returns told
+      and prepare(calendar, subscriber, other_day) returns other {
+    match told.final_issue {
+      :known(at) => at < calendar.mailings.size
+        and if calendar.mailings[at].date <= other_day {
+          other.account.deliveries.last() is some(last) and last.mailing == at
+        }
+      :no_issue => other.account.deliveries.is_empty()
+      else => true
+    }
+  }
+
+  past_mailings_come_first(calendar.mailings, other_day)
+}
+
+// The rest are lemmas for those proofs.
+
+proof fn account_has_each_issue(account: Account, events: [Event]) {
+  require account.payments.map(payment => (payment.date, payment.paid, payment.bought))
+    == purchases_in(events)
+  claim account.deliveries.sum(delivery => delivery.used)
+      + issues_left(account.payments)
+      + account.refunds.sum(refund => refund.issues)
+    == events.sum(event => issues_bought(event))
+
+  purchases_have_each_issue(events)
+  prove account.payments.sum(payment => payment.bought)
+    == purchases_in(events).sum(purchase => purchase.2)
+}
+
+proof fn purchases_have_each_issue(events: [Event]) {
+  claim purchases_in(events).sum(purchase => purchase.2)
+    == events.sum(event => issues_bought(event))
+}
+
+proof fn stops_have_ended(events: [Event], count: Int) {
+  require 0 <= count <= events.size and all_make_sense(events, count)
+  decreases count
+  claim every at in 0..count {
+    if events[at].action == :pause and standing_after(events[..count]) != :paused {
+      any next in at + 1..count { events[next].action is :resume | :cancel }
+    }
+  }
+
+  claim every at in 0..count {
+    if events[at].action == :cancel and standing_after(events[..count]) != :canceled {
+      any next in at + 1..count { events[next].action is :pay(_, _) }
+    }
+  }
+
+  if count > 0 {
+    stops_have_ended(events, count - 1)
+    prove makes_sense(events, count - 1)
+  }
+}
+
+proof fn mailings_add_no_issues(mailings: [Mailing], events: [Event], start: Int, end: Int) {
+  require calendars.are_in_order(mailings)
+    and 0 <= start < mailings.size
+    and start <= end <= mailings.size
+  require every event in events { event.date <= mailings[start].date }
+  decreases end
+  claim owed_after(mailings[..end], events) <= owed_after(mailings[..start], events)
+
+  if start < end { mailings_add_no_issues(mailings, events, start, end - 1) }
+}
