@@ -41,6 +41,17 @@ fn today() -> time.Date {
 }
 
 fn run(options: Options) {
+  // Nothing is printed until both files have been read and replayed without a mistake.
+  claim before io.with_stdout {
+    any reports.report(calendar, subscribers, day) returned _ {
+      last calendars.parse returned parsed
+        and parsed == calendar
+        and last histories.parse returned listed
+        and listed == subscribers
+        and if options.as_of is some(asked) { day == asked }
+    }
+  }
+
   as_of = options.as_of else today()
   calendar_text = read_file(options.calendar)
   history_text = read_file(options.history)

@@ -4,6 +4,7 @@ import time
 import unicode
 import ./accounts { Account, Delivery }
 import ./calendars { Calendar, Mailing }
+import ./entitlements { all_make_sense }
 import ./histories { Event, Subscriber }
 import ./payments { Payment }
 import ./sheets { Mistake, Mistakes }
@@ -11,6 +12,22 @@ import ./statements { FinalIssue, Statement }
 
 // Fails with the first event that makes no sense for each subscriber who has one.
 pub fn report(calendar: Calendar, subscribers: [Subscriber], as_of: time.Date) -> Text {
+  claim succeeds
+    == every subscriber in subscribers { all_make_sense(subscriber.events, subscriber.events.size) }
+
+  // Each subscriber in turn is replayed against this calendar, and that statement is written out.
+  claim before statements.prepare(against, subscriber, day) {
+    against == calendar
+      and day == as_of
+      and subscribers.get(statements.prepare.calls.size) == subscriber
+  }
+
+  claim before statement_text(against, statement) {
+    against == calendar and last statements.prepare returned prepared and prepared == statement
+  }
+
+  claim if succeeds { statement_text.calls.size == subscribers.size }
+
   var text = heading(calendar, as_of), mistakes = List<Mistake>()
   for subscriber in subscribers {
     statement = statements.prepare(calendar, subscriber, as_of) catch mistake {

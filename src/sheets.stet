@@ -42,12 +42,18 @@ pub fn Row.name(self, column: Str) -> Str {
 // A row needs a cell for every column. If short rows were allowed, an unquoted 1,200.00 could be
 // read as an amount of 1 and a note.
 pub fn each_row(text: Str, columns: [Str], parse: fn(Row) fails BadRow) {
+  // A bad row or broken CSV is never just left out.
+  claim if succeeds { parse_row never failed and csv.Reader.next never failed }
+
   var mistakes = List<Mistake>()
   {
     var reader = open(text, columns)
     while reader.next() {
+      invariant csv.Reader.next never failed
+      invariant if mistakes.is_empty() { parse_row never failed }
+
       if reader.row.all(cell => cell.is_blank()) { continue }
-      parse(Row { reader }) catch bad {
+      parse_row(Row { reader }, parse) catch bad {
         mistakes.push(Mistake { line: reader.line, message: bad.message })
       }
     }
@@ -57,6 +63,9 @@ pub fn each_row(text: Str, columns: [Str], parse: fn(Row) fails BadRow) {
 
   if not mistakes.is_empty() { fail Mistakes { all: mistakes } }
 }
+
+// A claim can't name the calls of a parameter, so they go through here.
+fn parse_row(row: Row, parse: fn(Row) fails BadRow) { parse(row) }
 
 fn open(text: Str, columns: [Str]) -> csv.Reader {
   var reader = csv.named_reader(text, ',')
