@@ -134,7 +134,7 @@ pub spec fn is_money_recorded(account: Account, mailings: [Mailing], events: [Ev
       == cancellations_in(mailings, events)
 }
 
-// The rest are lemmas for the replay's proof.
+// The rest are lemmas for the proofs in statements.stet and promises.stet.
 
 pub proof fn events_through_is_prefix(events: [Event], day: time.Date, count: Int) {
   require 0 <= count <= events.size
@@ -219,10 +219,4 @@ pub proof fn past_mailings_come_first(mailings: [Mailing], day: time.Date) {
   spec past = mailings_through(mailings, day)
   claim past.size <= mailings.size and past == mailings[..past.size]
   claim every at, mailing in mailings { (at < past.size) == (mailing.date <= day) }
-
-  mailings_through_is_prefix(
-    mailings,
-    day,
-    mailings.find_where(mailing => mailing.date > day) else mailings.size,
-  )
 }

@@ -4,8 +4,8 @@ import time
 import ./accounts { Account, issues_left }
 import ./calendars { Calendar, Mailing }
 import ./entitlements {
-  all_make_sense, events_through, issues_due, mailings_through, makes_sense, owed_after,
-  past_events_come_first, past_mailings_come_first, purchases_in, standing_after,
+  all_make_sense, events_through, issues_due, mailings_through, owed_after, past_events_come_first,
+  past_mailings_come_first, purchases_in, standing_after,
 }
 import ./histories { Event, Subscriber }
 import ./statements { prepare }
@@ -170,10 +170,7 @@ proof fn stops_have_ended(events: [Event], count: Int) {
     }
   }
 
-  if count > 0 {
-    stops_have_ended(events, count - 1)
-    prove makes_sense(events, count - 1)
-  }
+  if count > 0 { stops_have_ended(events, count - 1) }
 }
 
 proof fn mailings_add_no_issues(mailings: [Mailing], events: [Event], start: Int, end: Int) {

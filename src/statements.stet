@@ -4,10 +4,10 @@ import time
 import ./accounts { Account, issues_left }
 import ./calendars { Calendar, Mailing }
 import ./entitlements {
-  all_make_sense, issues_due, is_first_senseless_line, is_money_recorded, mailings_before_is_prefix,
-  are_deliveries_due, events_through, events_through_is_prefix, mailings_through,
-  mailings_through_is_prefix, nothing_is_due_while_idle, one_more_mailing, owed_after,
-  standing_after,
+  all_make_sense, are_deliveries_due, events_through, events_through_is_prefix,
+  is_first_senseless_line, is_money_recorded, issues_due, mailings_before_is_prefix,
+  mailings_through, mailings_through_is_prefix, nothing_is_due_while_idle, one_more_mailing,
+  owed_after, standing_after,
 }
 import ./histories { Event, Subscriber }
 import ./sheets { Mistake }
@@ -56,15 +56,13 @@ pub fn prepare(calendar: Calendar, subscriber: Subscriber, as_of: time.Date) -> 
 
   replay.advance_through(as_of)
 
-  // Without these steps, the search takes half a minute.
+  // The replay has now played just what's dated through `as_of`.
   prove replay.account.standing == standing_after(past)
       and issues_left(replay.account.payments) == owed_after(mailed, past) by {
     events_through_is_prefix(replay.events, as_of, replay.next_event)
     mailings_through_is_prefix(replay.mailings, as_of, replay.next_mailing)
   }
 
-  proof events_through_is_prefix(replay.events, as_of, replay.next_event)
-  proof mailings_through_is_prefix(replay.mailings, as_of, replay.next_mailing)
   account = copy replay.account
   booked = copy replay.events[replay.next_event..]
   Statement { name: subscriber.name, account, booked, final_issue: replay.forecast() }
@@ -157,9 +155,7 @@ fn Replay.advance_through(edit self, last_day: time.Date) {
   }
 
   while @events.get(@next_event) is some(event) and event.date <= last_day {
-    invariant @has_same_files(old self)
     invariant @next_event >= old @next_event
-    invariant every at in (old @next_event)..@next_event { @events[at].date <= last_day }
     invariant every at in 0..@next_mailing { @mailings[at].date <= last_day }
 
     @mail_up_to(@mailings.partition_point(mailing => mailing.date < event.date))
