@@ -27,6 +27,8 @@ SPEC.md is silent on these. Each has the answer that the program gives today.
 
 ## Other rules that a user would notice
 - Subscribers are listed in the order that the history first names them, with that spelling.
+- Spaces around a name are ignored, but an accent or an extra space inside it makes another name.
+- A header may not name a column twice, even one that's ignored. Columns with no name may repeat.
 - A subscriber is `active`, `paused`, `canceled`, `expired` (no issues left) or `not started` (the
   first payment is after the report's day).
 - A payment after a cancellation or an expiry starts with the next mailing. No back issues are sent.

@@ -63,6 +63,25 @@ test "every bad line is reported" {
   ]
 }
 
+test "a row is only skipped if every cell is blank" {
+  expect parse(header + " ,\t,, ,\n").is_empty()
+  row = each(",Ann,pay,3,5", ",Ann,,,", ",,cancel,,", ",,,3,", ",,,,5")
+  expect mistakes_in(row) == ["2: date must be a real date, written as 2027-01-31, but is blank"]
+}
+
+test "the spaces around a name, and how its accents were typed, don't matter" {
+  spelling = each("Zoe\u{308} Lee", "\u{a0}Zoë Lee\u{a0}")
+  subscribers = parse(header + "2027-01-01,{spelling},pay,3,5\n2027-01-02,Zoë Lee,cancel,,\n")
+  expect subscribers.map(subscriber => subscriber.events.size) == [2]
+}
+
+test "an accent or an extra space inside a name makes it someone else's" {
+  spelling = each("Zoe Lee", "Zoë  Lee")
+  expect parse(header + "2027-01-01,{spelling},pay,3,5\n2027-01-02,Zoë Lee,pay,3,5\n").size == 2
+}
+
+expect mistakes_in("2027-01-01,\u{a0},pay,3,5") == ["2: subscriber must be a name, but is blank"]
+
 test "a mistake's line counts blank lines, and the line breaks inside a cell" {
   rows =
     "\n2027-01-01,\"Ann\nLee\",pay,3,5\r\n,,,,\n2027-01-01,Bo,pay,x,5\n2027-01-01,\"Cy,pay,3,5\n"
@@ -78,4 +97,10 @@ test "totals that would overflow are refused" {
   largest = each("1,92233720368547758.07", "9223372036854775807,1")
   expect mistakes_in("2027-01-01,Ann,pay,{largest}\n2027-01-02,Ann,pay,1,0.01")
     == ["3: the payments so far are too large to add up"]
+}
+
+test "the totals count every payment so far" {
+  third = each("1,40000000000000000.00", "4000000000000000000,1")
+  expect mistakes_in("2027-01-01,Ann,pay,{third}\n".repeat(3))
+    == ["4: the payments so far are too large to add up"]
 }

@@ -50,6 +50,17 @@ test "mistakes are listed by file and line, and there's no report" with scenario
   })
 }
 
+test "a long list of mistakes isn't cut short" with scenarios {
+  with_tool(() => {
+    write_file("history.csv", header + "2027-01-01,,pay,3,9\n".repeat(300))
+    messages = List.filled_by(300, at => {
+      "entitlements: history.csv:{at + 2}: subscriber must be a name, but is blank\n"
+    })
+
+    expect run_in_july() == CommandResult { exit_code: 1, stderr: messages.join("") }
+  })
+}
+
 test "a header with the same column twice is a mistake, however it's spelled" with scenarios {
   with_tool(() => {
     for repeat in ["amount", " Amount "] {
@@ -84,6 +95,29 @@ test "a name can't add a line to the report" with scenarios {
   with_tool(() => {
     write_file("history.csv", header + "2027-01-01,\"Ann\nBo\",pay,3,9\n")
     expect run_in_july().stdout.lines()[2] == "Ann\u{fffd}Bo: expired"
+  })
+}
+
+test "nor can an issue's name, or a cell that's quoted in a mistake" with scenarios {
+  with_tool(() => {
+    write_file("calendar.csv", "date,issue,kind\n2027-07-31,\"July\nBo\",single\n")
+    write_file("history.csv", header + "2027-01-01,Ann,pay,1,9\n")
+    expect run_in_july().stdout.lines()[4..7] == [
+      "               July\u{fffd}Bo (2027-07-31)",
+      "  Remaining    0 issues",
+      "  Final issue  July\u{fffd}Bo (2027-07-31)",
+    ]
+
+    write_file("history.csv", header + "2027-01-01,Ann,\"pay\nBo\",1,9\n")
+    expect run_in_july().stderr.lines().size == 1
+  })
+}
+
+test "large counts have commas, and amounts are written as the history has them" with scenarios {
+  with_tool(() => {
+    write_file("history.csv", header + "2027-07-11,Ann,pay,1200,3600.50\n")
+    expect run_in_july().stdout.lines().last()
+      == "  2027-07-11   1,200          0      1,200  3600.50    0.00      0.00  3600.50"
   })
 }
 
