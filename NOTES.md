@@ -10,6 +10,9 @@ SPEC.md is silent on these. Each has the answer that the program gives today.
   holiday pause that's booked ahead moves it. No other figure counts such lines.
 - **Should one bad line stop the whole report?** It does, since a line with a mistyped name may
   belong to any subscriber.
+- **Should a number in the column after `amount` be refused?** It isn't, since it may be a check
+  number. But two slips in one row then escape rule 7: if an unquoted `1,200.00` is typed and a later
+  cell is left out, the row has the right number of cells, and the amount is read as 1.00.
 
 ## Rules that must always hold
 1. For every payment, what's earned, what's refunded and what's still owed add up to exactly what
@@ -43,4 +46,5 @@ SPEC.md is silent on these. Each has the answer that the program gives today.
   such line is named.
 - Nothing counts as mailed after the calendar's last date, and a report for a later day says so.
 - The final issue isn't guessed when the pause has no booked end or the calendar is too short. The
-  report says which it is.
+  report says which it is. But once the report's day reaches a cancellation that's past the
+  calendar's end, it names the last issue delivered, under the warning that the calendar has ended.

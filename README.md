@@ -71,7 +71,38 @@ These are proved for every payment and every account:
   it counts for, or the last one. It changes nothing in any other account. Pausing and resuming
   change no issues or amounts.
 
-Reading the files, playing events and mailings in order of date, the expected final issue and the
-printed report are only tested: by examples, against a day-by-day model on generated histories, and
-on a history of 50,000 subscribers. Overflow is checked at run time: a history whose payments are too
-large to add up is refused.
+These are proved for every calendar, every subscriber's events and every report day:
+- A calendar is in order of date, with at most one mailing on a day. A subscriber's events are in
+  order of date, and then of line.
+- A subscriber gets just the mailings, up to the report's day, that find them active and owed an
+  issue. Each comes once, in order of date, and uses one issue, or two for a double, or their last.
+  None comes during a pause, or between a cancellation and the next payment.
+- The account has one payment for each `pay` up to that day, and one refund for each `cancel`, of
+  all the issues that were owed then. The issues paid for equal those delivered, remaining and
+  refunded. Later events are kept as booked.
+- If a report names a final issue, that's the last one delivered in every report on the same files
+  from that issue's day on. If it says there's none, nothing is ever delivered. It gives neither
+  answer only when issues are left after the last mailing and event, or a cancellation is booked
+  past the calendar's end.
+- A subscriber's events are refused if and only if one makes no sense, and the first such line is
+  the one that's named.
+- The command writes a report only if no row was refused, the CSV wasn't broken and every
+  subscriber's events made sense. It replays each subscriber against the calendar that it read, and
+  for the day that `--as-of` gives.
+
+src/entitlements.stet defines what's due, the claims on `prepare` in src/statements.stet hold the
+replay to that, and src/promises.stet states the harms separately.
+
+**The proofs start after the rows are parsed, and stop before the figures become text.** These are
+only tested:
+- Turning cells into dates, amounts and names, keeping every row, grouping rows by subscriber, and
+  the line number that each row is given.
+- The report's wording and layout, the messages, the exit codes, and finding today's date.
+- That a final issue which is named within the calendar's dates stays when the calendar is extended.
+
+The tests have examples, compare whole reports with a day-by-day model, and compare each day's final
+issue with a later report. Their generated histories run from two weeks to several years. A script
+runs a history of 50,000 subscribers.
+
+Overflow is checked at run time: a history whose payments are too large to add up is refused. It
+isn't proved that the program never panics. Nothing can tell that a calendar lacks a mailing.
