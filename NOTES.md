@@ -11,8 +11,8 @@ SPEC.md is silent on these. Each has the answer that the program gives today.
 - **Should one bad line stop the whole report?** It does, since a line with a mistyped name may
   belong to any subscriber.
 - **Should a number in the column after `amount` be refused?** It isn't, since it may be a check
-  number. But two slips in one row then escape rule 7: if an unquoted `1,200.00` is typed and a later
-  cell is left out, the row has the right number of cells, and the amount is read as 1.00.
+  number. But two slips in one row then escape rule 7: if an unquoted `1,200.00` is typed and a
+  later cell is left out, the row has the right number of cells, and the amount is read as 1.00.
 
 ## Rules that must always hold
 1. For every payment, what's earned, what's refunded and what's still owed add up to exactly what

@@ -42,6 +42,9 @@ fn today() -> time.Date {
 
 fn run(options: Options) {
   // Nothing is printed until both files have been read and replayed without a mistake.
+  claim never uses Stdout except [io.with_stdout]
+  claim never uses Console except [io.with_stdout]
+  claim before io.with_stdout { sheets.each_row never failed }
   claim before io.with_stdout {
     any reports.report(calendar, subscribers, day) returned _ {
       last calendars.parse returned parsed
