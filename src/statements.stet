@@ -155,6 +155,7 @@ fn Replay.advance_through(edit self, last_day: time.Date) {
   }
 
   while @events.get(@next_event) is some(event) and event.date <= last_day {
+    // The replay only moves forward, and never past the last day.
     invariant @next_event >= old @next_event
     invariant every at in 0..@next_mailing { @mailings[at].date <= last_day }
 
