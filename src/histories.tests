@@ -104,3 +104,19 @@ test "the totals count every payment so far" {
   expect mistakes_in("2027-01-01,Ann,pay,{third}\n".repeat(3))
     == ["4: the payments so far are too large to add up"]
 }
+
+test "two ditto marks don't hide the row between them" {
+  rows = """
+    2027-01-02,Ann,pay,6,20,by phone
+    2027-01-02,Bo,pay,6,20,"
+    2027-01-05,Ann,cancel,,,"
+    """
+  expect parse("{header.trim()},note\n{rows}") fails Mistakes {
+    all: [
+      sheets.Mistake {
+        line: 3,
+        message: "a quote here isn't closed until a later line, which looks like another row",
+      },
+    ],
+  }
+}
