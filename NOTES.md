@@ -32,6 +32,8 @@ SPEC.md is silent on these. Each has the answer that the program gives today.
 - Subscribers are listed in the order that the history first names them, with that spelling.
 - Spaces around a name are ignored, but an accent or an extra space inside it makes another name.
 - A header may not name a column twice, even one that's ignored. Columns with no name may repeat.
+- A quoted cell may run over several lines. But if it also holds a whole row's commas, and a date
+  by itself between commas or line ends, it's refused, as rows that two stray quotes have joined.
 - A subscriber is `active`, `paused`, `canceled`, `expired` (no issues left) or `not started` (the
   first payment is after the report's day).
 - A payment after a cancellation or an expiry starts with the next mailing. No back issues are sent.

@@ -65,10 +65,32 @@ pub fn each_row(text: Str, columns: [Str], parse: fn(Row) fails BadRow) {
 }
 
 // A claim can't name the calls of a parameter, so they go through here.
-fn parse_row(row: Row, parse: fn(Row) fails BadRow) { parse(row) }
+fn parse_row(row: Row, parse: fn(Row) fails BadRow) {
+  if hides_a_row(row.reader.row) { fail BadRow { message: hidden_row_message } }
+  parse(row)
+}
+
+const hidden_row_message =
+  "a quote here isn't closed until a later line, which looks like another row"
+
+const separators = ascii_set(",\n")
+
+// Two stray quotes in one column, such as ditto marks, are valid CSV: all that's between them is
+// one cell. Unlike an address of several lines, that cell has a whole row's commas and a date.
+fn hides_a_row(cells: [Text]) -> Bool {
+  cells.any(cell => {
+    cell.has('\n')
+      and cell.count(",") >= cells.size - 1
+      and cell.split_in(separators).any(part => time.Date.parse(unicode.trim(part)) is not none)
+  })
+}
 
 fn open(text: Str, columns: [Str]) -> csv.Reader {
   var reader = csv.named_reader(text, ',')
+  if hides_a_row(reader.names) {
+    fail Mistakes { all: [Mistake { line: reader.line, message: hidden_row_message }] }
+  }
+
   reader.rename_columns(name => name.trim().lower_ascii())
   missing = columns.filter(column => not reader.names.any(name => name == column))
   if not missing.is_empty() {
