@@ -120,3 +120,10 @@ test "two ditto marks don't hide the row between them" {
     ],
   }
 }
+
+test "a renewal whose name was pasted with a no-break space is the same subscriber's" {
+  rows = "2027-01-02,Ann Lee,pay,6,20\n2027-04-01,Ann\u{a0}Lee,pay,12,45\n"
+  expect parse(header + rows).map(subscriber => subscriber.events.size) == [2]
+}
+
+expect mistakes_in("2027-01-01,\u{200b},pay,3,5") == ["2: subscriber must be a name, but is blank"]
