@@ -127,3 +127,58 @@ test "a renewal whose name was pasted with a no-break space is the same subscrib
 }
 
 expect mistakes_in("2027-01-01,\u{200b},pay,3,5") == ["2: subscriber must be a name, but is blank"]
+
+table Gap  | typed: Str {
+  space    | " "
+  doubled  | "  "
+  tab      | "\t"
+  no_break | "\u{a0}"
+  narrow   | "\u{202f}"
+  wide     | "\u{3000}"
+}
+
+table Unseen      | typed: Str {
+  nothing         | ""
+  zero_width      | "\u{200b}"
+  soft_hyphen     | "\u{ad}"
+  direction_mark  | "\u{200e}"
+  embedding_end   | "\u{202c}"
+  word_joiner     | "\u{2060}"
+  byte_order_mark | "\u{feff}"
+}
+
+// Four people whose names are close, but can be told apart on the page.
+table Someone | first: Str | last: Str {
+  jo_anne     | "Jo"       | "Anne"
+  joan_ne     | "Joan"     | "Ne"
+  jo_ann      | "Jo"       | "Ann"
+  accented    | "Jo"       | "Anne\u{301}"
+}
+
+type Place = Int where 0 <= it <= 12
+
+data Spelling { who: Someone, gap: Gap, unseen: Unseen, place: Place, is_upper: Bool }
+
+fn Spelling.typed(self) -> Text {
+  var chars = " {@who.first}{@gap.typed}{@who.last} ".char_list().map(char => "{char}")
+  chars.insert(min(@place, chars.size), @unseen.typed)
+  if @is_upper { unicode.upper(chars.join("")) } else { chars.join("") }
+}
+
+test "rows belong to one subscriber just when their names read the same" (
+  spellings: List<Spelling>,
+) {
+  var rows = "", lines = Map<Someone, List<Int>>()
+  for at, spelling in spellings {
+    rows.add("2027-01-01,{spelling.typed()},pay,3,5\n")
+    lines.get_or_insert(spelling.who, []).push(at + 2)
+  }
+
+  expect parse(header + rows).map(subscriber => subscriber.events.map(event => event.line))
+    == lines.values()
+}
+
+test "a name that shows nothing is blank" (parts: List<(Unseen, Gap)>) {
+  name = parts.map(((unseen, gap)) => "{unseen.typed}{gap.typed}").join("")
+  expect mistakes_in("2027-01-01,{name},pay,3,5") == ["2: subscriber must be a name, but is blank"]
+}
