@@ -30,7 +30,8 @@ SPEC.md is silent on these. Each has the answer that the program gives today.
 
 ## Other rules that a user would notice
 - Subscribers are listed in the order that the history first names them, with that spelling.
-- Spaces around a name are ignored, but an accent or an extra space inside it makes another name.
+- Spaces around a name, the kind and number of spaces between its words, and invisible characters
+  are ignored. An accent or different punctuation makes another name.
 - A header may not name a column twice, even one that's ignored. Columns with no name may repeat.
 - A quoted cell may run over several lines. But if it also holds a whole row's commas, and a date
   by itself between commas or line ends, it's refused, as rows that two stray quotes have joined.

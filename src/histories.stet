@@ -47,7 +47,8 @@ pub fn parse(text: Str) -> List<Subscriber> {
     event = Event { line: row.line(), date: row.date("date"), action: parse_action(row) }
     if event.action is :pay(price, issues) { totals.add(price, issues) }
     name = row.name("subscriber")
-    groups.get_or_insert(unicode.name_key(name), Group { name, events: [] }).events.push(event)
+    key = unicode.name_key(sheets.as_it_reads(name))
+    groups.get_or_insert(key, Group { name, events: [] }).events.push(event)
   })
 
   groups.map((_, group) => Subscriber(group.name, group.events))

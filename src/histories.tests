@@ -75,8 +75,8 @@ test "the spaces around a name, and how its accents were typed, don't matter" {
   expect subscribers.map(subscriber => subscriber.events.size) == [2]
 }
 
-test "an accent or an extra space inside a name makes it someone else's" {
-  spelling = each("Zoe Lee", "Zoë  Lee")
+test "an accent or a space between other letters makes a name someone else's" {
+  spelling = each("Zoe Lee", "ZoëLee", "Zoë Le e")
   expect parse(header + "2027-01-01,{spelling},pay,3,5\n2027-01-02,Zoë Lee,pay,3,5\n").size == 2
 }
 

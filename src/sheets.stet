@@ -22,7 +22,7 @@ pub fn Row.cell(self, column: Str) -> Str {
 // Fails, saying what the cell should have been and what it was.
 pub fn Row.reject(self, column: Str, expected: Str) -> never {
   cell = @cell(column)
-  found = if cell.is_empty() { "blank" } else { "\"{cell}\"" }
+  found = if as_it_reads(cell).is_empty() { "blank" } else { "\"{cell}\"" }
   fail BadRow { message: "{column} must be {expected}, but is {found}" }
 }
 
@@ -32,8 +32,19 @@ pub fn Row.date(self, column: Str) -> time.Date {
 
 pub fn Row.name(self, column: Str) -> Str {
   name = @cell(column)
-  if name.is_empty() { @reject(column, "a name") }
+  if as_it_reads(name).is_empty() { @reject(column, "a name") }
   name
+}
+
+// The words that a clerk sees, with one plain space between them. Pasted text often has no-break
+// spaces and invisible characters.
+pub fn as_it_reads(text: Str) -> Text {
+  var visible = ""
+  for char in text.chars {
+    if not unicode.is_default_ignorable(char) { visible.push_char(char) }
+  }
+
+  unicode.words(visible).join(" ")
 }
 
 // Parses each row that isn't blank. It goes on past a bad one, so that a clerk can mend them all at
