@@ -156,3 +156,12 @@ test "a reader that goes away ends the tool with 141" with scenarios {
     expect process.wait_for_exit(1m) == 141
   })
 }
+
+test "a calendar that doesn't go back as far as the history gets a warning" with scenarios {
+  with_tool(() => {
+    write_file("history.csv", header + "2027-01-05,Ann,cancel,,\n2025-01-02,Ann,pay,12,36\n")
+    expect run_in_july().stdout.lines()[1]
+      == "The history begins on 2025-01-02 and the calendar on 2027-01-10, "
+        + "so nothing counts as mailed in between."
+  })
+}
