@@ -278,3 +278,46 @@ test "a longer calendar keeps a named final issue, over two weeks" (drawn: Small
 test "a longer calendar keeps a named final issue, over several years" (seed: u64) {
   expect_forecasts_outlast_calendar(without_senseless_lines(samples.long_sample(seed)))
 }
+
+// The statements without their forecasts, which look past the report's day.
+fn figures_in(text: Str) -> List<Text> {
+  statements_in(text).map(statement => {
+    statement.lines().filter(line => not line.starts_with("Final issue")).join("\n")
+  })
+}
+
+// Keeps just the mailings from one day through another.
+fn expect_short_calendar_is_noticed(sample: Sample, first: Int, last: Int, as_of: Int) {
+  slots = List.filled_by(sample.slots.size, at => {
+    if first <= at + 1 <= last { sample.slots[at] } else { Slot.nothing }
+  })
+
+  short = Sample { ..sample, slots }
+  text = real_report(short, as_of)
+  has_warning = text.contains("nothing counts as mailed")
+  expect has_warning or figures_in(text) == figures_in(real_report(sample, as_of))
+
+  days = short.mailing_days()
+  is_covered =
+    days.any(day => day >= as_of) and sample.lines.all(line => days.any(day => day <= line.day))
+  expect has_warning == not is_covered
+}
+
+test "a calendar that's cut at either end changes no figure without a warning" (
+  drawn: SmallSample,
+  first: samples.SmallDay,
+  last: samples.SmallDay,
+  as_of: samples.SmallDay,
+) {
+  expect_short_calendar_is_noticed(without_senseless_lines(drawn.sample()), first, last, as_of)
+}
+
+test "nor does one that's cut somewhere in several years" (
+  seed: u64,
+  first: samples.LongDay,
+  last: samples.LongDay,
+  as_of: samples.LongDay,
+) {
+  sample = without_senseless_lines(samples.long_sample(seed))
+  expect_short_calendar_is_noticed(sample, first, last, as_of)
+}
