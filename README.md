@@ -10,6 +10,7 @@ changes nothing.
 The report is for the end of that day, or of today without `--as-of`. This one begins:
 
     As of 2027-07-31
+    The history begins on 2027-01-02 and the calendar on 2027-01-10, so nothing counts as mailed in between.
 
     Ann Lee: canceled
       Delivered    4 issues in 4 mailings
@@ -30,7 +31,9 @@ Both are UTF-8 CSV with a header. Rows and columns may be in any order, other co
 and every row needs a cell for each column.
 
 The **calendar** has one line for each mailing, past or planned, and at most one for a day. It has
-to go back as far as the history does.
+to go back as far as the history does, or refunds will include issues that were sent. The program
+can't tell whether there were earlier mailings, so the heading gives both dates if the history
+begins first.
 
     date,issue,kind
     2027-06-10,June,single

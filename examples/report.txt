@@ -1,4 +1,5 @@
 As of 2027-07-31
+The history begins on 2027-01-02 and the calendar on 2027-01-10, so nothing counts as mailed in between.
 
 Ann Lee: canceled
   Delivered    4 issues in 4 mailings

@@ -94,7 +94,7 @@ test "a calendar that has run out gets a warning" with scenarios {
 test "a name can't add a line to the report" with scenarios {
   with_tool(() => {
     write_file("history.csv", header + "2027-01-01,\"Ann\nBo\",pay,3,9\n")
-    expect run_in_july().stdout.lines()[2] == "Ann\u{fffd}Bo: expired"
+    expect run_in_july().stdout.lines()[3] == "Ann\u{fffd}Bo: expired"
   })
 }
 
@@ -102,7 +102,7 @@ test "nor can an issue's name, or a cell that's quoted in a mistake" with scenar
   with_tool(() => {
     write_file("calendar.csv", "date,issue,kind\n2027-07-31,\"July\nBo\",single\n")
     write_file("history.csv", header + "2027-01-01,Ann,pay,1,9\n")
-    expect run_in_july().stdout.lines()[4..7] == [
+    expect run_in_july().stdout.lines()[5..8] == [
       "               July\u{fffd}Bo (2027-07-31)",
       "  Remaining    0 issues",
       "  Final issue  July\u{fffd}Bo (2027-07-31)",

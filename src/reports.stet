@@ -28,7 +28,7 @@ pub fn report(calendar: Calendar, subscribers: [Subscriber], as_of: time.Date) -
 
   claim if succeeds { statement_text.calls.size == subscribers.size }
 
-  var text = heading(calendar, as_of), mistakes = List<Mistake>()
+  var text = heading(calendar, subscribers, as_of), mistakes = List<Mistake>()
   for subscriber in subscribers {
     statement = statements.prepare(calendar, subscriber, as_of) catch mistake {
       mistakes.push(mistake)
@@ -45,16 +45,26 @@ pub fn report(calendar: Calendar, subscribers: [Subscriber], as_of: time.Date) -
   text
 }
 
-// A calendar that's out of date would overstate what's owed, so the heading warns of one.
-fn heading(calendar: Calendar, as_of: time.Date) -> Text {
-  warning = match calendar.mailings.last() {
-    none => "The calendar is empty, so nothing counts as mailed.\n"
-    some(last) if last.date < as_of =>
-      "The calendar ends on {last.date}, so nothing counts as mailed since.\n"
-    some(_) => ""
+// A calendar that starts late or is out of date would overstate what's owed, so the heading warns
+// of one.
+fn heading(calendar: Calendar, subscribers: [Subscriber], as_of: time.Date) -> Text {
+  var text = "As of {as_of}\n"
+  (some(first), some(last)) = (calendar.mailings.first(), calendar.mailings.last())
+    else return text + "The calendar is empty, so nothing counts as mailed.\n"
+  if first_day(subscribers) is some(start) and start < first.date {
+    text.add("The history begins on {start} and the calendar on {first.date}, ")
+    text.add("so nothing counts as mailed in between.\n")
   }
 
-  "As of {as_of}\n{warning}"
+  if last.date < as_of {
+    text.add("The calendar ends on {last.date}, so nothing counts as mailed since.\n")
+  }
+
+  text
+}
+
+fn first_day(subscribers: [Subscriber]) -> time.Date? {
+  subscribers.filter_map(subscriber => subscriber.events.first()?.date).min()
 }
 
 fn statement_text(calendar: Calendar, statement: Statement) -> Text {
