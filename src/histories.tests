@@ -182,3 +182,14 @@ test "a name that shows nothing is blank" (parts: List<(Unseen, Gap)>) {
   name = parts.map(((unseen, gap)) => "{unseen.typed}{gap.typed}").join("")
   expect mistakes_in("2027-01-01,{name},pay,3,5") == ["2: subscriber must be a name, but is blank"]
 }
+
+test "1,200.00 isn't read as 1.00 and a note when the note is left out" {
+  expect parse("{header.trim()},note\n2027-01-02,Library,pay,12,1,200.00\n") fails Mistakes {
+    all: [
+      sheets.Mistake {
+        line: 2,
+        message: "amount and the next cell look like 1,200.00, so write 1200.00 or 1.00",
+      },
+    ],
+  }
+}
