@@ -1,3 +1,4 @@
+import ./samples
 import ./sheets { Mistakes }
 
 const header = "date,subscriber,event,issues,amount\n"
@@ -192,4 +193,41 @@ test "1,200.00 isn't read as 1.00 and a note when the note is left out" {
       },
     ],
   }
+}
+
+type Cents = Int where 0 <= it <= 99_999_999
+type CellCount = Int where 0 <= it <= 2
+
+fn actions_in(text: Str) -> List<Action> { parse(text)[0].events.map(event => event.action) }
+
+test "an amount with cents is refused or read in full, whatever cells follow it" (
+  cents: Cents,
+  more_columns: CellCount,
+  more_cells: CellCount,
+) {
+  amount = Money.read(samples.money(cents)) else panic("it has two decimal places")
+  typed = amount.text().with_commas()
+  text = "{header.trim()}{",".repeat(more_columns)}\n"
+    + "2027-01-02,Ann,pay,3,{typed}{",".repeat(more_cells)}\n"
+  actions = actions_in(text) catch _ {
+    expect typed.has(',') or more_cells != more_columns
+    return
+  }
+
+  expect actions == [:pay(amount, 3)]
+}
+
+test "a check number may follow any amount, and any number may follow one with cents" (
+  cents: Cents,
+  next: Cents,
+) {
+  whole = "{cents / 100}"
+  (typed, next_cell) = each(
+    (whole, "{next % 10_000}"),
+    (samples.money(cents), "{next % 10_000}"),
+    (samples.money(cents), samples.money(next % 100_000)),
+  )
+  amount = Money.read(typed) else panic("it has at most two decimal places")
+  expect actions_in("{header.trim()},other\n2027-01-02,Ann,pay,3,{typed},{next_cell}\n")
+    == [:pay(amount, 3)]
 }
