@@ -10,9 +10,10 @@ SPEC.md is silent on these. Each has the answer that the program gives today.
   holiday pause that's booked ahead moves it. No other figure counts such lines.
 - **Should one bad line stop the whole report?** It does, since a line with a mistyped name may
   belong to any subscriber.
-- **Should a number in the column after `amount` be refused?** It isn't, since it may be a check
-  number. But two slips in one row then escape rule 7: if an unquoted `1,200.00` is typed and a
-  later cell is left out, the row has the right number of cells, and the amount is read as 1.00.
+- **Should a whole number in the column after `amount` be refused?** It isn't, since it may be a
+  check number. But two slips in one row then escape rule 7: if an unquoted `1,200` or `36,50` is
+  typed and a later cell is left out, the amount is read as 1.00 or 36.00. Requiring cents in every
+  amount would close this.
 
 ## Rules that must always hold
 1. For every payment, what's earned, what's refunded and what's still owed add up to exactly what
@@ -39,7 +40,8 @@ SPEC.md is silent on these. Each has the answer that the program gives today.
   first payment is after the report's day).
 - A payment after a cancellation or an expiry starts with the next mailing. No back issues are sent.
 - A payment may be 0, for a complimentary subscription. Two identical lines are two payments.
-- An amount is digits with at most two decimal places, and no sign, symbol or thousands mark.
+- An amount is digits with at most two decimal places, and no sign, symbol or thousands mark. It
+  needs its cents if it and the next cell would otherwise read as one, as `1` and `200.00` do.
 - These are mistakes, even when they're dated after the report: any event before the first payment,
   a pause while paused, a resumption while not paused, and anything but a payment while canceled.
 - An expired subscriber may pause, or cancel for a refund of 0.00. A paused one may cancel.

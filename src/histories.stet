@@ -92,6 +92,13 @@ fn parse_issues(row: Row) -> IssuesBought {
 
 fn parse_price(row: Row) -> Price {
   text = row.cell("amount")
+  if row.cell_after("amount") is some(next) and is_split_amount(text, next) {
+    fail BadRow {
+      message: "amount and the next cell look like {text},{next}, "
+        + "so write {text}{next} or {text}.00",
+    }
+  }
+
   if is_plain_amount(text)
       and Money.read(text) is some(amount)
       and Price.of(amount) is some(price) {
@@ -99,6 +106,16 @@ fn parse_price(row: Row) -> Price {
   }
 
   row.reject("amount", "an amount such as 36 or 36.50")
+}
+
+// An unquoted 1,200.00 is two cells, and the row's count of cells is still right if a later one was
+// left out. Without cents it can't be told from an amount and a check number.
+fn is_split_amount(thousands: Str, rest: Str) -> Bool {
+  (units, some(cents)) = rest.cut('.') else return false
+  [thousands, units, cents].all(part => is_digits(part))
+    and thousands.size <= 3
+    and units.size == 3
+    and cents.size == 2
 }
 
 // Money.read alone would take 1e3, and would read 1.000 as one where a clerk may mean a thousand.

@@ -19,6 +19,13 @@ pub fn Row.cell(self, column: Str) -> Str {
   unicode.trim(@reader.get(column) else panic("the header was checked for this column"))
 }
 
+// The cell to the right of that column's, unless it's the last.
+pub fn Row.cell_after(self, column: Str) -> Str? {
+  at = @reader.names.find_where(name => name == column)
+    else panic("the header was checked for this column")
+  unicode.trim(try @reader.row.get(at + 1))
+}
+
 // Fails, saying what the cell should have been and what it was.
 pub fn Row.reject(self, column: Str, expected: Str) -> never {
   cell = @cell(column)
