@@ -60,7 +60,8 @@ pub fn as_it_reads(text: Str) -> Text {
 // A row needs a cell for every column. If short rows were allowed, an unquoted 1,200.00 could be
 // read as an amount of 1 and a note.
 pub fn each_row(text: Str, columns: [Str], parse: fn(Row) fails BadRow) {
-  // A bad row or broken CSV is never just left out.
+  // A bad header, a bad row or broken CSV is never just left out.
+  claim if succeeds { open returned _ }
   claim if succeeds { parse_row never failed and csv.Reader.next never failed }
 
   var mistakes = List<Mistake>()
