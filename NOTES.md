@@ -14,6 +14,19 @@ SPEC.md is silent on these. Each has the answer that the program gives today.
   check number. But two slips in one row then escape rule 7: if an unquoted `1,200` or `36,50` is
   typed and a later cell is left out, the amount is read as 1.00 or 36.00. Requiring cents in every
   amount would close this.
+- **Should a cancellation outside the calendar's dates get a refund figure?** It does, under the
+  heading's warning, as if nothing was mailed there. So a calendar that starts late or has run out
+  overstates the refund. The report could be refused instead.
+- **Should a renewal under a slightly different name be caught?** It isn't. `O'Neil` and `O’Neil`,
+  `Işık` and `IŞIK`, or `00123` and `123` are two subscribers, and a cancellation refunds only one
+  of them. A list of subscribers to check against would catch that.
+- **Are two identical payment lines two payments?** Yes, so a line that's pasted twice is refunded
+  twice. Likewise an issue that's listed on two dates is charged twice. Either could be refused.
+- **Should a cancellation and a payment on one day depend on the file's order?** They do. In a
+  history that's sorted newest first, someone who canceled and then paid again has the new payment
+  refunded too. Such a pair could be refused, or the cancellation always put first.
+- **Should a file whose last line has no line break be refused?** It isn't, since many editors save
+  that way. So a history that's cut off inside its last amount reads `20.00` as `2`.
 
 ## Rules that must always hold
 1. For every payment, what's earned, what's refunded and what's still owed add up to exactly what
@@ -39,7 +52,7 @@ SPEC.md is silent on these. Each has the answer that the program gives today.
 - A subscriber is `active`, `paused`, `canceled`, `expired` (no issues left) or `not started` (the
   first payment is after the report's day).
 - A payment after a cancellation or an expiry starts with the next mailing. No back issues are sent.
-- A payment may be 0, for a complimentary subscription. Two identical lines are two payments.
+- A payment may be 0, for a complimentary subscription.
 - An amount is digits with at most two decimal places, and no sign, symbol or thousands mark. It
   needs its cents if it and the next cell would otherwise read as one, as `1` and `200.00` do.
 - These are mistakes, even when they're dated after the report: any event before the first payment,
@@ -53,3 +66,5 @@ SPEC.md is silent on these. Each has the answer that the program gives today.
 - The final issue isn't guessed when the pause has no booked end or the calendar is too short. The
   report says which it is. But once the report's day reaches a cancellation that's past the
   calendar's end, it names the last issue delivered, under the warning that the calendar has ended.
+- "3 issues past the end of the calendar" counts the issues left after all the booked events. It
+  leaves out any mailings that a pause or a lapse will skip.

@@ -27,8 +27,9 @@ line in place of the report, 2 for a bad option or a file that can't be read, an
 couldn't be written.
 
 ## The files
-Both are UTF-8 CSV with a header. Rows and columns may be in any order, other columns are ignored,
-and every row needs a cell for each column.
+Both are UTF-8 CSV with a header. Columns may be in any order, other columns are ignored, and every
+row needs a cell for each column. Rows may be in any order too, except that a subscriber's events on
+one day have to be in the order that they happened.
 
 The **calendar** has one line for each mailing, past or planned, and at most one for a day. It has
 to go back as far as the history does, or refunds will include issues that were sent. The program
@@ -47,8 +48,8 @@ The **history** has one line for each event. Only `pay` has `issues` and an `amo
     2027-05-01,Cy Okafor,resume,,
     2027-08-01,Cy Okafor,cancel,,
 
-`subscriber` is a name or an account number, and case is ignored. Two people with the same name need
-to be told apart there.
+`subscriber` is a name or an account number, and case, extra spaces and invisible characters are
+ignored. Two people with the same name need to be told apart there.
 
 ## The rules
 - Each mailing is charged to the oldest payment that has issues left. A double issue uses two, which
@@ -71,8 +72,8 @@ These are proved for every payment and every account:
 - Each issue bought is delivered, remaining or refunded, and only one of those. A payment is used
   only when the earlier ones have no issues left.
 - A mailing that's offered to an active account with issues left is delivered, and uses as many as
-  it counts for, or the last one. It changes nothing in any other account. Pausing and resuming
-  change no issues or amounts.
+  it counts for, or the last one. It changes nothing in an account that's paused, canceled or used
+  up. Pausing and resuming change no issues or amounts.
 
 These are proved for every calendar, every subscriber's events and every report day:
 - A calendar is in order of date, with at most one mailing on a day. A subscriber's events are in
@@ -89,7 +90,7 @@ These are proved for every calendar, every subscriber's events and every report 
   past the calendar's end.
 - A subscriber's events are refused if and only if one makes no sense, and the first such line is
   the one that's named.
-- The command writes a report only if no row was refused, the CSV wasn't broken and every
+- The command writes a report only if no header or row was refused, the CSV wasn't broken and every
   subscriber's events made sense. It replays each subscriber against the calendar that it read, and
   for the day that `--as-of` gives.
 
@@ -98,9 +99,11 @@ replay to that, and src/promises.stet states the harms separately.
 
 **The proofs start after the rows are parsed, and stop before the figures become text.** These are
 only tested:
-- Turning cells into dates, amounts and names, keeping every row, grouping rows by subscriber, and
-  the line number that each row is given.
-- The report's wording and layout, the messages, the exit codes, and finding today's date.
+- Turning cells into dates, amounts and names, keeping every row, noticing stray quotes and commas,
+  grouping rows by subscriber, and the line number that each row is given.
+- Printing the whole report, with its wording and layout, each subscriber's status, the totals and
+  ranges under "Delivered", and the warnings about a short calendar.
+- The messages, the exit codes, and finding today's date.
 - That a final issue which is named within the calendar's dates stays when the calendar is extended.
 
 The tests have examples, compare whole reports with a day-by-day model, and compare each day's final
