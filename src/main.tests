@@ -165,3 +165,110 @@ test "a calendar that doesn't go back as far as the history gets a warning" with
         + "so nothing counts as mailed in between."
   })
 }
+
+// The report from its first statement on.
+fn statements_on(day: Str, rows: Str) -> Text {
+  write_file("history.csv", header + rows)
+  ran = run_command("calendar.csv history.csv --as-of {day}")
+  expect ran.exit_code == 0 and ran.stderr == ""
+  ran.stdout.cut_text("\n\n").1 else panic("a blank line follows the heading")
+}
+
+test "a refund for issues that outlast the calendar says what it assumes" with scenarios {
+  with_tool(() => {
+    rows = """
+      2027-11-02,Ann,pay,12,36.00
+      2028-09-20,Ann,cancel,,
+      2027-01-10,Bo,pay,12,36.00
+      2027-12-10,Bo,cancel,,
+      2027-11-02,Cy,pay,2,7.00
+      2028-01-05,Cy,cancel,,
+      """
+    expect statements_on("2028-09-30", rows) == """
+      Ann: canceled
+        Delivered    2 issues in 2 mailings
+                     November (2027-11-10) to December (2027-12-10)
+        Remaining    0 issues
+        Final issue  December (2027-12-10)
+        Refund       30.00 for 10 issues, canceled on 2028-09-20
+                     assumes nothing was mailed after 2027-12-10
+        Payment     Issues  Delivered  Remaining   Paid  Earned  Refunded  Owed
+        2027-11-02      12          2          0  36.00    6.00     30.00  0.00
+
+      Bo: canceled
+        Delivered    11 issues in 10 mailings
+                     January (2027-01-10) to November (2027-11-10)
+        Remaining    0 issues
+        Final issue  November (2027-11-10)
+        Refund       3.00 for 1 issue, canceled on 2027-12-10
+        Payment     Issues  Delivered  Remaining   Paid  Earned  Refunded  Owed
+        2027-01-10      12         11          0  36.00   33.00      3.00  0.00
+
+      Cy: canceled
+        Delivered    2 issues in 2 mailings
+                     November (2027-11-10) to December (2027-12-10)
+        Remaining    0 issues
+        Final issue  December (2027-12-10)
+        Refund       0.00 for 0 issues, canceled on 2028-01-05
+        Payment     Issues  Delivered  Remaining  Paid  Earned  Refunded  Owed
+        2027-11-02       2          2          0  7.00    7.00      0.00  0.00
+
+      """
+  })
+}
+
+test "so does one for a subscription that began before the calendar" with scenarios {
+  with_tool(() => {
+    rows = """
+      2026-06-02,Di,pay,12,36.00
+      2027-02-20,Di,cancel,,
+      2027-03-01,Di,pay,6,20.00
+      2027-04-20,Di,cancel,,
+      2027-01-02,Ed,pay,24,70.00
+      2027-12-11,Ed,cancel,,
+      """
+    expect statements_on("2027-12-31", rows) == """
+      Di: canceled
+        Delivered    4 issues in 4 mailings
+                     January (2027-01-10) to April (2027-04-10)
+        Remaining    0 issues
+        Final issue  April (2027-04-10)
+        Refund       30.00 for 10 issues, canceled on 2027-02-20
+                     assumes nothing was mailed before 2027-01-10
+        Refund       13.33 for 4 issues, canceled on 2027-04-20
+        Payment     Issues  Delivered  Remaining   Paid  Earned  Refunded  Owed
+        2026-06-02      12          2          0  36.00    6.00     30.00  0.00
+        2027-03-01       6          2          0  20.00    6.67     13.33  0.00
+
+      Ed: canceled
+        Delivered    12 issues in 11 mailings
+                     January (2027-01-10) to December (2027-12-10)
+        Remaining    0 issues
+        Final issue  December (2027-12-10)
+        Refund       35.00 for 12 issues, canceled on 2027-12-11
+                     assumes nothing was mailed before 2027-01-10
+                     assumes nothing was mailed after 2027-12-10
+        Payment     Issues  Delivered  Remaining   Paid  Earned  Refunded  Owed
+        2027-01-02      24         12          0  70.00   35.00     35.00  0.00
+
+      """
+  })
+}
+
+test "with an empty calendar, a refund assumes that nothing was mailed" with scenarios {
+  with_tool(() => {
+    write_file("calendar.csv", "date,issue,kind\n")
+    rows = "2027-01-02,Ann,pay,6,20.00\n2027-04-20,Ann,cancel,,\n"
+    expect statements_on("2027-07-31", rows) == """
+      Ann: canceled
+        Delivered    0 issues in 0 mailings
+        Remaining    0 issues
+        Final issue  none
+        Refund       20.00 for 6 issues, canceled on 2027-04-20
+                     assumes nothing was mailed
+        Payment     Issues  Delivered  Remaining   Paid  Earned  Refunded  Owed
+        2027-01-02       6          0          0  20.00    0.00     20.00  0.00
+
+      """
+  })
+}
