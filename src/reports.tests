@@ -13,6 +13,7 @@ data Model {
   days_mailed: List<Int> = [],
   free: Int = 0,
   refund_lines: Text = "",
+  days_paid: List<Int> = [],  // since the last cancellation
   last_day_waiting: Int = 0,  // the last day on which they were active with a ticket
 }
 
@@ -25,11 +26,29 @@ fn Model.allows(self, deed: Deed) -> Bool {
   }
 }
 
-fn Model.record(edit self, line: Line, date: time.Date) {
+fn Model.assumption_lines(self, sample: Sample, day_canceled: Int) -> Text {
+  if @tickets.is_empty() { return "" }
+  days = sample.mailing_days()
+  (some(first), some(last)) = (days.min(), days.max()) else return "assumes nothing was mailed\n"
+  var text = ""
+  if @days_paid[0] < first {
+    text.add("assumes nothing was mailed before {sample.date(first)}\n")
+  }
+
+  if day_canceled > last {
+    text.add("assumes nothing was mailed after {sample.date(last)}\n")
+  }
+
+  text
+}
+
+fn Model.record(edit self, line: Line, sample: Sample) {
+  date = sample.date(line.day)
   match line.deed {
     :pay(cents, issues) => {
       for _ in 0..issues { @tickets.push(@purchases.size) }
       @purchases.push(Purchase { date, cents, issues })
+      @days_paid.push(line.day)
       if @state == "canceled" { @state = "active" }
     }
     :pause => @state = "paused"
@@ -44,7 +63,9 @@ fn Model.record(edit self, line: Line, date: time.Date) {
 
       issues = @tickets.size.with_noun("issue")
       @refund_lines.add("Refund {money(cents)} for {issues}, canceled on {date}\n")
+      @refund_lines.add(@assumption_lines(sample, line.day))
       @tickets.clear()
+      @days_paid.clear()
       @state = "canceled"
     }
   }
@@ -72,7 +93,7 @@ fn live(sample: Sample, person: Person, last_day: Int) -> (Model, List<Int>) {
     if model.is_waiting() { model.last_day_waiting = day }
     for at, line in sample.lines {
       if line.day != day or line.person != person { continue }
-      if model.allows(line.deed) { model.record(line, sample.date(day)) } else { skipped.push(at) }
+      if model.allows(line.deed) { model.record(line, sample) } else { skipped.push(at) }
       if model.is_waiting() { model.last_day_waiting = day }
     }
 
@@ -287,12 +308,16 @@ fn figures_in(text: Str) -> List<Text> {
 }
 
 // Keeps just the mailings from one day through another.
-fn expect_short_calendar_is_noticed(sample: Sample, first: Int, last: Int, as_of: Int) {
+fn with_calendar_cut(sample: Sample, first: Int, last: Int) -> Sample {
   slots = List.filled_by(sample.slots.size, at => {
     if first <= at + 1 <= last { sample.slots[at] } else { Slot.nothing }
   })
 
-  short = Sample { ..sample, slots }
+  Sample { ..sample, slots }
+}
+
+fn expect_short_calendar_is_noticed(sample: Sample, first: Int, last: Int, as_of: Int) {
+  short = with_calendar_cut(sample, first, last)
   text = real_report(short, as_of)
   has_warning = text.contains("nothing counts as mailed")
   expect has_warning or figures_in(text) == figures_in(real_report(sample, as_of))
@@ -320,4 +345,41 @@ test "nor does one that's cut somewhere in several years" (
 ) {
   sample = without_senseless_lines(samples.long_sample(seed))
   expect_short_calendar_is_noticed(sample, first, last, as_of)
+}
+
+// Each Refund line in the last day's report, and whether an assumption is directly under it.
+fn refunds_in(sample: Sample) -> List<(Text, Bool)> {
+  text = statements_in(real_report(sample, sample.last_day())).join("")
+  lines = text.lines()
+  var refunds = List<(Text, Bool)>()
+  for at, line in lines {
+    if line.starts_with("Refund ") { refunds.push((line, lines[at + 1].starts_with("assumes "))) }
+  }
+
+  refunds
+}
+
+fn expect_plain_refunds_are_final(sample: Sample, one_end: Int, other_end: Int) {
+  short = with_calendar_cut(sample, min(one_end, other_end), max(one_end, other_end))
+  told = refunds_in(short)
+  actual = refunds_in(sample)
+  expect told.size == actual.size
+  for at, (refund, has_assumption) in told { expect has_assumption or refund == actual[at].0 }
+}
+
+test "a refund that assumes nothing is the same with a longer calendar, over two weeks" (
+  drawn: SmallSample,
+  one_end: samples.SmallDay,
+  other_end: samples.SmallDay,
+) {
+  expect_plain_refunds_are_final(without_senseless_lines(drawn.sample()), one_end, other_end)
+}
+
+test "a refund that assumes nothing is the same with a longer calendar, over several years" (
+  seed: u64,
+  one_end: samples.LongDay,
+  other_end: samples.LongDay,
+) {
+  sample = without_senseless_lines(samples.long_sample(seed))
+  expect_plain_refunds_are_final(sample, one_end, other_end)
 }
