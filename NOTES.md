@@ -14,9 +14,6 @@ SPEC.md is silent on these. Each has the answer that the program gives today.
   check number. But two slips in one row then escape rule 7: if an unquoted `1,200` or `36,50` is
   typed and a later cell is left out, the amount is read as 1.00 or 36.00. Requiring cents in every
   amount would close this.
-- **Should a cancellation outside the calendar's dates get a refund figure?** It does, under the
-  heading's warning, as if nothing was mailed there. So a calendar that starts late or has run out
-  overstates the refund. The report could be refused instead.
 - **Should a renewal under a slightly different name be caught?** It isn't. `O'Neil` and `O’Neil`,
   `Işık` and `IŞIK`, or `00123` and `123` are two subscribers, and a cancellation refunds only one
   of them. A list of subscribers to check against would catch that.
@@ -41,6 +38,8 @@ SPEC.md is silent on these. Each has the answer that the program gives today.
    double uses two, or my last one.
 6. The final issue that I'm told to expect is the last one that I get, unless the files change.
 7. A mistake in a file is reported with its line, and never turned into a figure.
+8. A refund with no "assumes" line stays the same when mailings are added before the calendar's
+   start or after its end.
 
 ## Other rules that a user would notice
 - Subscribers are listed in the order that the history first names them, with that spelling.

@@ -18,6 +18,7 @@ The report is for the end of that day, or of today without `--as-of`. This one b
       Remaining    0 issues
       Final issue  April (2027-04-10)
       Refund       51.66 for 14 issues, canceled on 2027-04-20
+                   assumes nothing was mailed before 2027-01-10
       Payment     Issues  Delivered  Remaining   Paid  Earned  Refunded  Owed
       2027-01-02       6          4          0  20.00   13.34      6.66  0.00
       2027-04-01      12          0          0  45.00    0.00     45.00  0.00
@@ -57,6 +58,11 @@ ignored. Two people with the same name need to be told apart there.
 - **A subscriber with one issue left gets the whole double issue.** The second half is free, and
   isn't taken from a later renewal.
 - A cancellation refunds every remaining issue, at the price of the payment that bought it.
+- **A refund that the calendar can't vouch for says so,** on the lines under it. It `assumes nothing
+  was mailed before` the calendar's first date if the first payment since any earlier cancellation
+  is before that date, and `after` its last date if the cancellation is after that one. With an
+  empty calendar it just `assumes nothing was mailed`. A refund for 0 issues assumes nothing, and
+  pauses make no difference.
 - **Leftover cents stay with the publisher.** A payment's refund, or its value still owed, is
   `paid × undelivered ÷ issues`, rounded down once to a cent. The rest is earned.
 - A day's events happen in the file's order, and before that day's mailing.

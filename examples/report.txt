@@ -7,6 +7,7 @@ Ann Lee: canceled
   Remaining    0 issues
   Final issue  April (2027-04-10)
   Refund       51.66 for 14 issues, canceled on 2027-04-20
+               assumes nothing was mailed before 2027-01-10
   Payment     Issues  Delivered  Remaining   Paid  Earned  Refunded  Owed
   2027-01-02       6          4          0  20.00   13.34      6.66  0.00
   2027-04-01      12          0          0  45.00    0.00     45.00  0.00

@@ -8,7 +8,8 @@ pub type MailingSize = Int where 1 <= it <= 2
 // `mailing` is a position in the calendar. `free` is the part of it that no payment covered.
 pub data Delivery { mailing: Size, used: MailingSize, free: Count }
 
-pub data Refund { date: time.Date, issues: Int, amount: Money }
+// It covers the payments from the one on `first_paid` up to the cancellation on `date`.
+pub data Refund { first_paid: time.Date, date: time.Date, issues: Int, amount: Money }
 
 pub type Standing = active | paused | canceled
 
@@ -27,6 +28,8 @@ pub type Account {
   pub readonly refunds: List<Refund> = [],
   // The position of the oldest payment that has issues left, or the list's size if none has.
   oldest_open: Size = 0,
+  // The date of the first payment that no cancellation has followed.
+  pub readonly first_paid: time.Date? = none,
 }
   claim @oldest_open <= @payments.size
   claim every at, payment in @payments { (payment.remaining == 0) == (at < @oldest_open) }
@@ -41,6 +44,7 @@ pub type Account {
   claim @refunds.sum(refund => refund.amount.units)
     == @payments.sum(payment => cents_for(payment, payment.canceled))
   claim if @standing == :canceled { @oldest_open == @payments.size }
+  claim (@first_paid is none) == (@payments.is_empty() or @standing == :canceled)
 
 pub spec fn issues_left(payments: [Payment]) -> Int { payments.sum(payment => payment.remaining) }
 
@@ -84,6 +88,7 @@ pub fn Account.pay(edit self, date: time.Date, price: Price, issues: IssuesBough
   claim @standing == if old @standing == :paused { :paused } else { :active }
 
   @payments.push(Payment(date, price, issues))
+  if @first_paid is none { @first_paid = date }
   if @standing == :canceled { @standing = :active }
 }
 
@@ -124,7 +129,8 @@ pub fn Account.cancel(edit self, date: time.Date) {
   claim are_same_purchases(old @payments, @payments) and @deliveries == old @deliveries
 
   @check_is_subscribed()
-  var refund = Refund { date, issues: 0, amount: 0 }
+  first_paid = @first_paid.take() else never
+  var refund = Refund { first_paid, date, issues: 0, amount: 0 }
   for at in @oldest_open..@payments.size {
     refund.issues += @payments[at].remaining
     refund.amount += @payments[at].cancel()

@@ -54,7 +54,7 @@ test "each issue is refunded at the price of the payment that bought it" {
   var account = paid_for([(10.00, 3), (20.00, 4)])
   account.mail(0, 1)
   account.cancel(day())
-  expect account.refunds == [Refund { date: day(), issues: 6, amount: 26.66 }]
+  expect account.refunds == [Refund { first_paid: day(), date: day(), issues: 6, amount: 26.66 }]
   expect account.remaining() == 0
 }
 

@@ -1,6 +1,6 @@
 // The publication calendar: what is mailed, and when.
 import time
-import ./accounts { MailingSize }
+import ./accounts { MailingSize, Refund }
 import ./sheets { BadRow, Row }
 
 pub table Kind | size: MailingSize {
@@ -18,6 +18,19 @@ pub spec fn are_in_order(mailings: [Mailing]) -> Bool {
   every later in 0..mailings.size {
     every earlier in 0..later { mailings[earlier].date < mailings[later].date }
   }
+}
+
+// Days that the calendar says nothing about.
+pub type Gap = before(time.Date) | after(time.Date) | every_day
+
+// The gaps in which a mailing could have used some of the issues that were refunded.
+pub fn Calendar.gaps_for(self, refund: Refund) -> List<Gap> {
+  if refund.issues == 0 { return [] }
+  (some(first), some(last)) = (@mailings.first(), @mailings.last()) else return [:every_day]
+  var gaps = List<Gap>()
+  if refund.first_paid < first.date { gaps.push(:before(first.date)) }
+  if refund.date > last.date { gaps.push(:after(last.date)) }
+  gaps
 }
 
 pub fn parse(text: Str) -> Calendar {

@@ -3,7 +3,7 @@ import printf
 import time
 import unicode
 import ./accounts { Account, Delivery }
-import ./calendars { Calendar, Mailing }
+import ./calendars { Calendar, Gap, Mailing }
 import ./entitlements { all_make_sense }
 import ./histories { Event, Subscriber }
 import ./payments { Payment }
@@ -78,6 +78,7 @@ fn statement_text(calendar: Calendar, statement: Statement) -> Text {
       "Refund",
       "{refund.amount} for {refund.issues.with_noun("issue")}, canceled on {refund.date}",
     ])
+    for gap in calendar.gaps_for(refund) { rows.push(["", assumption_text(gap)]) }
   }
 
   for event in statement.booked {
@@ -138,6 +139,14 @@ fn final_issue_text(calendar: Calendar, final_issue: FinalIssue) -> Text {
     :paused => "unknown until the pause ends"
     :after_calendar(issues) => "{issues.with_noun("issue")} past the end of the calendar"
     :canceled_after_calendar => "unknown until the calendar reaches the cancellation"
+  }
+}
+
+fn assumption_text(gap: Gap) -> Text {
+  match gap {
+    :before(first) => "assumes nothing was mailed before {first}"
+    :after(last) => "assumes nothing was mailed after {last}"
+    :every_day => "assumes nothing was mailed"
   }
 }
 
