@@ -102,7 +102,7 @@ test "totals that would overflow are refused" {
 
 test "the totals count every payment so far" {
   third = each("1,40000000000000000.00", "4000000000000000000,1")
-  expect mistakes_in("2027-01-01,Ann,pay,{third}\n".repeat(3))
+  expect mistakes_in([1, 2, 3].map(day => "2027-01-0{day},Ann,pay,{third}\n").join(""))
     == ["4: the payments so far are too large to add up"]
 }
 
@@ -171,7 +171,7 @@ test "rows belong to one subscriber just when their names read the same" (
 ) {
   var rows = "", lines = Map<Someone, List<Int>>()
   for at, spelling in spellings {
-    rows.add("2027-01-01,{spelling.typed()},pay,3,5\n")
+    rows.add("2027-01-01,{spelling.typed()},pay,3,{at}\n")
     lines.get_or_insert(spelling.who, []).push(at + 2)
   }
 

@@ -47,12 +47,12 @@ pub fn Sample.calendar_file(self) -> Text {
   text
 }
 
-// The history is in no order.
+// The history is in no order. Its rows are numbered, so that two like payments are both real.
 pub fn Sample.history_file(self) -> Text {
-  var text = "date,subscriber,event,issues,amount\n"
-  for line in @lines {
+  var text = "date,subscriber,event,issues,amount,number\n"
+  for at, line in @lines {
     numbers = if line.deed is :pay(cents, issues) { "{issues},{money(cents)}" } else { "," }
-    text.add("{@date(line.day)},{line.person.name},{line.deed.word()},{numbers}\n")
+    text.add("{@date(line.day)},{line.person.name},{line.deed.word()},{numbers},{at}\n")
   }
 
   text

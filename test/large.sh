@@ -11,15 +11,15 @@ awk 'BEGIN {
 }' > calendar.csv
 
 awk 'BEGIN {
-  print "date,subscriber,event,issues,amount"
+  print "date,subscriber,event,issues,amount,check"
   for (n = 0; n < 50000; n++) {
     year = 2020 + n % 8
-    printf "%d-01-%02d,S%d,pay,50,99.%02d\n", year, 1 + n % 28, n, n % 100
-    printf "%d-03-05,S%d,pause,,\n%d-06-05,S%d,resume,,\n", year, n, year, n
-    printf "%d-12-01,S%d,pay,97,180.01\n", year, n
-    if (n % 3 == 0) printf "%d-02-10,S%d,cancel,,\n", year + 1, n
+    printf "%d-01-%02d,S%d,pay,50,99.%02d,\n", year, 1 + n % 28, n, n % 100
+    printf "%d-03-05,S%d,pause,,,\n%d-06-05,S%d,resume,,,\n", year, n, year, n
+    printf "%d-12-01,S%d,pay,97,180.01,\n", year, n
+    if (n % 3 == 0) printf "%d-02-10,S%d,cancel,,,\n", year + 1, n
   }
-  for (n = 0; n < 100000; n++) print "2020-01-01,Library,pay,3,1.00"
+  for (n = 0; n < 100000; n++) print "2020-01-01,Library,pay,3,1.00," n
 }' > history.csv
 
 "$PROGRAM" calendar.csv history.csv --as-of 2028-06-30 > report.txt
