@@ -272,3 +272,47 @@ test "with an empty calendar, a refund assumes that nothing was mailed" with sce
       """
   })
 }
+
+test "a payment that was pasted twice is a mistake, and isn't refunded twice" with scenarios {
+  with_tool(() => {
+    rows = """
+      2027-01-10,Ann,pay,6,20.00
+      2027-01-10,Bo,pay,6,20.00
+      2027-01-10,Ann,pay,6,20.00
+      2027-04-20,Ann,cancel,,
+      """
+    write_file("history.csv", header + rows)
+    expect run_in_july() == CommandResult {
+      exit_code: 1,
+      stderr: "entitlements: history.csv:4: this payment repeats line 2, and a real second payment "
+        + "needs something to tell it apart, such as a note or a check number\n",
+    }
+  })
+}
+
+test "two payments that differ only in their check numbers are both refunded" with scenarios {
+  with_tool(() => {
+    history = """
+      date,subscriber,event,issues,amount,check
+      2027-01-10,Ann,pay,6,20,101
+      2027-01-10,Ann,pay,6,20,102
+      2027-04-20,Ann,cancel,,,
+      """
+    write_file("history.csv", history)
+    report = """
+      As of 2027-07-31
+
+      Ann: canceled
+        Delivered    4 issues in 4 mailings
+                     January (2027-01-10) to April (2027-04-10)
+        Remaining    0 issues
+        Final issue  April (2027-04-10)
+        Refund       26.66 for 8 issues, canceled on 2027-04-20
+        Payment     Issues  Delivered  Remaining   Paid  Earned  Refunded  Owed
+        2027-01-10       6          4          0  20.00   13.34      6.66  0.00
+        2027-01-10       6          0          0  20.00    0.00     20.00  0.00
+
+      """
+    expect run_in_july() == CommandResult { stdout: report }
+  })
+}
