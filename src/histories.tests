@@ -3,8 +3,10 @@ import ./sheets { Mistakes }
 
 const header = "date,subscriber,event,issues,amount\n"
 
-fn mistakes_in(rows: Str) -> List<Text> {
-  _ = parse(header + rows) catch Mistakes(found) {
+fn mistakes_in(rows: Str) -> List<Text> { mistakes_in_file(header + rows) }
+
+fn mistakes_in_file(text: Str) -> List<Text> {
+  _ = parse(text) catch Mistakes(found) {
     return found.all.map(each => "{each.line}: {each.message}")
   }
 
@@ -230,4 +232,90 @@ test "a check number may follow any amount, and any number may follow one with c
   amount = Money.read(typed) else panic("it has at most two decimal places")
   expect actions_in("{header.trim()},other\n2027-01-02,Ann,pay,3,{typed},{next_cell}\n")
     == [:pay(amount, 3)]
+}
+
+// Rows that each differ from the first in some cell's text, even where they mean the same.
+table Entry    | cells: Str                        | is_payment: Bool {
+  usual        | "2027-01-02;Ann;pay;3;5;a,b;c"    | true
+  other_date   | "2027-01-03;Ann;pay;3;5;a,b;c"    | true
+  other_name   | "2027-01-02;ANN;pay;3;5;a,b;c"    | true
+  other_event  | "2027-01-02;Ann;Pay;3;5;a,b;c"    | true
+  other_issues | "2027-01-02;Ann;pay;03;5;a,b;c"   | true
+  other_amount | "2027-01-02;Ann;pay;3;5.00;a,b;c" | true
+  inner_space  | "2027-01-02;Ann;pay;3;5;a, b;c"   | true
+  other_ending | "2027-01-02;Ann;pay;3;5;a,b;"     | true
+  moved_comma  | "2027-01-02;Ann;pay;3;5;a;b,c"    | true
+  moved_letter | "2027-01-02;Ann;pay;3;5;a,;bc"    | true
+  pause        | "2027-01-02;Ann;pause;;;a,b;c"    | false
+  resume       | "2027-01-02;Ann;resume;;;a,b;c"   | false
+  cancel       | "2027-01-02;Ann;cancel;;;a,b;c"   | false
+}
+
+fn Entry.typed(self, padding: Gap?, quotes_all: Bool) -> Text {
+  spaces = padding?.typed else ""
+  cells = @cells.split(';').map(cell => {
+    quote = if quotes_all or cell.has(',') { `"` } else { "" }
+    "{quote}{spaces}{cell}{spaces}{quote}"
+  })
+
+  cells.join(",")
+}
+
+test "a row is a repeat just when it's a payment with an earlier row's text in every cell" (
+  rows: List<(Entry, Gap?, Bool)>,
+) {
+  var text = "{header.trim()},note,\n", expected = List<Text>()
+  for at, (entry, padding, quotes_all) in rows {
+    text.add(entry.typed(padding, quotes_all) + "\n")
+    if entry.is_payment and rows[..at].find_where(row => row.0 == entry) is some(first) {
+      expected.push(repeat_mistake(at + 2, first + 2))
+    }
+  }
+
+  expect mistakes_in_file(text) == expected
+}
+
+fn repeat_mistake(line: Int, first: Int) -> Text {
+  "{line}: this payment repeats line {first}, and a real second payment needs something to tell "
+    + "it apart, such as a note or a check number"
+}
+
+test "each repeat is listed among the malformed lines, and isn't added to the totals" {
+  large = "2027-01-01,Ann,pay,3,50000000000000000.00\n"
+  expect mistakes_in("{large}{large}2027-01-01,,pay,3,5\n{large}2027-01-01,Bo,pay,3,5")
+    == [repeat_mistake(3, 2), "4: subscriber must be a name, but is blank", repeat_mistake(5, 2)]
+}
+
+table Note | typed: Str {
+  blank    | ""
+  quotes   | `""`
+  plain    | "by phone"
+  address  | "\"Flat 2,\nYork\""
+  spaced   | "\"\na gift\n\""
+}
+
+type Notes = List<Note> where 1 <= it.size <= 4
+
+test "a payment's row can't be pasted again, even above the header or inside a note" (
+  notes: Notes,
+  is_note_first: Bool,
+  is_from_windows: Bool,
+) {
+  var rows: List<Text> = [
+    if is_note_first { "note,{header.trim()}" } else { "{header.trim()},note" },
+  ]
+  for at, note in notes {
+    payment = "2027-01-02,Ann,pay,3,{at}"
+    rows.push(if is_note_first { "{note.typed},{payment}" } else { "{payment},{note.typed}" })
+  }
+
+  text = rows.join("\n")
+  expect parse(text) succeeds
+  for row in rows[1..] {
+    for at in 0..=text.lines().size {
+      var lines = text.lines()
+      lines.insert(at, row)
+      expect parse(lines.join(if is_from_windows { "\r\n" } else { "\n" })) fails Mistakes { .. }
+    }
+  }
 }
