@@ -17,8 +17,7 @@ SPEC.md is silent on these. Each has the answer that the program gives today.
 - **Should a renewal under a slightly different name be caught?** It isn't. `O'Neil` and `O’Neil`,
   `Işık` and `IŞIK`, or `00123` and `123` are two subscribers, and a cancellation refunds only one
   of them. A list of subscribers to check against would catch that.
-- **Are two identical payment lines two payments?** Yes, so a line that's pasted twice is refunded
-  twice. Likewise an issue that's listed on two dates is charged twice. Either could be refused.
+- **Should an issue that's listed on two dates be refused?** It isn't, so it's charged twice.
 - **Should a cancellation and a payment on one day depend on the file's order?** They do. In a
   history that's sorted newest first, someone who canceled and then paid again has the new payment
   refunded too. Such a pair could be refused, or the cancellation always put first.
@@ -40,6 +39,7 @@ SPEC.md is silent on these. Each has the answer that the program gives today.
 7. A mistake in a file is reported with its line, and never turned into a figure.
 8. A refund with no "assumes" line stays the same when mailings are added before the calendar's
    start or after its end.
+9. Pasting a payment's row again, anywhere in the history, never gives a report.
 
 ## Other rules that a user would notice
 - Subscribers are listed in the order that the history first names them, with that spelling.
@@ -51,6 +51,9 @@ SPEC.md is silent on these. Each has the answer that the program gives today.
 - A subscriber is `active`, `paused`, `canceled`, `expired` (no issues left) or `not started` (the
   first payment is after the report's day).
 - A payment after a cancellation or an expiry starts with the next mailing. No back issues are sent.
+- Repeated payments are found by their text, so `20` and `20.00`, or `Ann` and `ANN`, tell two rows
+  apart. The kind of line break inside a cell doesn't, since pasting may change it. A copy of a
+  malformed row is reported for that row's mistake, and as a repeat once that's mended.
 - A payment may be 0, for a complimentary subscription.
 - An amount is digits with at most two decimal places, and no sign, symbol or thousands mark. It
   needs its cents if it and the next cell would otherwise read as one, as `1` and `200.00` do.

@@ -42,16 +42,31 @@ data Group { name: Text, events: List<Event> }
 
 // Returns the subscribers in the order in which the file first names them.
 pub fn parse(text: Str) -> List<Subscriber> {
-  var totals = Totals {}, groups = Map<Text, Group>()
+  var totals = Totals {}, groups = Map<Text, Group>(), payment_lines = Map<List<u8>, Int>()
   sheets.each_row(text, ["date", "subscriber", "event", "issues", "amount"], row => {
     event = Event { line: row.line(), date: row.date("date"), action: parse_action(row) }
-    if event.action is :pay(price, issues) { totals.add(price, issues) }
     name = row.name("subscriber")
+    if event.action is :pay(price, issues) {
+      check_is_first_copy(row, edit payment_lines)
+      totals.add(price, issues)
+    }
+
     key = unicode.name_key(sheets.as_it_reads(name))
     groups.get_or_insert(key, Group { name, events: [] }).events.push(event)
   })
 
   groups.map((_, group) => Subscriber(group.name, group.events))
+}
+
+// A payment that was pasted twice would be refunded twice.
+fn check_is_first_copy(row: Row, edit lines: Map<List<u8>, Int>) {
+  first = lines.get_or_insert(row.key(), row.line())
+  if first != row.line() {
+    fail BadRow {
+      message: "this payment repeats line {first}, and a real second payment needs something to "
+        + "tell it apart, such as a note or a check number",
+    }
+  }
 }
 
 // Once the whole file's totals are known to fit, no sum in a report can overflow.

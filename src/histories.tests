@@ -319,3 +319,9 @@ test "a payment's row can't be pasted again, even above the header or inside a n
     }
   }
 }
+
+test "a pasted row is a repeat even if the editor changed the line breaks in its note" {
+  row = "2027-01-02,Ann,pay,3,5,\"Flat 2,\nYork\"\n"
+  expect mistakes_in_file("{header.trim()},note\n{row}{row.replace("\n", "\r\n")}")
+    == [repeat_mistake(4, 2)]
+}

@@ -19,6 +19,19 @@ pub fn Row.cell(self, column: Str) -> Str {
   unicode.trim(@reader.get(column) else panic("the header was checked for this column"))
 }
 
+// The same for two rows just when all their cells have the same text, even in ignored columns. The
+// spaces around a cell don't count, and nor does the kind of line break, which pasting may change.
+pub fn Row.key(self) -> List<u8> {
+  var key = List<u8>()
+  key.reserve(@reader.row.sum(cell => cell.size + 1))
+  for cell in @reader.row {
+    key.extend(unicode.trim(cell))
+    key.push(0xff)  // UTF-8 text never has this byte.
+  }
+
+  if key.has('\r') { key.replace("\r\n", "\n") } else { key }
+}
+
 // The cell to the right of that column's, unless it's the last.
 pub fn Row.cell_after(self, column: Str) -> Str? {
   at = @reader.names.find_where(name => name == column)
