@@ -316,3 +316,25 @@ test "two payments that differ only in their check numbers are both refunded" wi
     expect run_in_july() == CommandResult { stdout: report }
   })
 }
+
+test "a renewal with a curly apostrophe is refunded along with the first payment" with scenarios {
+  with_tool(() => {
+    rows = """
+      2027-01-10,Pat O'Neil,pay,6,20.00
+      2027-04-01,Pat O’Neil,pay,12,45.00
+      2027-04-20,Pat O'Neil,cancel,,
+      """
+    expect statements_on("2027-07-31", rows) == """
+      Pat O'Neil: canceled
+        Delivered    4 issues in 4 mailings
+                     January (2027-01-10) to April (2027-04-10)
+        Remaining    0 issues
+        Final issue  April (2027-04-10)
+        Refund       51.66 for 14 issues, canceled on 2027-04-20
+        Payment     Issues  Delivered  Remaining   Paid  Earned  Refunded  Owed
+        2027-01-10       6          4          0  20.00   13.34      6.66  0.00
+        2027-04-01      12          0          0  45.00    0.00     45.00  0.00
+
+      """
+  })
+}
