@@ -150,20 +150,44 @@ table Unseen      | typed: Str {
   byte_order_mark | "\u{feff}"
 }
 
-// Four people whose names are close, but can be told apart on the page.
-table Someone | first: Str | last: Str {
-  jo_anne     | "Jo"       | "Anne"
-  joan_ne     | "Joan"     | "Ne"
-  jo_ann      | "Jo"       | "Ann"
-  accented    | "Jo"       | "Anne\u{301}"
+// People whose names are close, but count as different.
+table Someone       | first: Str | last: Str {
+  jo_anne           | "Jo"       | "Anne"
+  joan_ne           | "Joan"     | "Ne"
+  jo_ann            | "Jo"       | "Ann"
+  accented          | "Jo"       | "Anne\u{301}"
+  apostrophe        | "Jo"       | "An'ne"
+  moved_apostrophe  | "Jo"       | "A'nne"
+  three_apostrophes | "'Jo"      | "An'ne'"
+  backtick          | "Jo"       | "An`ne"
+  modifier_letter   | "Jo"       | "An\u{2bc}ne"
+}
+
+table Apostrophe | typed: Str {
+  straight       | "'"
+  left           | "‘"
+  right          | "’"
 }
 
 type Place = Int where 0 <= it <= 12
 
-data Spelling { who: Someone, gap: Gap, unseen: Unseen, place: Place, is_upper: Bool }
+data Spelling {
+  who: Someone,
+  gap: Gap,
+  unseen: Unseen,
+  place: Place,
+  is_upper: Bool,
+  apostrophes: [Apostrophe; 3],
+}
 
 fn Spelling.typed(self) -> Text {
-  var chars = " {@who.first}{@gap.typed}{@who.last} ".char_list().map(char => "{char}")
+  var name = ""
+  for at, part in " {@who.first}{@gap.typed}{@who.last} ".split('\'').list() {
+    if at > 0 { name.add(@apostrophes[at - 1].typed) }
+    name.add(part)
+  }
+
+  var chars = name.char_list().map(char => "{char}")
   chars.insert(min(@place, chars.size), @unseen.typed)
   if @is_upper { unicode.upper(chars.join("")) } else { chars.join("") }
 }
@@ -177,8 +201,11 @@ test "rows belong to one subscriber just when their names read the same" (
     lines.get_or_insert(spelling.who, []).push(at + 2)
   }
 
-  expect parse(header + rows).map(subscriber => subscriber.events.map(event => event.line))
-    == lines.values()
+  subscribers = parse(header + rows)
+  expect subscribers.map(subscriber => subscriber.events.map(event => event.line)) == lines.values()
+  for subscriber in subscribers {
+    expect subscriber.name == unicode.trim(spellings[subscriber.events[0].line - 2].typed())
+  }
 }
 
 test "a name that shows nothing is blank" (parts: List<(Unseen, Gap)>) {
