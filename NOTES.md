@@ -14,9 +14,6 @@ SPEC.md is silent on these. Each has the answer that the program gives today.
   check number. But two slips in one row then escape rule 7: if an unquoted `1,200` or `36,50` is
   typed and a later cell is left out, the amount is read as 1.00 or 36.00. Requiring cents in every
   amount would close this.
-- **Should a renewal under a slightly different name be caught?** It isn't. `O'Neil` and `O’Neil`,
-  `Işık` and `IŞIK`, or `00123` and `123` are two subscribers, and a cancellation refunds only one
-  of them. A list of subscribers to check against would catch that.
 - **Should an issue that's listed on two dates be refused?** It isn't, so it's charged twice.
 - **Should a cancellation and a payment on one day depend on the file's order?** They do. In a
   history that's sorted newest first, someone who canceled and then paid again has the new payment
@@ -40,11 +37,13 @@ SPEC.md is silent on these. Each has the answer that the program gives today.
 8. A refund with no "assumes" line stays the same when mailings are added before the calendar's
    start or after its end.
 9. Pasting a payment's row again, anywhere in the history, never gives a report.
+10. Whether a name's apostrophes are straight or curly never changes whose account a row goes to.
 
 ## Other rules that a user would notice
 - Subscribers are listed in the order that the history first names them, with that spelling.
 - Spaces around a name, the kind and number of spaces between its words, and invisible characters
-  are ignored. An accent or different punctuation makes another name.
+  are ignored. An accent, or different punctuation apart from `‘` or `’` for `'`, makes another
+  name.
 - A header may not name a column twice, even one that's ignored. Columns with no name may repeat.
 - A quoted cell may run over several lines. But if it also holds a whole row's commas, and a date
   by itself between commas or line ends, it's refused, as rows that two stray quotes have joined.

@@ -54,7 +54,7 @@ earlier row, apart from spaces around it. A real second payment needs something 
 such as a note or a check number.
 
 `subscriber` is a name or an account number, and case, extra spaces and invisible characters are
-ignored. Two people with the same name need to be told apart there.
+ignored. `‘` and `’` count as `'`. Two people with the same name need to be told apart there.
 
 ## The rules
 - Each mailing is charged to the oldest payment that has issues left. A double issue uses two, which

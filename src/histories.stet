@@ -1,6 +1,5 @@
 // The history: each subscriber's payments, pauses, resumptions and cancellations.
 import time
-import unicode
 import ./payments { IssuesBought, Money, Price }
 import ./sheets { BadRow, Row }
 
@@ -51,7 +50,7 @@ pub fn parse(text: Str) -> List<Subscriber> {
       totals.add(price, issues)
     }
 
-    key = unicode.name_key(sheets.as_it_reads(name))
+    key = sheets.name_key(name)
     groups.get_or_insert(key, Group { name, events: [] }).events.push(event)
   })
 

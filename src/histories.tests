@@ -1,3 +1,4 @@
+import unicode
 import ./samples
 import ./sheets { Mistakes }
 

@@ -56,12 +56,16 @@ pub fn Row.name(self, column: Str) -> Str {
   name
 }
 
-// The words that a clerk sees, with one plain space between them. Pasted text often has no-break
-// spaces and invisible characters.
-pub fn as_it_reads(text: Str) -> Text {
+// Two names count as the same if they have the same key.
+pub fn name_key(name: Str) -> Text { unicode.name_key(as_it_reads(name)) }
+
+// The words that a clerk sees, with straight apostrophes and one plain space between them. Pasted
+// text often has curly apostrophes, no-break spaces and invisible characters.
+fn as_it_reads(text: Str) -> Text {
   var visible = ""
   for char in text.chars {
-    if not unicode.is_default_ignorable(char) { visible.push_char(char) }
+    if unicode.is_default_ignorable(char) { continue }
+    visible.push_char(if char is '‘' | '’' { '\'' } else { char })
   }
 
   unicode.words(visible).join(" ")
