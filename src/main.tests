@@ -338,3 +338,46 @@ test "a renewal with a curly apostrophe is refunded along with the first payment
       """
   })
 }
+
+test "a postponed issue whose old line was kept is a mistake, and isn't charged twice"
+    with scenarios {
+  with_tool(() => {
+    calendar = """
+      date,issue,kind
+      2027-01-10,January,single
+      2027-02-17,FEBRUARY,single
+      2027-03-10,March,single
+      2027-02-10,February,single
+      """
+    write_file("calendar.csv", calendar)
+    write_file("history.csv", header + "2027-01-10,Ann,pay,3,9.00\n")
+    expect run_command("calendar.csv history.csv --as-of 2027-03-10") == CommandResult {
+      exit_code: 1,
+      stderr: "entitlements: calendar.csv:3: the mailing just before this one, on line 5, has the "
+        + "same name\n",
+    }
+  })
+}
+
+test "an issue's name may come back after another mailing" with scenarios {
+  with_tool(() => {
+    calendar = """
+      date,issue,kind
+      2027-03-10,Spring,single
+      2028-03-10,Spring,single
+      2027-09-10,Fall,single
+      2028-09-10,Fall,single
+      """
+    write_file("calendar.csv", calendar)
+    expect statements_on("2027-12-31", "2027-03-10,Ann,pay,3,10.00\n") == """
+      Ann: active
+        Delivered    2 issues in 2 mailings
+                     Spring (2027-03-10) to Fall (2027-09-10)
+        Remaining    1 issue
+        Final issue  Spring (2028-03-10)
+        Payment     Issues  Delivered  Remaining   Paid  Earned  Refunded  Owed
+        2027-03-10       3          2          1  10.00    6.67      0.00  3.33
+
+      """
+  })
+}
