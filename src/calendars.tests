@@ -44,3 +44,60 @@ test "every bad line is reported" {
     "7: a row has a different number of cells than the header",
   ]
 }
+
+// Ways to type the names of three issues.
+table Title  | typed: Str                  | issue: Int {
+  new_year   | "New Year's"                | 1
+  upper      | "NEW YEAR'S"                | 1
+  curly      | "New Year’s"                | 1
+  pasted     | " New\u{a0} Year‘s\u{200b}" | 1
+  near       | "New Years"                 | 2
+  summer     | "Été"                       | 3
+  decomposed | "e\u{301}te\u{301}"         | 3
+}
+
+type Day = Int where 1 <= it <= 28
+
+data Listing { day: Day, title: Title, kind: Kind }
+
+test "a calendar is refused just where an issue is listed twice with nothing mailed in between" (
+  drawn: List<Listing>,
+) {
+  var text = "date,issue,kind\n", listings = List<Listing>()
+  for listing in drawn {
+    if listings.any(other => other.day == listing.day) { continue }
+    listings.push(listing)
+    text.add("2027-02-{listing.day.zero_pad(2)},{listing.title.typed},{listing.kind.name}\n")
+  }
+
+  var expected = List<Text>()
+  for at, later in listings {
+    for other_at, earlier in listings {
+      if earlier.title.issue == later.title.issue
+          and earlier.day < later.day
+          and not listings.any(other => earlier.day < other.day < later.day) {
+        expected.push(repeat_mistake(at + 2, other_at + 2))
+      }
+    }
+  }
+
+  expect mistakes_in(text) == expected
+}
+
+fn repeat_mistake(line: Int, other: Int) -> Text {
+  "{line}: the mailing just before this one, on line {other}, has the same name"
+}
+
+test "repeated names are listed by line, once the calendar has no other mistakes" {
+  text = """
+    date,issue,kind
+    2027-02-24,February,single
+    2027-02-17,February,double
+    2027-02-10,February,single
+    """
+  expect mistakes_in(text) == [repeat_mistake(2, 3), repeat_mistake(3, 4)]
+  expect mistakes_in("{text}\n2027-02-12,Extra,triple")
+    == [`5: kind must be single or double, but is "triple"`]
+  expect mistakes_in("{text}\n2027-02-10,February,single")
+    == ["5: line 4 already has a mailing on 2027-02-10"]
+}
