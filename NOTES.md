@@ -14,7 +14,6 @@ SPEC.md is silent on these. Each has the answer that the program gives today.
   check number. But two slips in one row then escape rule 7: if an unquoted `1,200` or `36,50` is
   typed and a later cell is left out, the amount is read as 1.00 or 36.00. Requiring cents in every
   amount would close this.
-- **Should an issue that's listed on two dates be refused?** It isn't, so it's charged twice.
 - **Should a cancellation and a payment on one day depend on the file's order?** They do. In a
   history that's sorted newest first, someone who canceled and then paid again has the new payment
   refunded too. Such a pair could be refused, or the cancellation always put first.
@@ -59,8 +58,11 @@ SPEC.md is silent on these. Each has the answer that the program gives today.
 - These are mistakes, even when they're dated after the report: any event before the first payment,
   a pause while paused, a resumption while not paused, and anything but a payment while canceled.
 - An expired subscriber may pause, or cancel for a refund of 0.00. A paused one may cancel.
-- Mistakes come in rounds: the calendar's, the history's malformed lines, and then each subscriber's
-  first senseless event. Broken CSV, or a row with the wrong number of cells, ends its file's list.
+- Mistakes come in rounds, each in order of line: the calendar's malformed lines, its repeated
+  names, the history's malformed lines and repeated payments, and then each subscriber's first
+  senseless event. Broken CSV, or a row with the wrong number of cells, ends its file's list.
+- A repeated name is reported at the later-dated mailing's line, and names the other's. Each repeat
+  of a payment is reported at its own line, and names the first copy's.
 - A file that isn't UTF-8 counts as one that can't be read, so the exit code is 2. Only its first
   such line is named.
 - Nothing counts as mailed after the calendar's last date, and a report for a later day says so.

@@ -41,6 +41,10 @@ begins first.
     2027-06-10,June,single
     2027-07-10,July/August,double
 
+A mailing is a mistake if it has the same name as the one just before it by date, as when a
+postponed issue's old line is kept. Names are compared as subscribers' are. One may come back after
+another mailing, as January does each year.
+
 The **history** has one line for each event. Only `pay` has `issues` and an `amount`.
 
     date,subscriber,event,issues,amount

@@ -1,7 +1,7 @@
 // The publication calendar: what is mailed, and when.
 import time
 import ./accounts { MailingSize, Refund }
-import ./sheets { BadRow, Row }
+import ./sheets { BadRow, Mistake, Mistakes, Row }
 
 pub table Kind | size: MailingSize {
   single       | 1
@@ -52,7 +52,30 @@ pub fn parse(text: Str) -> Calendar {
     mailings.push(mailing)
   })
 
-  Calendar { mailings: mailings.sorted_by(mailing => mailing.date) }
+  calendar = Calendar { mailings: mailings.sorted_by(mailing => mailing.date) }
+  calendar.check_no_issue_repeats(lines)
+  calendar
+}
+
+// A postponed issue would be charged twice if its old line were kept.
+fn Calendar.check_no_issue_repeats(self, lines: Map<time.Date, Int>) {
+  named = @mailings.map(mailing => {
+    (sheets.name_key(mailing.name), lines.get(mailing.date) else panic("each mailing has a line"))
+  })
+
+  var mistakes = List<Mistake>()
+  for at in 1..named.size {
+    (earlier_name, earlier_line) = named[at - 1]
+    (name, line) = named[at]
+    if name == earlier_name {
+      message = "the mailing just before this one, on line {earlier_line}, has the same name"
+      mistakes.push(Mistake { line, message })
+    }
+  }
+
+  if not mistakes.is_empty() {
+    fail Mistakes { all: mistakes.sorted_by(mistake => mistake.line) }
+  }
 }
 
 fn parse_mailing(row: Row) -> Mailing {
