@@ -49,7 +49,7 @@ pub type Account {
 pub spec fn issues_left(payments: [Payment]) -> Int { payments.sum(payment => payment.remaining) }
 
 // The price in cents of some of a payment's issues, rounded down.
-spec fn cents_for(payment: Payment, issues: Int) -> Int {
+pub spec fn cents_for(payment: Payment, issues: Int) -> Int {
   payment.paid.units * issues / payment.bought
 }
 
@@ -86,6 +86,7 @@ pub fn Account.pay(edit self, date: time.Date, price: Price, issues: IssuesBough
   claim @payments == old @payments + [Payment(date, price, issues)]
   claim @deliveries == old @deliveries and @refunds == old @refunds
   claim @standing == if old @standing == :paused { :paused } else { :active }
+  claim @first_paid == ((old @first_paid) else date)
 
   @payments.push(Payment(date, price, issues))
   if @first_paid is none { @first_paid = date }
@@ -120,6 +121,7 @@ pub fn Account.cancel(edit self, date: time.Date) {
       and issues_left(@payments) == 0
       and @refunds.last() is some(refund)
       and @refunds == old @refunds + [refund]
+      and refund.first_paid == old @first_paid
       and refund.date == date
       and refund.issues == issues_left(old @payments)
       and refund.amount.units
@@ -160,7 +162,7 @@ pub fn Account.mail(edit self, mailing: Size, size: MailingSize) {
   }
 
   claim are_same_purchases(old @payments, @payments)
-  claim @standing == old @standing and @refunds == old @refunds
+  claim @standing == old @standing and @refunds == old @refunds and @first_paid == old @first_paid
 
   if not @is_receiving() { return }
   use_oldest_issue(edit @payments, edit @oldest_open)

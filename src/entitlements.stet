@@ -1,10 +1,10 @@
 // What a subscriber is entitled to, worked out from the calendar and their events alone. Only
 // claims use this. It shares no code with the replay or the account, so that it can judge them.
 import time
-import ./accounts { Account, Delivery, Standing }
+import ./accounts { Account, Delivery, Standing, cents_for, issues_left }
 import ./calendars { Mailing }
 import ./histories { Event }
-import ./payments { IssuesBought, Price }
+import ./payments { IssuesBought, Payment, Price }
 
 pub spec fn events_through(events: [Event], day: time.Date) -> [Event] {
   events.filter(event => event.date <= day)
@@ -117,21 +117,51 @@ pub spec fn purchases_in(events: [Event]) -> [(time.Date, Price, IssuesBought)] 
   }
 }
 
-// The date of each cancellation, and the issues that were owed just before it.
-pub spec fn cancellations_in(mailings: [Mailing], events: [Event]) -> [(time.Date, Int)] {
+// The date of the first payment that no cancellation has followed.
+pub spec fn first_paid_in(events: [Event]) -> time.Date? {
+  claim if result is some(date) { events.any(event => event.date == date) }
+
+  event = try events.last()
+  earlier = first_paid_in(events[..events.size - 1])
+  match event.action {
+    :pay(_, _) => earlier else event.date
+    :pause | :resume => earlier
+    :cancel => none
+  }
+}
+
+// The price in cents of that many of the issues bought last, rounded down for each payment.
+pub spec fn price_of_newest(purchases: [(time.Date, Price, IssuesBought)], issues: Int) -> Int {
+  claim if issues == 0 { result == 0 }
+
+  (_, price, bought) = purchases.last() else return 0
+  taken = min(issues, bought)
+  price_of_newest(purchases[..purchases.size - 1], issues - taken) + price.units * taken / bought
+}
+
+pub spec data Cancellation { first_paid: time.Date?, date: time.Date, issues: Int, cents: Int }
+
+// Each cancellation, with what was owed just before it.
+pub spec fn cancellations_in(mailings: [Mailing], events: [Event]) -> [Cancellation] {
   event = events.last() else return []
   earlier = events[..events.size - 1]
   if event.action != :cancel { return cancellations_in(mailings, earlier) }
-  mailed = mailings.filter(mailing => mailing.date < event.date)
-  cancellations_in(mailings, earlier) + [(event.date, owed_after(mailed, earlier))]
+  issues = owed_after(mailings.filter(mailing => mailing.date < event.date), earlier)
+  cents = price_of_newest(purchases_in(earlier), issues)
+  cancellations_in(mailings, earlier)
+    + [Cancellation { first_paid: first_paid_in(earlier), date: event.date, issues, cents }]
 }
 
 // The account has a payment for each `pay` and a refund for each `cancel`, and no others.
 pub spec fn is_money_recorded(account: Account, mailings: [Mailing], events: [Event]) -> Bool {
   account.payments.map(payment => (payment.date, payment.paid, payment.bought))
       == purchases_in(events)
-    and account.refunds.map(refund => (refund.date, refund.issues))
-      == cancellations_in(mailings, events)
+    and account.refunds.map(refund => Cancellation {
+      first_paid: refund.first_paid,
+      date: refund.date,
+      issues: refund.issues,
+      cents: refund.amount.units,
+    }) == cancellations_in(mailings, events)
 }
 
 // The rest are lemmas for the proofs in statements.stet and promises.stet.
@@ -219,4 +249,24 @@ pub proof fn past_mailings_come_first(mailings: [Mailing], day: time.Date) {
   spec past = mailings_through(mailings, day)
   claim past.size <= mailings.size and past == mailings[..past.size]
   claim every at, mailing in mailings { (at < past.size) == (mailing.date <= day) }
+}
+
+// The oldest issues are used first, so those that remain are the newest.
+pub proof fn remaining_issues_are_newest(payments: [Payment]) {
+  require every later, payment in payments {
+    every earlier in 0..later {
+      payments[earlier].remaining == 0 or payment.remaining == payment.bought
+    }
+  }
+
+  decreases payments.size
+  claim payments.sum(payment => cents_for(payment, payment.remaining)) == price_of_newest(
+    payments.map(payment => (payment.date, payment.paid, payment.bought)),
+    issues_left(payments),
+  )
+
+  if payments.last() is some(last) {
+    remaining_issues_are_newest(payments[..payments.size - 1])
+    prove min(issues_left(payments), last.bought) == last.remaining
+  }
 }

@@ -4,10 +4,10 @@ import time
 import ./accounts { Account, issues_left }
 import ./calendars { Calendar, Mailing }
 import ./entitlements {
-  all_make_sense, are_deliveries_due, events_through, events_through_is_prefix,
+  all_make_sense, are_deliveries_due, events_through, events_through_is_prefix, first_paid_in,
   is_first_senseless_line, is_money_recorded, issues_due, mailings_before_is_prefix,
   mailings_through, mailings_through_is_prefix, nothing_is_due_while_idle, one_more_mailing,
-  owed_after, standing_after,
+  owed_after, remaining_issues_are_newest, standing_after,
 }
 import ./histories { Event, Subscriber }
 import ./sheets { Mistake }
@@ -130,6 +130,7 @@ spec fn is_account_after(
   0 <= next_mailing <= mailings.size
     and 0 <= next_event <= events.size
     and account.standing == standing_after(events[..next_event])
+    and account.first_paid == first_paid_in(events[..next_event])
     and issues_left(account.payments) == owed_after(mailings[..next_mailing], events[..next_event])
     and are_deliveries_due(account.deliveries, mailings, events, next_mailing)
     and is_money_recorded(account, mailings, events[..next_event])
@@ -201,6 +202,7 @@ fn Replay.apply_next_event(edit self) {
 
   event = @events[@next_event]
   proof mailings_before_is_prefix(@mailings, event.date, @next_mailing)
+  proof remaining_issues_are_newest(@account.payments)
   {
     match event.action {
       :pay(price, issues) => @account.pay(event.date, price, issues)
