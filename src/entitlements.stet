@@ -228,6 +228,18 @@ pub proof fn nothing_is_due_while_idle(
   }
 }
 
+pub proof fn last_delivery_is_last_due(
+  deliveries: [Delivery],
+  mailings: [Mailing],
+  events: [Event],
+) {
+  require are_deliveries_due(deliveries, mailings, events, mailings.size)
+
+  spec next = if deliveries.last() is some(last) { last.mailing + 1 } else { 0 }
+  claim next == 0 or issues_due(mailings, events, next - 1) > 0
+  claim every at in next..mailings.size { issues_due(mailings, events, at) == 0 }
+}
+
 // In a list that's in order, what comes up to a day is at the front.
 pub proof fn past_events_come_first(events: [Event], day: time.Date) {
   require histories.are_in_order(events)

@@ -4,8 +4,9 @@ import time
 import ./accounts { Account, issues_left }
 import ./calendars { Calendar, Mailing }
 import ./entitlements {
-  all_make_sense, events_through, issues_due, mailings_through, owed_after, past_events_come_first,
-  past_mailings_come_first, purchases_in, standing_after,
+  all_make_sense, cancellations_in, events_through, first_paid_in, mailings_before_is_prefix,
+  issues_due, mailings_through, owed_after, past_events_come_first, past_mailings_come_first,
+  purchases_in, standing_after,
 }
 import ./histories { Event, Subscriber }
 import ./statements { prepare }
@@ -135,6 +136,28 @@ pub proof fn final_issue_is_the_last_delivered(
   past_mailings_come_first(calendar.mailings, other_day)
 }
 
+// A refund that assumes nothing stays the same when mailings are added before the calendar's start,
+// after its end or both.
+pub proof fn refund_without_gaps_is_final(
+  calendar: Calendar,
+  longer: Calendar,
+  start: Size,
+  end: Size,
+  subscriber: Subscriber,
+  as_of: time.Date,
+) {
+  require start <= end <= longer.mailings.size and longer.mailings[start..end] == calendar.mailings
+  claim if prepare(calendar, subscriber, as_of) returns told
+      and prepare(longer, subscriber, as_of) returns actual {
+    every at, refund in told.account.refunds {
+      if calendar.gaps_for(refund).is_empty() { actual.account.refunds.get(at) == refund }
+    }
+  }
+
+  past_events_come_first(subscriber.events, as_of)
+  covered_cancellations_agree(longer.mailings, start, end, events_through(subscriber.events, as_of))
+}
+
 // The rest are lemmas for those proofs.
 
 proof fn account_has_each_issue(account: Account, events: [Event]) {
@@ -174,12 +197,92 @@ proof fn stops_have_ended(events: [Event], count: Int) {
 }
 
 proof fn mailings_add_no_issues(mailings: [Mailing], events: [Event], start: Int, end: Int) {
-  require calendars.are_in_order(mailings)
-    and 0 <= start < mailings.size
-    and start <= end <= mailings.size
-  require every event in events { event.date <= mailings[start].date }
-  decreases end
+  require calendars.are_in_order(mailings) and 0 <= start <= end <= mailings.size
+  decreases end + events.size
   claim owed_after(mailings[..end], events) <= owed_after(mailings[..start], events)
 
-  if start < end { mailings_add_no_issues(mailings, events, start, end - 1) }
+  if start < end and not events.is_empty() {
+    mailings_add_no_issues(mailings, events, start, end - 1)
+    mailings_add_no_issues(mailings, events[..events.size - 1], start, end)
+  }
+}
+
+// Nor do earlier mailings, and those before the subscription began use none.
+proof fn earlier_mailings_add_no_issues(mailings: [Mailing], events: [Event], start: Int) {
+  require histories.are_in_order(events) and 0 <= start <= mailings.size
+  decreases mailings.size + events.size
+  claim owed_after(mailings, events) <= owed_after(mailings[start..], events)
+  claim if first_paid_in(events) is none { owed_after(mailings[start..], events) == 0 }
+  claim if first_paid_in(events) is some(began)
+      and every at in 0..start { mailings[at].date < began } {
+    owed_after(mailings, events) == owed_after(mailings[start..], events)
+  }
+
+  if events.last() is some(event) {
+    if mailings.last() is some(mailing) and event.date <= mailing.date {
+      last = mailings.size - 1
+      earlier_mailings_add_no_issues(mailings[..last], events, min(start, last))
+      prove if start <= last {
+        mailings[..last][start..] == mailings[start..][..last - start]
+      }
+    } else {
+      earlier = events[..events.size - 1]
+      earlier_mailings_add_no_issues(mailings, earlier, start)
+      prove if owed_after(mailings, earlier) == owed_after(mailings[start..], earlier) {
+        owed_after(mailings, events) == owed_after(mailings[start..], events)
+      }
+    }
+  }
+}
+
+spec fn covers(mailings: [Mailing], first_paid: time.Date?, day: time.Date) -> Bool {
+  first_paid is some(began)
+    and not mailings.is_empty()
+    and mailings[0].date <= began
+    and day <= mailings[mailings.size - 1].date
+}
+
+proof fn covered_issues_agree(
+  mailings: [Mailing],
+  start: Int,
+  end: Int,
+  events: [Event],
+  day: time.Date,
+) {
+  require calendars.are_in_order(mailings) and histories.are_in_order(events)
+  require 0 <= start <= end <= mailings.size
+
+  spec part = mailings[start..end]
+  spec owed = owed_after(part.filter(mailing => mailing.date < day), events)
+  claim if owed == 0 or covers(part, first_paid_in(events), day) {
+    owed_after(mailings.filter(mailing => mailing.date < day), events) == owed
+  }
+
+  count = mailings.find_where(mailing => mailing.date >= day) else mailings.size
+  low = min(start, count)
+  high = min(end, count)
+  mailings_before_is_prefix(mailings, day, count)
+  mailings_before_is_prefix(part, day, high - low)
+  prove part[..high - low] == mailings[..high][low..]
+  mailings_add_no_issues(mailings, events, high, count)
+  earlier_mailings_add_no_issues(mailings[..high], events, low)
+}
+
+proof fn covered_cancellations_agree(mailings: [Mailing], start: Int, end: Int, events: [Event]) {
+  require calendars.are_in_order(mailings) and histories.are_in_order(events)
+  require 0 <= start <= end <= mailings.size
+  decreases events.size
+
+  spec told = cancellations_in(mailings[start..end], events)
+  spec actual = cancellations_in(mailings, events)
+  claim told.size == actual.size and every at, each in told {
+    if each.issues == 0 or covers(mailings[start..end], each.first_paid, each.date) {
+      actual[at] == each
+    }
+  }
+
+  if events.last() is some(event) {
+    covered_cancellations_agree(mailings, start, end, events[..events.size - 1])
+    covered_issues_agree(mailings, start, end, events[..events.size - 1], event.date)
+  }
 }

@@ -5,9 +5,10 @@ import ./accounts { Account, issues_left }
 import ./calendars { Calendar, Mailing }
 import ./entitlements {
   all_make_sense, are_deliveries_due, events_through, events_through_is_prefix, first_paid_in,
-  is_first_senseless_line, is_money_recorded, issues_due, mailings_before_is_prefix,
-  mailings_through, mailings_through_is_prefix, nothing_is_due_while_idle, one_more_mailing,
-  owed_after, remaining_issues_are_newest, standing_after,
+  is_first_senseless_line, is_money_recorded, issues_due, last_delivery_is_last_due,
+  mailings_before_is_prefix, mailings_through, mailings_through_is_prefix,
+  nothing_is_due_while_idle, one_more_mailing, owed_after, remaining_issues_are_newest,
+  standing_after,
 }
 import ./histories { Event, Subscriber }
 import ./sheets { Mistake }
@@ -249,5 +250,6 @@ fn Replay.forecast(edit self) -> FinalIssue {
   }
 
   if outlasts_calendar { return :canceled_after_calendar }
+  proof last_delivery_is_last_due(@account.deliveries, @mailings, @events)
   if @account.deliveries.last() is some(last) { :known(last.mailing) } else { :no_issue }
 }
