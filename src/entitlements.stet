@@ -277,8 +277,5 @@ pub proof fn remaining_issues_are_newest(payments: [Payment]) {
     issues_left(payments),
   )
 
-  if payments.last() is some(last) {
-    remaining_issues_are_newest(payments[..payments.size - 1])
-    prove min(issues_left(payments), last.bought) == last.remaining
-  }
+  if not payments.is_empty() { remaining_issues_are_newest(payments[..payments.size - 1]) }
 }

@@ -154,7 +154,6 @@ pub proof fn refund_without_gaps_is_final(
     }
   }
 
-  past_events_come_first(subscriber.events, as_of)
   covered_cancellations_agree(longer.mailings, start, end, events_through(subscriber.events, as_of))
 }
 
@@ -222,15 +221,8 @@ proof fn earlier_mailings_add_no_issues(mailings: [Mailing], events: [Event], st
     if mailings.last() is some(mailing) and event.date <= mailing.date {
       last = mailings.size - 1
       earlier_mailings_add_no_issues(mailings[..last], events, min(start, last))
-      prove if start <= last {
-        mailings[..last][start..] == mailings[start..][..last - start]
-      }
     } else {
-      earlier = events[..events.size - 1]
-      earlier_mailings_add_no_issues(mailings, earlier, start)
-      prove if owed_after(mailings, earlier) == owed_after(mailings[start..], earlier) {
-        owed_after(mailings, events) == owed_after(mailings[start..], events)
-      }
+      earlier_mailings_add_no_issues(mailings, events[..events.size - 1], start)
     }
   }
 }
@@ -258,12 +250,12 @@ proof fn covered_issues_agree(
     owed_after(mailings.filter(mailing => mailing.date < day), events) == owed
   }
 
+  // The first `count` mailings come before the day, and of those the part has `low..high`.
   count = mailings.find_where(mailing => mailing.date >= day) else mailings.size
   low = min(start, count)
   high = min(end, count)
   mailings_before_is_prefix(mailings, day, count)
   mailings_before_is_prefix(part, day, high - low)
-  prove part[..high - low] == mailings[..high][low..]
   mailings_add_no_issues(mailings, events, high, count)
   earlier_mailings_add_no_issues(mailings[..high], events, low)
 }
