@@ -1,24 +1,7 @@
 # Notes
 
 ## Open questions for the owner
-SPEC.md is silent on these. Each has the answer that the program gives today.
-
-- **Does a change on a mailing day come before that mailing?** Yes. A payment or a resumption on
-  that day gets the issue, and a pause or a cancellation stops it.
-- **Does a renewal end a pause?** No. Only a resumption or a cancellation does.
-- **Should the expected final issue count history that's dated after the report?** It does, so a
-  holiday pause that's booked ahead moves it. No other figure counts such lines.
-- **Should one bad line stop the whole report?** It does, since a line with a mistyped name may
-  belong to any subscriber.
-- **Should a whole number in the column after `amount` be refused?** It isn't, since it may be a
-  check number. But two slips in one row then escape rule 7: if an unquoted `1,200` or `36,50` is
-  typed and a later cell is left out, the amount is read as 1.00 or 36.00. Requiring cents in every
-  amount would close this.
-- **Should a cancellation and a payment on one day depend on the file's order?** They do. In a
-  history that's sorted newest first, someone who canceled and then paid again has the new payment
-  refunded too. Such a pair could be refused, or the cancellation always put first.
-- **Should a file whose last line has no line break be refused?** It isn't, since many editors save
-  that way. So a history that's cut off inside its last amount reads `20.00` as `2`.
+None.
 
 ## Rules that must always hold
 1. For every payment, what's earned, what's refunded and what's still owed add up to exactly what
@@ -32,7 +15,8 @@ SPEC.md is silent on these. Each has the answer that the program gives today.
 5. While I'm active and owed an issue, I get every mailing. A single issue uses one of mine, and a
    double uses two, or my last one.
 6. The final issue that I'm told to expect is the last one that I get, unless the files change.
-7. A mistake in a file is reported with its line, and never turned into a figure.
+7. A mistake in a file is reported with its line, and never turned into a figure. README.md's
+   "Limits" has the slips that can't be told from a correct file.
 8. A refund with no "assumes" line stays the same when mailings are added before the calendar's
    start or after its end.
 9. Pasting a payment's row again, anywhere in the history, never gives a report.
@@ -55,6 +39,7 @@ SPEC.md is silent on these. Each has the answer that the program gives today.
 - A payment may be 0, for a complimentary subscription.
 - An amount is digits with at most two decimal places, and no sign, symbol or thousands mark. It
   needs its cents if it and the next cell would otherwise read as one, as `1` and `200.00` do.
+- A whole number may follow an amount, since it may be a check number.
 - These are mistakes, even when they're dated after the report: any event before the first payment,
   a pause while paused, a resumption while not paused, and anything but a payment while canceled.
 - An expired subscriber may pause, or cancel for a refund of 0.00. A paused one may cancel.

@@ -30,7 +30,8 @@ couldn't be written.
 ## The files
 Both are UTF-8 CSV with a header. Columns may be in any order, other columns are ignored, and every
 row needs a cell for each column. Rows may be in any order too, except that a subscriber's events on
-one day have to be in the order that they happened.
+one day have to be in the order that they happened. Cents are optional, since spreadsheets drop
+them, and the last line needs no line break.
 
 The **calendar** has one line for each mailing, past or planned, and at most one for a day. It has
 to go back as far as the history does, or refunds will include issues that were sent. The program
@@ -73,9 +74,22 @@ ignored. `‘` and `’` count as `'`. Two people with the same name need to be 
   pauses make no difference.
 - **Leftover cents stay with the publisher.** A payment's refund, or its value still owed, is
   `paid × undelivered ÷ issues`, rounded down once to a cent. The rest is earned.
-- A day's events happen in the file's order, and before that day's mailing.
+- A day's events happen in the file's order, even a cancellation and a payment, and before that
+  day's mailing.
+- A renewal doesn't end a pause. Only a resumption or a cancellation does.
 - Events after the report's day are listed as booked. They count toward the expected final issue,
   and nothing else.
+- One bad line stops the whole report, since it may belong to any subscriber.
+
+## Limits
+These slips can't be told from a correct file, so they give a wrong figure with no warning:
+- Near spellings, such as `O'Neil` and `ONeil`, `Işık` and `IŞIK`, or `00123` and `123`, are
+  separate subscribers, and a cancellation refunds only one of them.
+- An unquoted `1,200` or `36,50`, in a row that also lacks a cell, is read as 1.00 or 36.00.
+- A file that's cut off inside its last amount is read as it stands, so `20.00` may become `2`.
+- A payment that's entered again with different text, such as `20` for `20.00`, counts twice.
+- So does an issue that's listed twice under different names, or with another mailing in between.
+- A mailing that's left out between the calendar's first and last dates counts as never sent.
 
 ## What's proved, and what's tested
 These are proved for every payment and every account:
@@ -98,6 +112,9 @@ These are proved for every calendar, every subscriber's events and every report 
 - The account has one payment for each `pay` up to that day, and one refund for each `cancel`, of
   all the issues that were owed then. The issues paid for equal those delivered, remaining and
   refunded. Later events are kept as booked.
+- A refund prices its issues as the last ones bought, each by its own payment. If it's found to
+  assume nothing, it has the same amount and issues when mailings are added before the calendar's
+  start or after its end.
 - If a report names a final issue, that's the last one delivered in every report on the same files
   from that issue's day on. If it says there's none, nothing is ever delivered. It gives neither
   answer only when issues are left after the last mailing and event, or a cancellation is booked
@@ -115,14 +132,17 @@ replay to that, and src/promises.stet states the harms separately.
 only tested:
 - Turning cells into dates, amounts and names, keeping every row, noticing stray quotes and commas,
   grouping rows by subscriber, and the line number that each row is given.
+- Finding repeated payments and repeated issues, and counting curly apostrophes as straight.
+- Printing the "assumes" lines, which of them a refund gets, and that it gets none it doesn't need.
 - Printing the whole report, with its wording and layout, each subscriber's status, the totals and
   ranges under "Delivered", and the warnings about a short calendar.
 - The messages, the exit codes, and finding today's date.
 - That a final issue which is named within the calendar's dates stays when the calendar is extended.
 
 The tests have examples, compare whole reports with a day-by-day model, and compare each day's final
-issue with a later report. Their generated histories run from two weeks to several years. A script
+issue with a later report. Their generated histories run from two weeks to several years. Others cut
+the calendar short, paste each payment at every line, and vary how names are typed. A script
 runs a history of 50,000 subscribers.
 
 Overflow is checked at run time: a history whose payments are too large to add up is refused. It
-isn't proved that the program never panics. Nothing can tell that a calendar lacks a mailing.
+isn't proved that the program never panics.
