@@ -7,8 +7,8 @@ import ./entitlements {
   all_make_sense, are_deliveries_due, events_through, events_through_is_prefix, first_paid_in,
   is_first_senseless_line, is_money_recorded, issues_due, last_delivery_is_last_due,
   mailings_before_is_prefix, mailings_through, mailings_through_is_prefix,
-  nothing_is_due_while_idle, one_more_mailing, owed_after, remaining_issues_are_newest,
-  standing_after,
+  nothing_is_due_while_idle, one_more_mailing, owed_after, price_of_newest, purchases_in,
+  remaining_issues_are_newest, standing_after,
 }
 import ./histories { Event, Subscriber }
 import ./sheets { Mistake }
@@ -214,6 +214,13 @@ fn Replay.apply_next_event(edit self) {
   } catch refusal {
     message = "can't {event.action.word()} on {event.date}: {@name} {refusal.reason}"
     fail Mistake { line: event.line, message }
+  }
+
+  // Naming a cancellation's amount spares the prover a long search.
+  prove if event.action == :cancel {
+    @account.refunds.last() is some(refund)
+      and refund.amount.units
+        == price_of_newest(purchases_in(@events[..@next_event]), refund.issues)
   }
 
   @next_event += 1
