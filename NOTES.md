@@ -21,6 +21,13 @@ None.
    start or after its end.
 9. Pasting a payment's row again, anywhere in the history, never gives a report.
 10. Whether a name's apostrophes are straight or curly never changes whose account a row goes to.
+11. Every ledger row balances exactly, with nothing negative. Opening plus bought, less delivered
+    and canceled, is closing, and opening plus paid, less earned and refunded, is closing. Its
+    closing figures are the statements'.
+12. However I split a period, each part opens as the last one closed, and the parts add up to the
+    whole, to the cent.
+13. A ledger row that assumes nothing keeps its counts and amounts when mailings are added before
+    the calendar's start or after its end.
 
 ## Other rules that a user would notice
 - Subscribers are listed in the order that the history first names them, with that spelling.
@@ -56,3 +63,9 @@ None.
   calendar's end, it names the last issue delivered, under the warning that the calendar has ended.
 - "3 issues past the end of the calendar" counts the issues left after all the booked events. It
   leaves out any mailings that a pause or a lapse will skip.
+- A ledger has a subscriber's name as their statement does, so a line break or another control
+  character in it becomes `�`, and each row is one line.
+- `--ledger-from` is compared with the report's day before either file is read, so a late one exits
+  with 2 even if the files have mistakes.
+- Unlike a refund for 0 issues, a ledger row whose figures are all 0 still says what it assumes. A
+  total or a month with no subscriber's row in it assumes nothing.
