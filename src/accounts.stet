@@ -11,6 +11,19 @@ pub data Delivery { mailing: Size, used: MailingSize, free: Count }
 // It covers the payments from the one on `first_paid` up to the cancellation on `date`.
 pub data Refund { first_paid: time.Date, date: time.Date, issues: Int, amount: Money }
 
+// The mailings sent so far, and each column of the payments added up.
+pub data Totals {
+  mailings: Int = 0,
+  bought: Int = 0,
+  delivered: Int = 0,
+  canceled: Int = 0,
+  remaining: Int = 0,
+  paid: Money = 0,
+  earned: Money = 0,
+  refunded: Money = 0,
+  owed: Money = 0,
+}
+
 pub type Standing = active | paused | canceled
 
 // Why an event makes no sense for an account. That usually means a mistyped name or date.
@@ -73,6 +86,20 @@ pub fn Account.remaining(self) -> Int {
   claim result == issues_left(@payments)
 
   @payments.sum(payment => payment.remaining)
+}
+
+pub fn Account.totals(self) -> Totals {
+  Totals {
+    mailings: @deliveries.size,
+    bought: @payments.sum(payment => payment.bought),
+    delivered: @payments.sum(payment => payment.delivered),
+    canceled: @payments.sum(payment => payment.canceled),
+    remaining: @remaining(),
+    paid: @payments.sum(payment => payment.paid),
+    earned: @payments.sum(payment => payment.earned()),
+    refunded: @payments.sum(payment => payment.refunded()),
+    owed: @payments.sum(payment => payment.owed()),
+  }
 }
 
 pub fn Account.is_receiving(self) -> Bool {

@@ -49,12 +49,7 @@ pub fn prepare(calendar: Calendar, subscriber: Subscriber, as_of: time.Date) -> 
     is_final_issue(result.final_issue, calendar.mailings, subscriber.events, result.booked)
   }
 
-  var replay = Replay {
-    mailings: calendar.mailings,
-    name: subscriber.name,
-    events: subscriber.events,
-  }
-
+  var replay = Replay(calendar, subscriber)
   replay.advance_through(as_of)
 
   // The replay has now played just what's dated through `as_of`.
@@ -91,13 +86,13 @@ spec fn is_final_issue(
   }
 }
 
-type Replay {
-  mailings: [Mailing],
+pub type Replay {
+  pub readonly mailings: [Mailing],
   name: Str,
-  events: [Event],
-  next_mailing: Size = 0,
-  next_event: Size = 0,
-  account: Account = Account(),
+  pub readonly events: [Event],
+  pub readonly next_mailing: Size = 0,
+  pub readonly next_event: Size = 0,
+  pub readonly account: Account = Account(),
 }
   claim calendars.are_in_order(@mailings) and histories.are_in_order(@events)
   claim is_in_step(@mailings, @events, @next_mailing, @next_event)
@@ -141,8 +136,12 @@ spec fn Replay.has_same_files(self, other: Replay) -> Bool {
   @mailings == other.mailings and @events == other.events
 }
 
+pub fn Replay.new(calendar: Calendar, subscriber: Subscriber) -> Replay {
+  Replay { mailings: calendar.mailings, name: subscriber.name, events: subscriber.events }
+}
+
 // A day's events come before that day's mailing.
-fn Replay.advance_through(edit self, last_day: time.Date) {
+pub fn Replay.advance_through(edit self, last_day: time.Date) {
   proved require every at in 0..@next_mailing { @mailings[at].date <= last_day }
   claim @has_same_files(old self)
   claim if fails Mistake(mistake) { is_first_senseless_line(@events, mistake.line) }
@@ -227,7 +226,7 @@ fn Replay.apply_next_event(edit self) {
 }
 
 // The forecast is the same replay carried on to the end, so it can't disagree with later reports.
-fn Replay.forecast(edit self) -> FinalIssue {
+pub fn Replay.forecast(edit self) -> FinalIssue {
   claim @has_same_files(old self)
   claim if succeeds { @next_event == @events.size }
   claim if fails Mistake(mistake) { is_first_senseless_line(@events, mistake.line) }

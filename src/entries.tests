@@ -1,0 +1,70 @@
+import ./calendars
+import ./histories
+import ./sheets { Mistake }
+
+const calendar_file = """
+  date,issue,kind
+  2027-01-10,January,single
+  2027-02-10,February,single
+  2027-03-10,Spring,double
+  2027-05-10,May,single
+  """
+
+fn day(text: Str) -> time.Date { time.Date.parse(text) else panic("the test's date is valid") }
+
+fn entries_for(days: [(Str, Str)], rows: [Str]) -> List<Entry> {
+  history = "date,event,issues,amount,subscriber\n" + rows.map(row => "{row},Ann\n").join("")
+  periods = days.map(((from, through)) => Period { from: day(from), through: day(through) })
+  for_periods(calendars.parse(calendar_file), histories.parse(history)[0], periods)
+}
+
+fn entry(from: Str, through: Str, rows: [Str]) -> Entry { entries_for([(from, through)], rows)[0] }
+
+test "a period opens at the end of the day before, and includes its first and last days" {
+  rows = ["2027-01-10,pay,6,20.00", "2027-02-10,pay,12,45.00", "2027-04-20,cancel,,"]
+  expect entry("2027-02-10", "2027-04-20", rows) == Entry {
+    mailings: 2,
+    opening_issues: 5,
+    bought: 12,
+    delivered: 3,
+    canceled: 14,
+    opening_owed: 16.66,
+    paid: 45.00,
+    earned: 10.00,
+    refunded: 51.66,
+    first_paid: day("2027-01-10"),
+  }
+}
+
+test "20.00 for six issues earns 3.34 with the first and 3.33 with the second" {
+  days = [("2027-01-10", "2027-01-10"), ("2027-02-10", "2027-02-10")]
+  expect entries_for(days, ["2027-01-01,pay,6,20"]).map(each => each.earned) == [3.34, 3.33]
+}
+
+test "a double's free half isn't counted" {
+  found = entry("2027-03-10", "2027-03-10", ["2027-03-01,pay,1,3"])
+  expect found.mailings == 1 and found.delivered == 1 and found.closing_issues == 0
+}
+
+test "there's a row for someone who is owed an issue as the period opens, or has an event in it" {
+  expect entry("2027-04-01", "2027-04-30", ["2027-01-01,pay,1,0", "2027-01-02,pause,,"]).has_row()
+  expect entry("2027-04-01", "2027-04-30", ["2027-01-01,pay,1,3", "2027-04-30,pause,,"]).has_row()
+  expect entry("2027-04-01", "2027-04-30", ["2027-01-01,pay,1,3", "2027-05-01,pay,1,3"])
+    == Entry.empty()
+}
+
+test "only a cancellation before the period moves the first payment" {
+  rows = ["2027-01-01,pay,9,9", "2027-02-01,cancel,,", "2027-03-01,pay,9,9"]
+  expect entry("2027-02-01", "2027-03-31", rows).first_paid == day("2027-01-01")
+  expect entry("2027-02-02", "2027-03-31", rows).first_paid == day("2027-03-01")
+}
+
+test "a period may run from the first date that there is to the last" {
+  found = entry("0000-01-01", "9999-12-31", ["0000-01-01,pay,9,9", "9999-12-31,cancel,,"])
+  expect found.opening_issues == 0 and found.bought == 9 and found.refunded == 4.00
+}
+
+test "an event that makes no sense is a mistake, even outside the period" {
+  rows = ["2027-01-01,pay,3,9", "{each("2027-01-02", "2028-01-01")},resume,,"]
+  expect entry("2027-04-01", "2027-04-30", rows) fails Mistake { line: 3, .. }
+}
