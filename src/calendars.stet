@@ -1,7 +1,7 @@
 // The publication calendar: what is mailed, and when.
 import time
 import ./accounts { MailingSize, Refund }
-import ./sheets { BadRow, Mistake, Mistakes, Row }
+import ./sheets { BadRow, Mistake, Row }
 
 pub table Kind | size: MailingSize {
   single       | 1
@@ -25,11 +25,15 @@ pub type Gap = before(time.Date) | after(time.Date) | every_day
 
 // The gaps in which a mailing could have used some of the issues that were refunded.
 pub fn Calendar.gaps_for(self, refund: Refund) -> List<Gap> {
-  if refund.issues == 0 { return [] }
+  if refund.issues == 0 { [] } else { @gaps_between(refund.first_paid, refund.date) }
+}
+
+// The gaps that fall in those days, in order.
+pub fn Calendar.gaps_between(self, first_day: time.Date, last_day: time.Date) -> List<Gap> {
   (some(first), some(last)) = (@mailings.first(), @mailings.last()) else return [:every_day]
   var gaps = List<Gap>()
-  if refund.first_paid < first.date { gaps.push(:before(first.date)) }
-  if refund.date > last.date { gaps.push(:after(last.date)) }
+  if first_day < first.date { gaps.push(:before(first.date)) }
+  if last_day > last.date { gaps.push(:after(last.date)) }
   gaps
 }
 
@@ -73,9 +77,7 @@ fn Calendar.check_no_issue_repeats(self, lines: Map<time.Date, Int>) {
     }
   }
 
-  if not mistakes.is_empty() {
-    fail Mistakes { all: mistakes.sorted_by(mistake => mistake.line) }
-  }
+  sheets.fail_if_any(mistakes)
 }
 
 fn parse_mailing(row: Row) -> Mailing {

@@ -2,7 +2,7 @@
 // happened in between.
 import time
 import ./accounts { Totals }
-import ./calendars { Calendar }
+import ./calendars { Calendar, Gap }
 import ./histories { Subscriber }
 import ./payments { Money }
 import ./periods { Period }
@@ -28,6 +28,27 @@ pub type Entry {
 pub fn Entry.empty() -> Entry { Entry {} }
 
 pub fn Entry.has_row(self) -> Bool { @first_paid is not none }
+
+// The days on which a mailing that the calendar doesn't have could change this entry.
+pub fn Entry.gaps(self, calendar: Calendar, period: Period) -> List<Gap> {
+  if @first_paid is some(date) { calendar.gaps_between(date, period.through) } else { [] }
+}
+
+// A total keeps the earliest first payment, so it has every gap that one of its rows has.
+pub fn Entry.add(edit self, other: Entry) {
+  @mailings += other.mailings
+  @opening_issues += other.opening_issues
+  @bought += other.bought
+  @delivered += other.delivered
+  @canceled += other.canceled
+  @closing_issues += other.closing_issues
+  @opening_owed += other.opening_owed
+  @paid += other.paid
+  @earned += other.earned
+  @refunded += other.refunded
+  @closing_owed += other.closing_owed
+  if other.first_paid is some(date) { @first_paid = min(date, @first_paid else date) }
+}
 
 // Amounts are differences between two statements, so no split of a period can round them anew.
 fn Entry.between(opening: Totals, closing: Totals, first_paid: time.Date?) -> Entry {

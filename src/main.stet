@@ -1,4 +1,4 @@
-// entitlements CALENDAR HISTORY [--as-of DATE]
+// entitlements CALENDAR HISTORY [--as-of DATE] [--ledger-from DATE]
 //
 // Reads the two files and prints the report. No other module uses a port.
 import cli
@@ -6,8 +6,10 @@ import io
 import system
 import time
 import zone
-import ./calendars
-import ./histories
+import ./calendars { Calendar }
+import ./histories { Subscriber }
+import ./ledgers
+import ./periods { Period }
 import ./reports
 import ./sheets { Mistakes }
 
@@ -16,11 +18,15 @@ data Options {
   calendar: cli.File,  // CSV with the columns date, issue and kind (single or double)
   // CSV with the columns date, subscriber, event (pay, pause, resume or cancel), issues and amount
   history: cli.File,
-  as_of: time.Date?,  // report as of the end of this day, in place of today
+  as_of: time.Date?,        // report as of the end of this day, in place of today
+  ledger_from: time.Date?,  // print a CSV ledger for the days from this one through the report's
 }
 
 Options is cli.Cli {
-  calendar as "CALENDAR", history as "HISTORY", as_of as "--as-of DATE"
+  calendar as "CALENDAR",
+  history as "HISTORY",
+  as_of as "--as-of DATE",
+  ledger_from as "--ledger-from DATE"
 }
 
 type Failure = bad_file(name: Text, found: Mistakes) | cannot_start(Text) | output_lost(Text)
@@ -40,6 +46,26 @@ fn today() -> time.Date {
   local.to_local(Clock.now()).date
 }
 
+// What to print.
+type Request = statements(as_of: time.Date) | ledger(Period)
+
+fn Options.request(self) -> Request {
+  as_of = @as_of else today()
+  from = @ledger_from else return :statements(as_of)
+  if from > as_of {
+    fail Failure.cannot_start("--ledger-from is after the report's day, {as_of}")
+  }
+
+  :ledger(Period { from, through: as_of })
+}
+
+fn answer(request: Request, calendar: Calendar, subscribers: [Subscriber]) -> Text {
+  match request {
+    :statements(as_of) => reports.report(calendar, subscribers, as_of)
+    :ledger(period) => ledgers.by_subscriber(calendar, subscribers, period)
+  }
+}
+
 fn run(options: Options) {
   // Nothing is printed until both files have been read and replayed without a mistake.
   claim never uses Stdout except [io.with_stdout]
@@ -55,14 +81,14 @@ fn run(options: Options) {
     }
   }
 
-  as_of = options.as_of else today()
+  request = options.request()
   calendar_text = read_file(options.calendar)
   history_text = read_file(options.history)
   calendar = calendars.parse(calendar_text) catch found {
     fail Failure.bad_file(options.calendar.text(), found)
   }
 
-  report = reports.report(calendar, histories.parse(history_text), as_of) catch found {
+  report = answer(request, calendar, histories.parse(history_text)) catch found {
     fail Failure.bad_file(options.history.text(), found)
   }
 

@@ -381,3 +381,121 @@ test "an issue's name may come back after another mailing" with scenarios {
       """
   })
 }
+
+const ledger_header = "subscriber,status,mailings,opening_issues,bought,delivered,canceled,"
+  + "closing_issues,opening_owed,paid,earned,refunded,closing_owed,final_mailing,assumes\n"
+
+fn run_with(options: Str) -> CommandResult { run_command("calendar.csv history.csv {options}") }
+
+fn printed(options: Str) -> Text {
+  ran = run_with(options)
+  expect ran.exit_code == 0 and ran.stderr == ""
+  ran.stdout
+}
+
+test "the example's ledger for April" with scenarios {
+  with_tool(() => {
+    expect printed("--ledger-from 2027-04-01 --as-of 2027-04-30") == ledger_header + """
+      Ann Lee,canceled,1,3,12,1,14,0,10.00,45.00,3.34,51.66,0.00,2027-04-10,nothing was mailed before 2027-01-10
+      Bo Diaz,active,1,4,0,1,0,3,12.00,0.00,3.00,0.00,9.00,2027-07-10,nothing was mailed before 2027-01-10
+      Cy Okafor,paused,0,7,0,0,0,7,23.33,0.00,0.00,0.00,23.33,2027-11-10,nothing was mailed before 2027-01-10
+      ,total,2,14,12,2,14,10,45.33,45.00,6.34,51.66,32.33,,nothing was mailed before 2027-01-10
+
+      """
+  })
+}
+
+test "a one-day ledger shows who gets that day's mailing" with scenarios {
+  with_tool(() => {
+    rows = """
+      2027-01-10,Ann,pay,7,21.00
+      2027-07-10,Ann,pay,12,45.00
+      2027-01-10,"Diaz, Bo ""BD""",pay,7,21.00
+      2027-01-10,Cy,pay,9,30.00
+      2027-07-10,Cy,pause,,
+      2027-09-11,Cy,resume,,
+      2027-01-10,Gone,pay,2,7.00
+      2027-07-11,Later,pay,6,20.00
+      2027-06-01,=Comp,pay,4,0.00
+      2027-06-01,Library,pay,1200,3000.00
+      2027-02-01,Ed,pay,6,20.00
+      2027-07-10,Ed,cancel,,
+      """
+    write_file("history.csv", header + rows)
+    expect printed("--ledger-from 2027-07-10 --as-of 2027-07-10") == ledger_header + """
+      Ann,active,1,1,12,2,0,11,3.00,45.00,6.75,0.00,41.25,,
+      "Diaz, Bo ""BD""",expired,1,1,0,1,0,0,3.00,0.00,3.00,0.00,0.00,2027-07-10,
+      Cy,paused,0,3,0,0,0,3,10.00,0.00,0.00,0.00,10.00,2027-12-10,
+      '=Comp,active,1,3,0,2,0,1,0.00,0.00,0.00,0.00,0.00,2027-09-10,
+      Library,active,1,1199,0,2,0,1197,2997.50,0.00,5.00,0.00,2992.50,,
+      Ed,canceled,0,1,0,0,1,0,3.33,0.00,0.00,3.33,0.00,2027-06-10,
+      ,total,4,1208,12,7,1,1212,3016.83,45.00,14.75,3.33,3043.75,,
+
+      """
+  })
+}
+
+test "a ledger says what the calendar can't vouch for" with scenarios {
+  with_tool(() => {
+    rows = """
+      2027-01-02,Ann,pay,6,20.00
+      2027-02-20,Ann,cancel,,
+      2027-10-01,Ann,pay,6,24.00
+      2027-01-02,Bo,pay,12,36.00
+      2027-11-20,Bo,cancel,,
+      2027-12-01,Bo,pay,3,10.00
+      2028-01-20,Bo,cancel,,
+      2027-03-01,Cy,pay,2,7.00
+      2027-11-05,Cy,cancel,,
+      """
+    write_file("history.csv", header + rows)
+    expect printed("--ledger-from 2027-11-01 --as-of 2028-01-31") == ledger_header + """
+      Ann,active,2,5,0,2,0,3,20.00,0.00,8.00,0.00,12.00,,nothing was mailed after 2027-12-10
+      Bo,canceled,2,2,3,2,3,0,6.00,10.00,6.34,9.66,0.00,2027-12-10,nothing was mailed before 2027-01-10 or after 2027-12-10
+      Cy,canceled,0,0,0,0,0,0,0.00,0.00,0.00,0.00,0.00,2027-04-10,nothing was mailed after 2027-12-10
+      ,total,4,7,3,4,3,3,26.00,10.00,14.34,9.66,12.00,,nothing was mailed before 2027-01-10 or after 2027-12-10
+
+      """
+  })
+}
+
+test "a ledger with no other rows still has its total" with scenarios {
+  with_tool(() => {
+    rows = """
+      2027-01-02,Ann,pay,2,7.00
+      2028-03-01,Bo,pay,6,20.00
+      """
+    write_file("history.csv", header + rows)
+    expect printed("--ledger-from 2028-01-01 --as-of 2028-01-31") == ledger_header + """
+      ,total,0,0,0,0,0,0,0.00,0.00,0.00,0.00,0.00,,
+
+      """
+  })
+}
+
+test "a ledger can't begin on a malformed day, or after the report's" with scenarios {
+  with_tool(() => {
+    expect run_with("--ledger-from 2027-05-01 --as-of 2027-04-30") == CommandResult {
+      exit_code: 2,
+      stderr: "entitlements: --ledger-from is after the report's day, 2027-04-30\n",
+    }
+
+    // That's before the files are read, and the report's day may be today.
+    write_file("history.csv", "")
+    for day in ["2027-02-30", "2027-4-1", "9999-12-31"] {
+      ran = run_with("--ledger-from {day}")
+      expect ran.exit_code == 2 and ran.stdout == "" and ran.stderr.contains("--ledger-from")
+    }
+  })
+}
+
+test "a mistake outside the period stops a ledger" with scenarios {
+  with_tool(() => {
+    rows = "2027-01-10,Ann,pay,6,20.00\n2027-10-01,Bo,pay,6,20.00\n2027-11-01,Bo,resume,,\n"
+    write_file("history.csv", header + rows)
+    expect run_with("--ledger-from 2027-04-01 --as-of 2027-04-30") == CommandResult {
+      exit_code: 1,
+      stderr: "entitlements: history.csv:4: can't resume on 2027-11-01: Bo isn't paused\n",
+    }
+  })
+}

@@ -7,7 +7,7 @@ import ./calendars { Calendar, Gap, Mailing }
 import ./entitlements { all_make_sense }
 import ./histories { Event, Subscriber }
 import ./payments { Payment }
-import ./sheets { Mistake, Mistakes }
+import ./sheets { Mistake }
 import ./statements { FinalIssue, Statement }
 
 // Fails with the first event that makes no sense for each subscriber who has one.
@@ -38,10 +38,7 @@ pub fn report(calendar: Calendar, subscribers: [Subscriber], as_of: time.Date) -
     text.add("\n" + statement_text(calendar, statement))
   }
 
-  if not mistakes.is_empty() {
-    fail Mistakes { all: mistakes.sorted_by(mistake => mistake.line) }
-  }
-
+  sheets.fail_if_any(mistakes)
   text
 }
 
@@ -89,7 +86,7 @@ fn statement_text(calendar: Calendar, statement: Statement) -> Text {
   title + indented(unicode.format_table(rows, []) + payments_table(account.payments))
 }
 
-fn status(account: Account) -> Str {
+pub fn status(account: Account) -> Str {
   if account.payments.is_empty() { return "not started" }
   match account.standing {
     :active => if account.is_receiving() { "active" } else { "expired" }
@@ -142,11 +139,14 @@ fn final_issue_text(calendar: Calendar, final_issue: FinalIssue) -> Text {
   }
 }
 
-fn assumption_text(gap: Gap) -> Text {
+fn assumption_text(gap: Gap) -> Text { "assumes nothing was mailed{gap_words(gap)}" }
+
+// What follows "nothing was mailed", with its space.
+pub fn gap_words(gap: Gap) -> Text {
   match gap {
-    :before(first) => "assumes nothing was mailed before {first}"
-    :after(last) => "assumes nothing was mailed after {last}"
-    :every_day => "assumes nothing was mailed"
+    :before(first) => " before {first}"
+    :after(last) => " after {last}"
+    :every_day => ""
   }
 }
 

@@ -8,6 +8,12 @@ pub data Mistake { line: Int, message: Text }
 // The failure for a whole file, with its mistakes in the order of their lines.
 pub data Mistakes { all: List<Mistake> }
 
+pub fn fail_if_any(mistakes: [Mistake]) {
+  if not mistakes.is_empty() {
+    fail Mistakes { all: mistakes.sorted_by(mistake => mistake.line) }
+  }
+}
+
 // The failure for one row.
 pub data BadRow { message: Text }
 

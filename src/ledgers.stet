@@ -1,0 +1,59 @@
+// The books for a period, as CSV for a spreadsheet.
+import printf
+import ./calendars { Calendar, Gap }
+import ./entries { Entry }
+import ./histories { Subscriber }
+import ./periods { Period }
+import ./reports
+import ./sheets { Mistake }
+import ./statements { Statement }
+
+const figure_columns = "mailings,opening_issues,bought,delivered,canceled,closing_issues,"
+  + "opening_owed,paid,earned,refunded,closing_owed"
+
+// Fails with the same mistakes as the statements do.
+pub fn by_subscriber(calendar: Calendar, subscribers: [Subscriber], period: Period) -> Text {
+  var text = "subscriber,status,{figure_columns},final_mailing,assumes\n"
+  var total = Entry.empty(), mistakes = List<Mistake>()
+  for subscriber in subscribers {
+    {
+      entry = entries.for_periods(calendar, subscriber, [period])[0]
+      if not entry.has_row() { continue }
+      statement = statements.prepare(calendar, subscriber, period.through)
+      text.add(subscriber_row(calendar, period, statement, entry))
+      total.add(entry)
+    } catch mistake {
+      mistakes.push(mistake)
+    }
+  }
+
+  sheets.fail_if_any(mistakes)
+  text.add(",total,{figure_cells(total)},,{assumes_cell(total.gaps(calendar, period))}\n")
+  text
+}
+
+fn subscriber_row(calendar: Calendar, period: Period, statement: Statement, entry: Entry) -> Text {
+  name = name_cell(statement.name)
+  status = reports.status(statement.account)
+  final = if statement.final_issue is :known(at) { calendar.mailings[at].date.text() } else { "" }
+  "{name},{status},{figure_cells(entry)},{final},{assumes_cell(entry.gaps(calendar, period))}\n"
+}
+
+fn figure_cells(entry: Entry) -> Text {
+  "{entry.mailings},{entry.opening_issues},{entry.bought},{entry.delivered},{entry.canceled},"
+    + "{entry.closing_issues},{entry.opening_owed},{entry.paid},{entry.earned},{entry.refunded},"
+    + "{entry.closing_owed}"
+}
+
+fn assumes_cell(gaps: [Gap]) -> Text {
+  if gaps.is_empty() { return "" }
+  "nothing was mailed" + gaps.map(gap => reports.gap_words(gap)).join(" or")
+}
+
+// The csv package's writers escape and quote more cells than the desk wants, so this is by hand. No
+// other cell can hold a comma or a quote.
+fn name_cell(name: Str) -> Text {
+  var cell = printf.replace_control_chars(name)
+  if cell.get(0) is some('=' | '+' | '-' | '@') { cell.insert(0, "'") }
+  if cell.has(',') or cell.has('"') { "\"{cell.replace(`"`, `""`)}\"" } else { cell }
+}
