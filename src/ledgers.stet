@@ -32,6 +32,29 @@ pub fn by_subscriber(calendar: Calendar, subscribers: [Subscriber], period: Peri
   text
 }
 
+// Each row is the total of a ledger for its days. It fails as `by_subscriber` does.
+pub fn by_month(calendar: Calendar, subscribers: [Subscriber], period: Period) -> Text {
+  months = period.months()
+  var totals = List.filled(months.size, Entry.empty()), mistakes = List<Mistake>()
+  for subscriber in subscribers {
+    found = entries.for_periods(calendar, subscriber, months) catch mistake {
+      mistakes.push(mistake)
+      continue
+    }
+
+    for at, entry in found { totals[at].add(entry) }
+  }
+
+  sheets.fail_if_any(mistakes)
+  var text = "from,through,{figure_columns},assumes\n"
+  for at, month in months {
+    assumes = assumes_cell(totals[at].gaps(calendar, month))
+    text.add("{month.from},{month.through},{figure_cells(totals[at])},{assumes}\n")
+  }
+
+  text
+}
+
 fn subscriber_row(calendar: Calendar, period: Period, statement: Statement, entry: Entry) -> Text {
   name = name_cell(statement.name)
   status = reports.status(statement.account)

@@ -1,4 +1,4 @@
-// entitlements CALENDAR HISTORY [--as-of DATE] [--ledger-from DATE]
+// entitlements CALENDAR HISTORY [--as-of DATE] [--ledger-from DATE [--monthly]]
 //
 // Reads the two files and prints the report. No other module uses a port.
 import cli
@@ -20,7 +20,8 @@ data Options {
   history: cli.File,
   as_of: time.Date?,        // report as of the end of this day, in place of today
   ledger_from: time.Date?,  // print a CSV ledger for the days from this one through the report's
-}
+  monthly: Bool,            // give the ledger a row for each month, in place of each subscriber
+} where not monthly or ledger_from is not none, "--monthly needs --ledger-from"
 
 Options is cli.Cli {
   calendar as "CALENDAR",
@@ -47,7 +48,7 @@ fn today() -> time.Date {
 }
 
 // What to print.
-type Request = statements(as_of: time.Date) | ledger(Period)
+type Request = statements(as_of: time.Date) | ledger(Period) | monthly_ledger(Period)
 
 fn Options.request(self) -> Request {
   as_of = @as_of else today()
@@ -56,13 +57,15 @@ fn Options.request(self) -> Request {
     fail Failure.cannot_start("--ledger-from is after the report's day, {as_of}")
   }
 
-  :ledger(Period { from, through: as_of })
+  period = Period { from, through: as_of }
+  if @monthly { :monthly_ledger(period) } else { :ledger(period) }
 }
 
 fn answer(request: Request, calendar: Calendar, subscribers: [Subscriber]) -> Text {
   match request {
     :statements(as_of) => reports.report(calendar, subscribers, as_of)
     :ledger(period) => ledgers.by_subscriber(calendar, subscribers, period)
+    :monthly_ledger(period) => ledgers.by_month(calendar, subscribers, period)
   }
 }
 

@@ -493,9 +493,63 @@ test "a mistake outside the period stops a ledger" with scenarios {
   with_tool(() => {
     rows = "2027-01-10,Ann,pay,6,20.00\n2027-10-01,Bo,pay,6,20.00\n2027-11-01,Bo,resume,,\n"
     write_file("history.csv", header + rows)
-    expect run_with("--ledger-from 2027-04-01 --as-of 2027-04-30") == CommandResult {
+    kind = each("", " --monthly")
+    expect run_with("--ledger-from 2027-04-01 --as-of 2027-04-30{kind}") == CommandResult {
       exit_code: 1,
       stderr: "entitlements: history.csv:4: can't resume on 2027-11-01: Bo isn't paused\n",
     }
+  })
+}
+
+const monthly_header = "from,through,mailings,opening_issues,bought,delivered,canceled,"
+  + "closing_issues,opening_owed,paid,earned,refunded,closing_owed,assumes\n"
+
+test "month by month, the first and last months are cut to the period" with scenarios {
+  with_tool(() => {
+    rows = """
+      2027-01-10,Ann,pay,6,20.00
+      2027-01-02,Bo,pay,3,10.00
+      2027-06-15,Cy,pay,12,45.00
+      2027-09-15,Cy,cancel,,
+      """
+    write_file("history.csv", header + rows)
+    expect printed("--ledger-from 2027-01-11 --as-of 2027-09-15 --monthly") == monthly_header + """
+      2027-01-11,2027-01-31,0,7,0,0,0,7,23.32,0.00,0.00,0.00,23.32,nothing was mailed before 2027-01-10
+      2027-02-01,2027-02-28,2,7,0,2,0,5,23.32,0.00,6.66,0.00,16.66,nothing was mailed before 2027-01-10
+      2027-03-01,2027-03-31,2,5,0,2,0,3,16.66,0.00,6.66,0.00,10.00,nothing was mailed before 2027-01-10
+      2027-04-01,2027-04-30,1,3,0,1,0,2,10.00,0.00,3.34,0.00,6.66,
+      2027-05-01,2027-05-31,1,2,0,1,0,1,6.66,0.00,3.33,0.00,3.33,
+      2027-06-01,2027-06-30,1,1,12,1,0,12,3.33,45.00,3.33,0.00,45.00,
+      2027-07-01,2027-07-31,1,12,0,2,0,10,45.00,0.00,7.50,0.00,37.50,
+      2027-08-01,2027-08-31,0,10,0,0,0,10,37.50,0.00,0.00,0.00,37.50,
+      2027-09-01,2027-09-15,1,10,0,1,9,0,37.50,0.00,3.75,33.75,0.00,
+
+      """
+  })
+}
+
+test "every month has a row, even a quiet one" with scenarios {
+  with_tool(() => {
+    write_file("calendar.csv", "date,issue,kind\n")
+    rows = """
+      2028-02-29,Ann,pay,6,20.00
+      2028-03-01,Ann,cancel,,
+      """
+    write_file("history.csv", header + rows)
+    expect printed("--ledger-from 2028-01-31 --as-of 2028-04-01 --monthly") == monthly_header + """
+      2028-01-31,2028-01-31,0,0,0,0,0,0,0.00,0.00,0.00,0.00,0.00,
+      2028-02-01,2028-02-29,0,0,6,0,0,6,0.00,20.00,0.00,0.00,20.00,nothing was mailed
+      2028-03-01,2028-03-31,0,6,0,0,6,0,20.00,0.00,0.00,20.00,0.00,nothing was mailed
+      2028-04-01,2028-04-01,0,0,0,0,0,0,0.00,0.00,0.00,0.00,0.00,
+
+      """
+  })
+}
+
+test "--monthly needs a ledger" with scenarios {
+  with_tool(() => {
+    ran = run_with("--monthly --as-of 2027-04-30")
+    expect ran.exit_code == 2 and ran.stdout == ""
+    expect ran.stderr.contains("--monthly needs --ledger-from")
   })
 }
