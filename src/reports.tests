@@ -1,120 +1,10 @@
-// Compares whole reports with a slow, plain model. The model holds a ticket for each issue that was
-// bought, lives through one day at a time, and calls nothing of the program's.
+// Compares whole reports with the slow, plain model.
 import ./calendars
 import ./histories
-import ./samples { Deed, Line, Person, Sample, Slot, SmallSample, money }
-
-data Purchase { date: time.Date, cents: Int, issues: Int, delivered: Int = 0, refunded: Int = 0 }
-
-data Model {
-  purchases: List<Purchase> = [],
-  tickets: List<Int> = [],  // the purchase that each unused issue came from, oldest first
-  state: Text = "active",
-  days_mailed: List<Int> = [],
-  free: Int = 0,
-  refund_lines: Text = "",
-  days_paid: List<Int> = [],  // since the last cancellation
-  last_day_waiting: Int = 0,  // the last day on which they were active with a ticket
+import ./models {
+  Model, Purchase, live, senseless_lines, with_calendar_cut, without_senseless_lines,
 }
-
-fn Model.allows(self, deed: Deed) -> Bool {
-  match deed {
-    :pay(_, _) => true
-    :pause => @purchases.size > 0 and @state == "active"
-    :resume => @state == "paused"
-    :cancel => @purchases.size > 0 and @state != "canceled"
-  }
-}
-
-fn Model.assumption_lines(self, sample: Sample, day_canceled: Int) -> Text {
-  if @tickets.is_empty() { return "" }
-  days = sample.mailing_days()
-  (some(first), some(last)) = (days.min(), days.max()) else return "assumes nothing was mailed\n"
-  var text = ""
-  if @days_paid[0] < first {
-    text.add("assumes nothing was mailed before {sample.date(first)}\n")
-  }
-
-  if day_canceled > last {
-    text.add("assumes nothing was mailed after {sample.date(last)}\n")
-  }
-
-  text
-}
-
-fn Model.record(edit self, line: Line, sample: Sample) {
-  date = sample.date(line.day)
-  match line.deed {
-    :pay(cents, issues) => {
-      for _ in 0..issues { @tickets.push(@purchases.size) }
-      @purchases.push(Purchase { date, cents, issues })
-      @days_paid.push(line.day)
-      if @state == "canceled" { @state = "active" }
-    }
-    :pause => @state = "paused"
-    :resume => @state = "active"
-    :cancel => {
-      var cents = 0
-      for at in 0..@purchases.size {
-        unused = @tickets.count(ticket => ticket == at)
-        @purchases[at].refunded += unused
-        cents += @purchases[at].cents * unused / @purchases[at].issues
-      }
-
-      issues = @tickets.size.with_noun("issue")
-      @refund_lines.add("Refund {money(cents)} for {issues}, canceled on {date}\n")
-      @refund_lines.add(@assumption_lines(sample, line.day))
-      @tickets.clear()
-      @days_paid.clear()
-      @state = "canceled"
-    }
-  }
-}
-
-fn Model.is_waiting(self) -> Bool { @state == "active" and @tickets.size > 0 }
-
-fn Model.receive(edit self, day: Int, slot: Slot) {
-  if slot == :nothing or not @is_waiting() { return }
-  @days_mailed.push(day)
-  for _ in 0..(if slot == :double { 2 } else { 1 }) {
-    if @tickets.is_empty() {
-      @free += 1
-    } else {
-      ticket = @tickets.remove(0)
-      @purchases[ticket].delivered += 1
-    }
-  }
-}
-
-// Returns the model at the end of `last_day`, and the positions of the lines that it had to skip.
-fn live(sample: Sample, person: Person, last_day: Int) -> (Model, List<Int>) {
-  var model = Model {}, skipped = List<Int>()
-  for day in 1..=last_day {
-    if model.is_waiting() { model.last_day_waiting = day }
-    for at, line in sample.lines {
-      if line.day != day or line.person != person { continue }
-      if model.allows(line.deed) { model.record(line, sample) } else { skipped.push(at) }
-      if model.is_waiting() { model.last_day_waiting = day }
-    }
-
-    model.receive(day, sample.slots.get(day - 1) else :nothing)
-  }
-
-  (model, skipped)
-}
-
-fn Model.final_issue(self, sample: Sample, last_known_day: Int) -> Text {
-  if @tickets.size > 0 and @state == "paused" { return "unknown until the pause ends" }
-  if @tickets.size > 0 {
-    return "{@tickets.size.with_noun("issue")} past the end of the calendar"
-  }
-
-  if @last_day_waiting > last_known_day {
-    return "unknown until the calendar reaches the cancellation"
-  }
-
-  if @days_mailed.last() is some(day) { sample.issue(day) } else { "none" }
-}
+import ./samples { Person, Sample, SmallSample, money }
 
 fn Model.delivery_lines(self, sample: Sample) -> Text {
   used = @purchases.sum(purchase => purchase.delivered)
@@ -175,21 +65,6 @@ fn statements_in(text: Str) -> List<Text> {
   })
 
   copy blocks[1..]
-}
-
-// The positions of the lines that make no sense for one person, in the order that they happen.
-fn senseless_lines(sample: Sample, person: Person) -> List<Int> {
-  live(sample, person, sample.last_day()).1
-}
-
-fn without_senseless_lines(drawn: Sample) -> Sample {
-  skipped = Person.all.flat_map(person => senseless_lines(drawn, person))
-  var lines = List<Line>()
-  for at, line in drawn.lines {
-    if not skipped.has(at) { lines.push(line) }
-  }
-
-  Sample { ..drawn, lines }
 }
 
 fn expect_model_report(drawn: Sample, as_of: Int) {
@@ -305,15 +180,6 @@ fn figures_in(text: Str) -> List<Text> {
   statements_in(text).map(statement => {
     statement.lines().filter(line => not line.starts_with("Final issue")).join("\n")
   })
-}
-
-// Keeps just the mailings from one day through another.
-fn with_calendar_cut(sample: Sample, first: Int, last: Int) -> Sample {
-  slots = List.filled_by(sample.slots.size, at => {
-    if first <= at + 1 <= last { sample.slots[at] } else { Slot.nothing }
-  })
-
-  Sample { ..sample, slots }
 }
 
 fn expect_short_calendar_is_noticed(sample: Sample, first: Int, last: Int, as_of: Int) {
