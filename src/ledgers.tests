@@ -1,3 +1,8 @@
+import ./calendars
+import ./histories
+import ./models { Model, live, senseless_lines, without_senseless_lines }
+import ./samples { LongDay, Person, Sample, SmallDay, SmallSample, long_sample, money }
+
 test name_cell {
   "Ann-Marie O'Neil" => "Ann-Marie O'Neil"
   "=1+1"             => "'=1+1"
@@ -8,4 +13,165 @@ test name_cell {
   `Bo "BD"`          => `"Bo ""BD"""`
   `=F("a",1)`        => `"'=F(""a"",1)"`
   "Ann\r\n=Bo"       => "Ann\u{fffd}\u{fffd}=Bo"
+}
+
+// The program's ledgers, as cells. A sample's names need no quotes.
+
+data Files { calendar: Calendar, subscribers: List<Subscriber> }
+
+fn Sample.files(self) -> Files {
+  Files {
+    calendar: calendars.parse(@calendar_file()),
+    subscribers: histories.parse(@history_file()),
+  }
+}
+
+fn Sample.period(self, one_end: Int, other_end: Int) -> Period {
+  Period { from: @date(min(one_end, other_end)), through: @date(max(one_end, other_end)) }
+}
+
+fn rows_in(text: Str) -> List<List<Text>> {
+  text.lines()[1..].map(line => line.split(',').map(cell => "{cell}"))
+}
+
+fn Files.ledger(self, period: Period) -> List<List<Text>> {
+  rows_in(by_subscriber(@calendar, @subscribers, period))
+}
+
+// The ledger that the day-by-day model gives.
+
+fn cents_owed(model: Model) -> Int {
+  var cents = 0
+  for at, purchase in model.purchases {
+    cents += purchase.cents * model.tickets.count(ticket => ticket == at) / purchase.issues
+  }
+
+  cents
+}
+
+// Mailings, three counts of issues, and three amounts in cents.
+fn figures_so_far(model: Model) -> List<Int> {
+  paid = model.purchases.sum(purchase => purchase.cents)
+  refunded = model.purchases.sum(purchase => purchase.cents * purchase.refunded / purchase.issues)
+  [
+    model.days_mailed.size,
+    model.purchases.sum(purchase => purchase.issues),
+    model.purchases.sum(purchase => purchase.delivered),
+    model.purchases.sum(purchase => purchase.refunded),
+    paid,
+    paid - refunded - cents_owed(model),
+    refunded,
+  ]
+}
+
+fn model_figures(opening: Model, closing: Model) -> List<Int> {
+  (before, after) = (figures_so_far(opening), figures_so_far(closing))
+  grown = List.filled_by(after.size, at => after[at] - before[at])
+  issues: List<Int> = [opening.tickets.size, grown[1], grown[2], grown[3], closing.tickets.size]
+  cents: List<Int> = [cents_owed(opening), grown[4], grown[5], grown[6], cents_owed(closing)]
+  grown[..1] + issues + cents
+}
+
+fn figures_text(figures: [Int]) -> Text {
+  (figures[..6].map(count => "{count}") + figures[6..].map(cents => money(cents))).join(",")
+}
+
+fn model_assumes(sample: Sample, is_early: Bool, through: Int) -> Text {
+  days = sample.mailing_days()
+  (some(first), some(last)) = (days.min(), days.max()) else return "nothing was mailed"
+  match (is_early, through > last) {
+    (false, false) => ""
+    (true, false) => "nothing was mailed before {sample.date(first)}"
+    (false, true) => "nothing was mailed after {sample.date(last)}"
+    (true, true) => "nothing was mailed before {sample.date(first)} or after {sample.date(last)}"
+  }
+}
+
+fn began_before_calendar(sample: Sample, person: Person, from: Int) -> Bool {
+  var lines = sample.lines.filter(line => line.person == person).sorted_by(line => line.day)
+  if lines.find_last_where(line => line.deed == :cancel and line.day < from) is some(at) {
+    lines.remove_range(0, at + 1)
+  }
+
+  paid = lines.first_where(line => line.deed is :pay(_, _)) else panic("a row has a payment")
+  sample.mailing_days().all(day => paid.day < day)
+}
+
+fn model_final_mailing(sample: Sample, person: Person, as_of: Int) -> Text {
+  end = live(sample, person, sample.last_day()).0
+  final = end.final_issue(sample, max(as_of, sample.mailing_days().last() else 0))
+  if final.cut('(').1 is some(date) { date.trim_suffix(")") } else { "" }
+}
+
+fn model_ledger(sample: Sample, from: Int, through: Int) -> List<Text> {
+  var people = List<Person>(), rows = List<Text>(), total = List.filled(11, 0), any_early = false
+  for line in sample.lines { people.push_unique(line.person) }
+  for person in people {
+    (opening, closing) = (live(sample, person, from - 1).0, live(sample, person, through).0)
+    has_event = sample.lines.any(line => line.person == person and from <= line.day <= through)
+    if opening.tickets.is_empty() and not has_event { continue }
+
+    figures = model_figures(opening, closing)
+    for at, figure in figures { total[at] += figure }
+    is_early = began_before_calendar(sample, person, from)
+    any_early = any_early or is_early
+    is_expired = closing.state == "active" and closing.tickets.is_empty()
+    status = if is_expired { "expired" } else { closing.state }
+    final = model_final_mailing(sample, person, through)
+    assumes = model_assumes(sample, is_early, through)
+    rows.push("{person.name},{status},{figures_text(figures)},{final},{assumes}")
+  }
+
+  assumes = if rows.is_empty() { "" } else { model_assumes(sample, any_early, through) }
+  rows + [",total,{figures_text(total)},,{assumes}"]
+}
+
+fn expect_model_ledger(drawn: Sample, one_end: Int, other_end: Int) {
+  sample = without_senseless_lines(drawn)
+  expect sample.files().ledger(sample.period(one_end, other_end)).map(row => row.join(","))
+    == model_ledger(sample, min(one_end, other_end), max(one_end, other_end))
+}
+
+test "the ledger matches the model over two weeks" (drawn: SmallSample, ends: [SmallDay; 2]) {
+  expect_model_ledger(drawn.sample(), ends[0], ends[1])
+}
+
+test "the ledger matches the model over several years" (seed: u64, ends: [LongDay; 2]) {
+  expect_model_ledger(long_sample(seed), ends[0], ends[1])
+}
+
+// The months are found here a day at a time.
+fn expect_months_are_totals(drawn: Sample, one_end: Int, other_end: Int) {
+  sample = without_senseless_lines(drawn)
+  (files, period) = (sample.files(), sample.period(one_end, other_end))
+  expected = period.from.through(period.through).chunks_by(date => date.month).map(days => {
+    month = Period { from: days[0], through: days[days.size - 1] }
+    total = files.ledger(month).last() else panic("a ledger has a total")
+    "{month.from},{month.through},{total[2..13].join(",")},{total[14]}"
+  })
+
+  expect by_month(files.calendar, files.subscribers, period).lines()[1..].map(line => "{line}")
+    == expected
+}
+
+test "each month is its ledger's total, over two weeks" (drawn: SmallSample, ends: [SmallDay; 2]) {
+  expect_months_are_totals(drawn.sample(), ends[0], ends[1])
+}
+
+test "each month is its ledger's total, over several years" (seed: u64, ends: [LongDay; 2]) {
+  expect_months_are_totals(long_sample(seed), ends[0], ends[1])
+}
+
+test "a ledger reports each subscriber's first senseless line, whatever its period" (
+  drawn: SmallSample,
+  ends: [SmallDay; 2],
+) {
+  sample = drawn.sample()
+  (files, period) = (sample.files(), sample.period(ends[0], ends[1]))
+  var plain = List<Mistake>(), monthly = List<Mistake>()
+  _ = by_subscriber(files.calendar, files.subscribers, period) catch found { plain = found.all }
+  _ = by_month(files.calendar, files.subscribers, period) catch found { monthly = found.all }
+
+  firsts = Person.all.filter_map(person => senseless_lines(sample, person).first())
+  expect plain.map(mistake => mistake.line - 2) == firsts.sorted() and monthly == plain
 }
