@@ -1,6 +1,6 @@
 import ./calendars
 import ./histories
-import ./models { Model, live, senseless_lines, without_senseless_lines }
+import ./models { Model, live, senseless_lines, with_calendar_cut, without_senseless_lines }
 import ./samples { LongDay, Person, Sample, SmallDay, SmallSample, long_sample, money }
 
 test name_cell {
@@ -174,4 +174,85 @@ test "a ledger reports each subscriber's first senseless line, whatever its peri
 
   firsts = Person.all.filter_map(person => senseless_lines(sample, person).first())
   expect plain.map(mistake => mistake.line - 2) == firsts.sorted() and monthly == plain
+}
+
+// The tests below compare the program's ledgers with each other, so they don't rely on the model.
+
+// A row's counts, and its amounts in cents. They're all 0 for someone who has no row.
+fn figures_of(ledger: [List<Text>], name: Str) -> List<Int> {
+  row = ledger.first_where(each => each[0] == name) else return List.filled(11, 0)
+  row[2..13].map(cell => cell.replace(".", "").to_int() else panic("a figure is a number"))
+}
+
+// The total's name is blank.
+fn every_name() -> List<Text> { Person.all.map(person => "{person.name}") + [""] }
+
+const openings = [1, 6]  // Each closing figure is four columns on.
+const movements = [0, 2, 3, 4, 7, 8, 9]
+
+fn expect_parts_add_up(drawn: Sample, cuts: [Int]) {
+  sample = without_senseless_lines(drawn)
+  (files, days) = (sample.files(), Set.of(cuts).keys().sorted())
+  whole = files.ledger(sample.period(days[0], sample.last_day()))
+  parts = List.filled_by(days.size, at => {
+    next = days.get(at + 1).map(day => sample.date(day))
+    through = if next is some(date) { date.plus_days(-1) } else { sample.dates.last() }
+    files.ledger(Period { from: sample.date(days[at]), through: through else panic("it's a date") })
+  })
+
+  for name in every_name() {
+    (all, rows) = (figures_of(whole, name), parts.map(part => figures_of(part, name)))
+    for column in movements { expect rows.sum(row => row[column]) == all[column] }
+    for column in openings {
+      var left = all[column]
+      for row in rows {
+        expect row[column] == left and row.all(figure => figure >= 0)
+        left += row[column + 1] - row[column + 2] - row[column + 3]
+        expect row[column + 4] == left
+      }
+
+      expect all[column + 4] == left
+    }
+  }
+}
+
+test "a period's parts balance and add up, over two weeks" (
+  drawn: SmallSample,
+  cuts: [SmallDay; 4],
+) {
+  expect_parts_add_up(drawn.sample(), cuts.map(day => day))
+}
+
+test "a period's parts balance and add up, over several years" (seed: u64, cuts: [LongDay; 4]) {
+  expect_parts_add_up(long_sample(seed), cuts.map(day => day))
+}
+
+fn expect_plain_rows_are_final(drawn: Sample, days: [Int]) {
+  sample = without_senseless_lines(drawn)
+  [first, from, through, last] = days.sorted() else panic("there are four days")
+  actual = sample.files().ledger(sample.period(from, through))
+
+  // The short calendar may cover the period, or begin or end inside it.
+  for (start, end) in [(first, last), (from, last), (through, last), (first, from)] {
+    told = with_calendar_cut(sample, start, end).files().ledger(sample.period(from, through))
+    for name in every_name() {
+      if not told.any(row => row[0] == name and row[14] != "") {
+        expect figures_of(told, name) == figures_of(actual, name)
+      }
+    }
+  }
+}
+
+test "a row that assumes nothing is the same with a longer calendar, over two weeks" (
+  drawn: SmallSample,
+  days: [SmallDay; 4],
+) {
+  expect_plain_rows_are_final(drawn.sample(), days.map(day => day))
+}
+
+test "a row that assumes nothing is the same with a longer calendar, over several years" (
+  seed: u64,
+  days: [LongDay; 4],
+) {
+  expect_plain_rows_are_final(long_sample(seed), days.map(day => day))
 }
