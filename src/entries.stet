@@ -68,24 +68,40 @@ fn Entry.between(opening: Totals, closing: Totals, first_paid: time.Date?) -> En
   }
 }
 
-// Returns the subscriber's entry for each period, from one replay. The periods have to be in order.
-// Fails with a Mistake at the first event that makes no sense, even one that's outside them.
-pub fn for_periods(calendar: Calendar, subscriber: Subscriber, periods: [Period]) -> List<Entry> {
+// Fails with a Mistake at the first event that makes no sense, even one that's outside the period.
+pub fn for_period(calendar: Calendar, subscriber: Subscriber, period: Period) -> Entry {
+  for_parts(calendar, subscriber, period.eve(), [period.through])[0]
+}
+
+// The same for periods that follow each other, from one replay. The first opens at the end of
+// `eve`, and each of the others as the one before it closed.
+pub fn for_parts(
+  calendar: Calendar,
+  subscriber: Subscriber,
+  eve: time.Date?,
+  last_days: [time.Date],
+) -> List<Entry> {
   var replay = Replay(calendar, subscriber), found = List<Entry>()
-  for period in periods { found.push(play_period(edit replay, period)) }
+  if eve is some(day) { replay.advance_through(day) }
+  var opening = replay.account.totals()
+  for last_day in last_days {
+    first_paid = first_paid_for_row(replay, opening, last_day)
+    replay.advance_through(last_day)
+    closing = replay.account.totals()
+    found.push(Entry.between(opening, closing, first_paid))
+    opening = closing
+  }
+
   _ = replay.forecast()  // It checks the later events.
   found
 }
 
-fn play_period(edit replay: Replay, period: Period) -> Entry {
-  if period.eve() is some(eve) { replay.advance_through(eve) }
-  opening = replay.account.totals()
+// There's a row for someone who is owed an issue as the period opens, or has an event in it.
+fn first_paid_for_row(replay: Replay, opening: Totals, last_day: time.Date) -> time.Date? {
   next_date = replay.events.get(replay.next_event)?.date
-  has_event = next_date is some(date) and date <= period.through
-  if opening.remaining == 0 and not has_event { return Entry.empty() }
+  has_event = next_date is some(date) and date <= last_day
+  if opening.remaining == 0 and not has_event { return none }
 
   // For someone who has canceled or never paid, only a payment can come next.
-  first_paid = replay.account.first_paid else next_date
-  replay.advance_through(period.through)
-  Entry.between(opening, replay.account.totals(), first_paid)
+  replay.account.first_paid else next_date
 }

@@ -12,13 +12,15 @@ const calendar_file = """
 
 fn day(text: Str) -> time.Date { time.Date.parse(text) else panic("the test's date is valid") }
 
-fn entries_for(days: [(Str, Str)], rows: [Str]) -> List<Entry> {
+fn ann(rows: [Str]) -> Subscriber {
   history = "date,event,issues,amount,subscriber\n" + rows.map(row => "{row},Ann\n").join("")
-  periods = days.map(((from, through)) => Period { from: day(from), through: day(through) })
-  for_periods(calendars.parse(calendar_file), histories.parse(history)[0], periods)
+  histories.parse(history)[0]
 }
 
-fn entry(from: Str, through: Str, rows: [Str]) -> Entry { entries_for([(from, through)], rows)[0] }
+fn entry(from: Str, through: Str, rows: [Str]) -> Entry {
+  period = Period { from: day(from), through: day(through) }
+  for_period(calendars.parse(calendar_file), ann(rows), period)
+}
 
 test "a period opens at the end of the day before, and includes its first and last days" {
   rows = ["2027-01-10,pay,6,20.00", "2027-02-10,pay,12,45.00", "2027-04-20,cancel,,"]
@@ -37,8 +39,9 @@ test "a period opens at the end of the day before, and includes its first and la
 }
 
 test "20.00 for six issues earns 3.34 with the first and 3.33 with the second" {
-  days = [("2027-01-10", "2027-01-10"), ("2027-02-10", "2027-02-10")]
-  expect entries_for(days, ["2027-01-01,pay,6,20"]).map(each => each.earned) == [3.34, 3.33]
+  last_days = [day("2027-01-10"), day("2027-02-10")]
+  parts = for_parts(calendars.parse(calendar_file), ann(["2027-01-01,pay,6,20"]), none, last_days)
+  expect parts.map(part => part.earned) == [3.34, 3.33]
 }
 
 test "a double's free half isn't counted" {

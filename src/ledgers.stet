@@ -17,7 +17,7 @@ pub fn by_subscriber(calendar: Calendar, subscribers: [Subscriber], period: Peri
   var total = Entry.empty(), mistakes = List<Mistake>()
   for subscriber in subscribers {
     {
-      entry = entries.for_periods(calendar, subscriber, [period])[0]
+      entry = entries.for_period(calendar, subscriber, period)
       if not entry.has_row() { continue }
       statement = statements.prepare(calendar, subscriber, period.through)
       text.add(subscriber_row(calendar, period, statement, entry))
@@ -35,14 +35,25 @@ pub fn by_subscriber(calendar: Calendar, subscribers: [Subscriber], period: Peri
 // Each row is the total of a ledger for its days. It fails as `by_subscriber` does.
 pub fn by_month(calendar: Calendar, subscribers: [Subscriber], period: Period) -> Text {
   months = period.months()
+  last_days = months.map(month => month.through)
   var totals = List.filled(months.size, Entry.empty()), mistakes = List<Mistake>()
   for subscriber in subscribers {
-    found = entries.for_periods(calendar, subscriber, months) catch mistake {
+    // Nobody has a row before their first event, so an early start to the period costs nothing.
+    first = last_days.partition_point(day => {
+      subscriber.events.first() is some(event) and day < event.date
+    })
+
+    found = entries.for_parts(
+      calendar,
+      subscriber,
+      period.eve(),
+      last_days[first..],
+    ) catch mistake {
       mistakes.push(mistake)
       continue
     }
 
-    for at, entry in found { totals[at].add(entry) }
+    for at, entry in found { totals[first + at].add(entry) }
   }
 
   sheets.fail_if_any(mistakes)

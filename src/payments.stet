@@ -69,6 +69,9 @@ pub fn Payment.refunded(self) -> Money {
 fn Payment.share(self, issues: Count, rounding: Round) -> Money {
   proved require issues <= @bought
 
+  // Most payments are untouched or used up, and a monthly ledger prices them all for each month.
+  if issues == 0 { return 0 }
+  if issues == @bought { return @paid }
   @paid.mul_div(issues, @bought, rounding) else never
 }
 
