@@ -3,6 +3,7 @@
 import time
 import ./accounts { Totals }
 import ./calendars { Calendar, Gap }
+import ./entitlements { all_make_sense }
 import ./histories { Subscriber }
 import ./payments { Money }
 import ./periods { Period }
@@ -70,6 +71,8 @@ fn Entry.between(opening: Totals, closing: Totals, first_paid: time.Date?) -> En
 
 // Fails with a Mistake at the first event that makes no sense, even one that's outside the period.
 pub fn for_period(calendar: Calendar, subscriber: Subscriber, period: Period) -> Entry {
+  claim succeeds == all_make_sense(subscriber.events, subscriber.events.size)
+
   for_parts(calendar, subscriber, period.eve(), [period.through])[0]
 }
 
@@ -81,10 +84,19 @@ pub fn for_parts(
   eve: time.Date?,
   last_days: [time.Date],
 ) -> List<Entry> {
+  require last_days.is_sorted()
+  require eve is not some(day) or last_days.all(last_day => day <= last_day)
+  claim succeeds == all_make_sense(subscriber.events, subscriber.events.size)
+
   var replay = Replay(calendar, subscriber), found = List<Entry>()
   if eve is some(day) { replay.advance_through(day) }
   var opening = replay.account.totals()
-  for last_day in last_days {
+  for at, last_day in last_days {
+    invariant replay.mailings == calendar.mailings and replay.events == subscriber.events
+    invariant every later in last_days[at..] {
+      every mailed in 0..replay.next_mailing { replay.mailings[mailed].date <= later }
+    }
+
     first_paid = first_paid_for_row(replay, opening, last_day)
     replay.advance_through(last_day)
     closing = replay.account.totals()

@@ -1,6 +1,7 @@
 // The books for a period, as CSV for a spreadsheet.
 import printf
 import ./calendars { Calendar, Gap }
+import ./entitlements { all_make_sense }
 import ./entries { Entry }
 import ./histories { Subscriber }
 import ./periods { Period }
@@ -13,6 +14,9 @@ const figure_columns = "mailings,opening_issues,bought,delivered,canceled,closin
 
 // Fails with the same mistakes as the statements do.
 pub fn by_subscriber(calendar: Calendar, subscribers: [Subscriber], period: Period) -> Text {
+  claim succeeds
+    == every subscriber in subscribers { all_make_sense(subscriber.events, subscriber.events.size) }
+
   var text = "subscriber,status,{figure_columns},final_mailing,assumes\n"
   var total = Entry.empty(), mistakes = List<Mistake>()
   for subscriber in subscribers {
@@ -34,6 +38,9 @@ pub fn by_subscriber(calendar: Calendar, subscribers: [Subscriber], period: Peri
 
 // Each row is the total of a ledger for its days. It fails as `by_subscriber` does.
 pub fn by_month(calendar: Calendar, subscribers: [Subscriber], period: Period) -> Text {
+  claim succeeds
+    == every subscriber in subscribers { all_make_sense(subscriber.events, subscriber.events.size) }
+
   months = period.months()
   last_days = months.map(month => month.through)
   var totals = List.filled(months.size, Entry.empty()), mistakes = List<Mistake>()

@@ -61,7 +61,24 @@ fn Options.request(self) -> Request {
   if @monthly { :monthly_ledger(period) } else { :ledger(period) }
 }
 
+spec fn Options.asks_for(self, request: Request) -> Bool {
+  match request {
+    :statements(day) => @ledger_from is none and if @as_of is some(asked) { day == asked }
+    :ledger(period) | :monthly_ledger(period) => @ledger_from == period.from
+      and @monthly == (request is :monthly_ledger(_))
+      and if @as_of is some(asked) { period.through == asked }
+  }
+}
+
 fn answer(request: Request, calendar: Calendar, subscribers: [Subscriber]) -> Text {
+  claim if succeeds {
+    match request {
+      :statements(as_of) => reports.report(calendar, subscribers, as_of) returned _
+      :ledger(period) => ledgers.by_subscriber(calendar, subscribers, period) returned _
+      :monthly_ledger(period) => ledgers.by_month(calendar, subscribers, period) returned _
+    }
+  }
+
   match request {
     :statements(as_of) => reports.report(calendar, subscribers, as_of)
     :ledger(period) => ledgers.by_subscriber(calendar, subscribers, period)
@@ -75,12 +92,12 @@ fn run(options: Options) {
   claim never uses Console except [io.with_stdout]
   claim before io.with_stdout { sheets.each_row never failed }
   claim before io.with_stdout {
-    any reports.report(calendar, subscribers, day) returned _ {
+    any answer(request, calendar, subscribers) returned _ {
       last calendars.parse returned parsed
         and parsed == calendar
         and last histories.parse returned listed
         and listed == subscribers
-        and if options.as_of is some(asked) { day == asked }
+        and options.asks_for(request)
     }
   }
 
