@@ -66,6 +66,41 @@ pub spec fn cents_for(payment: Payment, issues: Int) -> Int {
   payment.paid.units * issues / payment.bought
 }
 
+// What's left of a payment once its undelivered issues are priced.
+pub spec fn cents_earned(payment: Payment) -> Int {
+  payment.paid.units - cents_for(payment, payment.bought - payment.delivered)
+}
+
+// Nothing that was mailed, bought, earned or refunded has been taken back.
+pub spec fn Account.has_grown_from(self, before: Account) -> Bool {
+  @deliveries.size >= before.deliveries.size
+    and @payments.sum(each => each.bought) >= before.payments.sum(each => each.bought)
+    and @payments.sum(each => each.delivered) >= before.payments.sum(each => each.delivered)
+    and @payments.sum(each => each.canceled) >= before.payments.sum(each => each.canceled)
+    and @payments.sum(each => each.paid.units) >= before.payments.sum(each => each.paid.units)
+    and @payments.sum(each => cents_earned(each)) >= before.payments.sum(each => cents_earned(each))
+    and @refunds.sum(each => each.amount.units) >= before.refunds.sum(each => each.amount.units)
+}
+
+pub spec fn Totals.are_of(self, account: Account) -> Bool {
+  @mailings == account.deliveries.size
+    and @bought == account.payments.sum(payment => payment.bought)
+    and @delivered == account.payments.sum(payment => payment.delivered)
+    and @canceled == account.payments.sum(payment => payment.canceled)
+    and @remaining == issues_left(account.payments)
+    and @paid.units == account.payments.sum(payment => payment.paid.units)
+    and @earned.units == account.payments.sum(payment => cents_earned(payment))
+    and @refunded.units == account.refunds.sum(refund => refund.amount.units)
+    and @owed.units == account.payments.sum(payment => cents_for(payment, payment.remaining))
+}
+
+pub spec fn Totals.add_up(self) -> Bool {
+  @remaining >= 0
+    and @owed >= 0
+    and @delivered + @canceled + @remaining == @bought
+    and @earned.units + @refunded.units + @owed.units == @paid.units
+}
+
 // The same purchases, whatever has become of their issues.
 spec fn are_same_purchases(before: [Payment], after: [Payment]) -> Bool {
   before.size == after.size and every at in 0..before.size {
@@ -89,6 +124,10 @@ pub fn Account.remaining(self) -> Int {
 }
 
 pub fn Account.totals(self) -> Totals {
+  claim result.are_of(self) and result.add_up()
+
+  proof payments_add_up(@payments)
+  proof amounts_are_in_cents(@payments)
   Totals {
     mailings: @deliveries.size,
     bought: @payments.sum(payment => payment.bought),
@@ -114,6 +153,7 @@ pub fn Account.pay(edit self, date: time.Date, price: Price, issues: IssuesBough
   claim @deliveries == old @deliveries and @refunds == old @refunds
   claim @standing == if old @standing == :paused { :paused } else { :active }
   claim @first_paid == ((old @first_paid) else date)
+  claim @has_grown_from(old self)
 
   @payments.push(Payment(date, price, issues))
   if @first_paid is none { @first_paid = date }
@@ -156,6 +196,7 @@ pub fn Account.cancel(edit self, date: time.Date) {
   }
 
   claim are_same_purchases(old @payments, @payments) and @deliveries == old @deliveries
+  claim @has_grown_from(old self)
 
   @check_is_subscribed()
   first_paid = @first_paid.take() else never
@@ -190,6 +231,7 @@ pub fn Account.mail(edit self, mailing: Size, size: MailingSize) {
 
   claim are_same_purchases(old @payments, @payments)
   claim @standing == old @standing and @refunds == old @refunds and @first_paid == old @first_paid
+  claim @has_grown_from(old self)
 
   if not @is_receiving() { return }
   use_oldest_issue(edit @payments, edit @oldest_open)
@@ -204,6 +246,25 @@ fn use_oldest_issue(edit payments: List<Payment>, edit oldest_open: Size) {
 
   payments[oldest_open].deliver_one()
   if payments[oldest_open].remaining == 0 { oldest_open += 1 }
+}
+
+proof fn amounts_are_in_cents(all: [Payment]) {
+  claim all.sum(payment => payment.earned()).units == all.sum(payment => cents_earned(payment))
+  claim all.sum(payment => payment.refunded()).units
+    == all.sum(payment => cents_for(payment, payment.canceled))
+  claim all.sum(payment => payment.owed()).units
+    == all.sum(payment => cents_for(payment, payment.remaining))
+}
+
+proof fn payments_add_up(all: [Payment]) {
+  spec earned = all.sum(payment => cents_earned(payment))
+  spec refunded = all.sum(payment => cents_for(payment, payment.canceled))
+  spec owed = all.sum(payment => cents_for(payment, payment.remaining))
+  claim earned + refunded + owed == all.sum(payment => payment.paid.units) and owed >= 0
+  claim all.sum(payment => payment.delivered)
+      + all.sum(payment => payment.canceled)
+      + issues_left(all)
+    == all.sum(payment => payment.bought)
 }
 
 // However often a subscriber pays and cancels, the publisher never hands back more than it took.

@@ -24,6 +24,14 @@ pub type Entry {
   // The first payment since the last cancellation before the period. It's none if there's no row.
   pub readonly first_paid: time.Date? = none,
 }
+  // Every row balances, whether it's a subscriber's, a total or a month's, and none of it is
+  // negative.
+  claim @opening_issues + @bought - @delivered - @canceled == @closing_issues
+  claim @opening_owed.units + @paid.units - @earned.units - @refunded.units == @closing_owed.units
+  claim @mailings >= 0 and @opening_issues >= 0 and @closing_issues >= 0
+  claim @bought >= 0 and @delivered >= 0 and @canceled >= 0
+  claim @opening_owed >= 0 and @closing_owed >= 0
+  claim @paid >= 0 and @earned >= 0 and @refunded >= 0
 
 // The entry for someone who has no row, and the total of no rows.
 pub fn Entry.empty() -> Entry { Entry {} }
@@ -53,6 +61,11 @@ pub fn Entry.add(edit self, other: Entry) {
 
 // Amounts are differences between two statements, so no split of a period can round them anew.
 fn Entry.between(opening: Totals, closing: Totals, first_paid: time.Date?) -> Entry {
+  proved require opening.add_up() and closing.add_up() and closing.mailings >= opening.mailings
+  proved require closing.bought >= opening.bought and closing.paid >= opening.paid
+  proved require closing.delivered >= opening.delivered and closing.earned >= opening.earned
+  proved require closing.canceled >= opening.canceled and closing.refunded >= opening.refunded
+
   Entry {
     mailings: closing.mailings - opening.mailings,
     opening_issues: opening.remaining,
@@ -93,6 +106,7 @@ pub fn for_parts(
   var opening = replay.account.totals()
   for at, last_day in last_days {
     invariant replay.mailings == calendar.mailings and replay.events == subscriber.events
+    invariant opening.are_of(replay.account) and opening.add_up()
     invariant every later in last_days[at..] {
       every mailed in 0..replay.next_mailing { replay.mailings[mailed].date <= later }
     }

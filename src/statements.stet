@@ -144,6 +144,7 @@ pub fn Replay.new(calendar: Calendar, subscriber: Subscriber) -> Replay {
 pub fn Replay.advance_through(edit self, last_day: time.Date) {
   proved require every at in 0..@next_mailing { @mailings[at].date <= last_day }
   claim @has_same_files(old self)
+  claim @account.has_grown_from(old @account)
   claim if fails Mistake(mistake) { is_first_senseless_line(@events, mistake.line) }
   claim if succeeds {
     every at, mailing in @mailings { (at < @next_mailing) == (mailing.date <= last_day) }
@@ -157,7 +158,7 @@ pub fn Replay.advance_through(edit self, last_day: time.Date) {
 
   while @events.get(@next_event) is some(event) and event.date <= last_day {
     // The replay only moves forward, and never past the last day.
-    invariant @next_event >= old @next_event
+    invariant @next_event >= old @next_event and @account.has_grown_from(old @account)
     invariant every at in 0..@next_mailing { @mailings[at].date <= last_day }
 
     @mail_up_to(@mailings.partition_point(mailing => mailing.date < event.date))
@@ -174,9 +175,11 @@ fn Replay.mail_up_to(edit self, end: Size) {
   }
 
   claim @has_same_files(old self) and @next_event == old @next_event and @next_mailing == end
+  claim @account.has_grown_from(old @account)
 
   for at in @next_mailing..end {
     invariant is_account_after(@account, @mailings, @events, at, @next_event)
+    invariant @account.has_grown_from(old @account)
 
     if not @account.is_receiving() {
       proof nothing_is_due_while_idle(@mailings, @events, @next_event, at, end)
@@ -197,6 +200,7 @@ fn Replay.apply_next_event(edit self) {
   }
 
   claim @has_same_files(old self) and @next_mailing == old @next_mailing
+  claim @account.has_grown_from(old @account)
   claim if succeeds { @next_event == old @next_event + 1 }
   claim if fails Mistake(mistake) { is_first_senseless_line(@events, mistake.line) }
 
