@@ -2,8 +2,9 @@
 // happened in between.
 import time
 import ./accounts { Totals }
+import ./books { Books, books_in, books_on, totals_are_the_books }
 import ./calendars { Calendar, Gap }
-import ./entitlements { all_make_sense }
+import ./entitlements { all_make_sense, events_through_is_prefix, mailings_through_is_prefix }
 import ./histories { Subscriber }
 import ./payments { Money }
 import ./periods { Period }
@@ -32,6 +33,19 @@ pub type Entry {
   claim @bought >= 0 and @delivered >= 0 and @canceled >= 0
   claim @opening_owed >= 0 and @closing_owed >= 0
   claim @paid >= 0 and @earned >= 0 and @refunded >= 0
+
+// It opens and closes with those books, and has all that happened in between.
+pub spec fn Entry.spans(self, opening: Books, closing: Books) -> Bool {
+  @opening_issues == opening.remaining
+    and @opening_owed.units == opening.owed
+    and @closing_issues == closing.remaining
+    and @closing_owed.units == closing.owed
+    and @mailings == closing.mailings - opening.mailings
+    and @bought == closing.bought - opening.bought
+    and @canceled == closing.canceled - opening.canceled
+    and @paid.units == closing.paid - opening.paid
+    and @refunded.units == closing.refunded - opening.refunded
+}
 
 // The entry for someone who has no row, and the total of no rows.
 pub fn Entry.empty() -> Entry { Entry {} }
@@ -65,6 +79,7 @@ fn Entry.between(opening: Totals, closing: Totals, first_paid: time.Date?) -> En
   proved require closing.bought >= opening.bought and closing.paid >= opening.paid
   proved require closing.delivered >= opening.delivered and closing.earned >= opening.earned
   proved require closing.canceled >= opening.canceled and closing.refunded >= opening.refunded
+  claim result.spans(books_in(opening), books_in(closing)) and result.first_paid == first_paid
 
   Entry {
     mailings: closing.mailings - opening.mailings,
@@ -85,6 +100,12 @@ fn Entry.between(opening: Totals, closing: Totals, first_paid: time.Date?) -> En
 // Fails with a Mistake at the first event that makes no sense, even one that's outside the period.
 pub fn for_period(calendar: Calendar, subscriber: Subscriber, period: Period) -> Entry {
   claim succeeds == all_make_sense(subscriber.events, subscriber.events.size)
+  claim if succeeds {
+    result.spans(
+      books_on(calendar.mailings, subscriber.events, period.eve()),
+      books_on(calendar.mailings, subscriber.events, period.through),
+    )
+  }
 
   for_parts(calendar, subscriber, period.eve(), [period.through])[0]
 }
@@ -100,26 +121,66 @@ pub fn for_parts(
   require last_days.is_sorted()
   require eve is not some(day) or last_days.all(last_day => day <= last_day)
   claim succeeds == all_make_sense(subscriber.events, subscriber.events.size)
+  claim if succeeds { are_parts(result, calendar, subscriber, eve, last_days) }
 
   var replay = Replay(calendar, subscriber), found = List<Entry>()
-  if eve is some(day) { replay.advance_through(day) }
-  var opening = replay.account.totals()
+  var opening = if eve is some(day) { totals_through(edit replay, day) } else { Totals {} }
   for at, last_day in last_days {
     invariant replay.mailings == calendar.mailings and replay.events == subscriber.events
     invariant opening.are_of(replay.account) and opening.add_up()
+    invariant books_in(opening)
+      == books_on(calendar.mailings, subscriber.events, eve_of_part(eve, last_days, at))
+    invariant are_parts(found, calendar, subscriber, eve, last_days[..at])
+    invariant every later in last_days[at..] {
+      every played in 0..replay.next_event { replay.events[played].date <= later }
+    }
+
     invariant every later in last_days[at..] {
       every mailed in 0..replay.next_mailing { replay.mailings[mailed].date <= later }
     }
 
     first_paid = first_paid_for_row(replay, opening, last_day)
-    replay.advance_through(last_day)
-    closing = replay.account.totals()
+    closing = totals_through(edit replay, last_day)
     found.push(Entry.between(opening, closing, first_paid))
     opening = closing
   }
 
   _ = replay.forecast()  // It checks the later events.
   found
+}
+
+spec fn are_parts(
+  parts: [Entry],
+  calendar: Calendar,
+  subscriber: Subscriber,
+  eve: time.Date?,
+  last_days: [time.Date],
+) -> Bool {
+  parts.size == last_days.size and every at, part in parts {
+    part.spans(
+      books_on(calendar.mailings, subscriber.events, eve_of_part(eve, last_days, at)),
+      books_on(calendar.mailings, subscriber.events, last_days[at]),
+    )
+  }
+}
+
+spec fn eve_of_part(eve: time.Date?, last_days: [time.Date], at: Int) -> time.Date? {
+  last_days.get(at - 1) else eve
+}
+
+fn totals_through(edit replay: Replay, day: time.Date) -> Totals {
+  proved require every at in 0..replay.next_mailing { replay.mailings[at].date <= day }
+  proved require every at in 0..replay.next_event { replay.events[at].date <= day }
+  claim if succeeds {
+    books_in(result) == books_on(replay.mailings, replay.events, day)
+  }
+
+  replay.advance_through(day)
+  totals = replay.account.totals()
+  proof events_through_is_prefix(replay.events, day, replay.next_event)
+  proof mailings_through_is_prefix(replay.mailings, day, replay.next_mailing)
+  proof totals_are_the_books(totals, replay.account, replay.mailings, replay.events, day)
+  totals
 }
 
 // There's a row for someone who is owed an issue as the period opens, or has an event in it.

@@ -1,12 +1,14 @@
 // The harms that a statement must never do. Their claims are worded from the subscriber's side,
 // without the definitions in entitlements.stet, so that they check those too.
+part ledger_promises
+
 import time
 import ./accounts { Account, issues_left }
 import ./calendars { Calendar, Mailing }
 import ./entitlements {
   all_make_sense, cancellations_in, events_through, first_paid_in, mailings_before_is_prefix,
   issues_due, mailings_through, owed_after, past_events_come_first, past_mailings_come_first,
-  purchases_in, standing_after,
+  purchases_in, remaining_issues_are_newest, standing_after,
 }
 import ./histories { Event, Subscriber }
 import ./statements { prepare }

@@ -1,0 +1,108 @@
+// What a subscriber's books should say, worked out from the calendar and their events alone. Like
+// entitlements.stet, it's only for claims.
+import time
+import ./accounts { Account, Delivery, Totals, issues_left }
+import ./calendars { Mailing }
+import ./entitlements {
+  are_deliveries_due, cancellations_in, events_through, is_money_recorded, issues_due,
+  mailings_through, owed_after, price_of_newest, purchases_in, remaining_issues_are_newest,
+}
+import ./histories { Event }
+
+// All that has happened so far, and what's still owed. The amounts are in cents.
+pub spec data Books {
+  mailings: Int = 0,
+  bought: Int = 0,
+  canceled: Int = 0,
+  remaining: Int = 0,
+  paid: Int = 0,
+  refunded: Int = 0,
+  owed: Int = 0,
+}
+
+// The books at the end of that day, or before the first date that there is.
+pub spec fn books_on(mailings: [Mailing], events: [Event], day: time.Date?) -> Books {
+  opaque
+
+  claim if day is none { result == Books {} }
+
+  last_day = day else return Books {}
+  past = events_through(events, last_day)
+  mailed = mailings_through(mailings, last_day)
+  remaining = owed_after(mailed, past)
+  Books {
+    mailings: copies_due(mailings, events, mailed.size),
+    bought: purchases_in(past).sum(purchase => purchase.2),
+    canceled: cancellations_in(mailings, past).sum(each => each.issues),
+    remaining,
+    paid: purchases_in(past).sum(purchase => purchase.1.units),
+    refunded: cancellations_in(mailings, past).sum(each => each.cents),
+    owed: price_of_newest(purchases_in(past), remaining),
+  }
+}
+
+// How many of the first `count` mailings should be sent.
+pub spec fn copies_due(mailings: [Mailing], events: [Event], count: Int) -> Int {
+  if count <= 0 { return 0 }
+  copies_due(mailings, events, count - 1)
+    + if issues_due(mailings, events, count - 1) > 0 { 1 } else { 0 }
+}
+
+// What's delivered and earned is left out, since it's whatever balances the rest.
+pub spec fn books_in(totals: Totals) -> Books {
+  Books {
+    mailings: totals.mailings,
+    bought: totals.bought,
+    canceled: totals.canceled,
+    remaining: totals.remaining,
+    paid: totals.paid.units,
+    refunded: totals.refunded.units,
+    owed: totals.owed.units,
+  }
+}
+
+// The rest are lemmas for the proofs in entries.stet and ledger_promises.stet.
+
+// An account that has what it's entitled to on a day adds up to that day's books.
+pub proof fn totals_are_the_books(
+  totals: Totals,
+  account: Account,
+  mailings: [Mailing],
+  events: [Event],
+  day: time.Date,
+) {
+  spec past = events_through(events, day)
+  spec mailed = mailings_through(mailings, day)
+
+  require totals.are_of(account) and is_money_recorded(account, mailings, past)
+  require are_deliveries_due(account.deliveries, mailings, events, mailed.size)
+  require issues_left(account.payments) == owed_after(mailed, past)
+
+  claim books_in(totals) == books_on(mailings, events, day)
+
+  each_copy_is_delivered(account.deliveries, mailings, events, mailed.size)
+  remaining_issues_are_newest(account.payments)
+  prove totals.bought == purchases_in(past).sum(purchase => purchase.2)
+  prove totals.paid.units == purchases_in(past).sum(purchase => purchase.1.units)
+  prove totals.canceled == cancellations_in(mailings, past).sum(each => each.issues)
+  prove totals.refunded.units == cancellations_in(mailings, past).sum(each => each.cents)
+}
+
+proof fn each_copy_is_delivered(
+  deliveries: [Delivery],
+  mailings: [Mailing],
+  events: [Event],
+  count: Int,
+) {
+  require are_deliveries_due(deliveries, mailings, events, count)
+  decreases count
+  claim deliveries.size == copies_due(mailings, events, count)
+
+  if count > 0 {
+    if deliveries.last() is some(last) and last.mailing == count - 1 {
+      each_copy_is_delivered(deliveries[..deliveries.size - 1], mailings, events, count - 1)
+    } else {
+      each_copy_is_delivered(deliveries, mailings, events, count - 1)
+    }
+  }
+}
