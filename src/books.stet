@@ -4,8 +4,9 @@ import time
 import ./accounts { Account, Delivery, Totals, issues_left }
 import ./calendars { Mailing }
 import ./entitlements {
-  are_deliveries_due, cancellations_in, events_through, is_money_recorded, issues_due,
-  mailings_through, owed_after, price_of_newest, purchases_in, remaining_issues_are_newest,
+  are_deliveries_due, cancellations_in, events_through, first_paid_in, is_money_recorded,
+  issues_due, mailings_through, owed_after, price_of_newest, purchases_in,
+  remaining_issues_are_newest,
 }
 import ./histories { Event }
 
@@ -46,6 +47,30 @@ pub spec fn copies_due(mailings: [Mailing], events: [Event], count: Int) -> Int 
   if count <= 0 { return 0 }
   copies_due(mailings, events, count - 1)
     + if issues_due(mailings, events, count - 1) > 0 { 1 } else { 0 }
+}
+
+pub spec fn events_before(events: [Event], eve: time.Date?) -> [Event] {
+  if eve is some(day) { events_through(events, day) } else { [] }
+}
+
+// Whether the subscriber is owed an issue at the end of `eve`, or has an event from then through
+// `last_day`.
+pub spec fn is_listed(
+  mailings: [Mailing],
+  events: [Event],
+  eve: time.Date?,
+  last_day: time.Date,
+) -> Bool {
+  books_on(mailings, events, eve).remaining > 0 or any event in events {
+    event.date <= last_day and if eve is some(day) { day < event.date }
+  }
+}
+
+// The date of the first payment since the last cancellation up to `eve`. If it's still to come,
+// it's the next event, since no other would make sense.
+pub spec fn first_paid_since(events: [Event], eve: time.Date?) -> time.Date? {
+  past = events_before(events, eve)
+  first_paid_in(past) else events.get(past.size)?.date
 }
 
 // What's delivered and earned is left out, since it's whatever balances the rest.

@@ -2,10 +2,12 @@
 // happened in between.
 import time
 import ./accounts { Totals }
-import ./books { Books, books_in, books_on, totals_are_the_books }
-import ./calendars { Calendar, Gap }
+import ./books {
+  Books, books_in, books_on, events_before, first_paid_since, is_listed, totals_are_the_books,
+}
+import ./calendars { Calendar, Gap, Mailing }
 import ./entitlements { all_make_sense, events_through_is_prefix, mailings_through_is_prefix }
-import ./histories { Subscriber }
+import ./histories { Event, Subscriber }
 import ./payments { Money }
 import ./periods { Period }
 import ./statements { Replay }
@@ -35,7 +37,7 @@ pub type Entry {
   claim @paid >= 0 and @earned >= 0 and @refunded >= 0
 
 // It opens and closes with those books, and has all that happened in between.
-pub spec fn Entry.spans(self, opening: Books, closing: Books) -> Bool {
+spec fn Entry.spans(self, opening: Books, closing: Books) -> Bool {
   @opening_issues == opening.remaining
     and @opening_owed.units == opening.owed
     and @closing_issues == closing.remaining
@@ -45,6 +47,21 @@ pub spec fn Entry.spans(self, opening: Books, closing: Books) -> Bool {
     and @canceled == closing.canceled - opening.canceled
     and @paid.units == closing.paid - opening.paid
     and @refunded.units == closing.refunded - opening.refunded
+}
+
+// It's what the two files give for the days after `eve`, through `last_day`.
+pub spec fn Entry.is_for(
+  self,
+  mailings: [Mailing],
+  events: [Event],
+  eve: time.Date?,
+  last_day: time.Date,
+) -> Bool {
+  opaque
+
+  @spans(books_on(mailings, events, eve), books_on(mailings, events, last_day))
+    and (@first_paid is not none) == is_listed(mailings, events, eve, last_day)
+    and if @first_paid is not none { @first_paid == first_paid_since(events, eve) }
 }
 
 // The entry for someone who has no row, and the total of no rows.
@@ -101,10 +118,7 @@ fn Entry.between(opening: Totals, closing: Totals, first_paid: time.Date?) -> En
 pub fn for_period(calendar: Calendar, subscriber: Subscriber, period: Period) -> Entry {
   claim succeeds == all_make_sense(subscriber.events, subscriber.events.size)
   claim if succeeds {
-    result.spans(
-      books_on(calendar.mailings, subscriber.events, period.eve()),
-      books_on(calendar.mailings, subscriber.events, period.through),
-    )
+    result.is_for(calendar.mailings, subscriber.events, period.eve(), period.through)
   }
 
   for_parts(calendar, subscriber, period.eve(), [period.through])[0]
@@ -124,25 +138,15 @@ pub fn for_parts(
   claim if succeeds { are_parts(result, calendar, subscriber, eve, last_days) }
 
   var replay = Replay(calendar, subscriber), found = List<Entry>()
-  var opening = if eve is some(day) { totals_through(edit replay, day) } else { Totals {} }
+  var totals = if eve is some(day) { totals_through(edit replay, day) } else { Totals {} }
   for at, last_day in last_days {
     invariant replay.mailings == calendar.mailings and replay.events == subscriber.events
-    invariant opening.are_of(replay.account) and opening.add_up()
-    invariant books_in(opening)
-      == books_on(calendar.mailings, subscriber.events, eve_of_part(eve, last_days, at))
+    invariant has_reached(replay, totals, eve_of_part(eve, last_days, at))
     invariant are_parts(found, calendar, subscriber, eve, last_days[..at])
-    invariant every later in last_days[at..] {
-      every played in 0..replay.next_event { replay.events[played].date <= later }
-    }
 
-    invariant every later in last_days[at..] {
-      every mailed in 0..replay.next_mailing { replay.mailings[mailed].date <= later }
-    }
-
-    first_paid = first_paid_for_row(replay, opening, last_day)
-    closing = totals_through(edit replay, last_day)
-    found.push(Entry.between(opening, closing, first_paid))
-    opening = closing
+    found.push(
+      next_entry(edit replay, edit totals, last_day, proof_only(eve_of_part(eve, last_days, at)))
+    )
   }
 
   _ = replay.forecast()  // It checks the later events.
@@ -157,9 +161,11 @@ spec fn are_parts(
   last_days: [time.Date],
 ) -> Bool {
   parts.size == last_days.size and every at, part in parts {
-    part.spans(
-      books_on(calendar.mailings, subscriber.events, eve_of_part(eve, last_days, at)),
-      books_on(calendar.mailings, subscriber.events, last_days[at]),
+    part.is_for(
+      calendar.mailings,
+      subscriber.events,
+      eve_of_part(eve, last_days, at),
+      last_days[at],
     )
   }
 }
@@ -168,12 +174,45 @@ spec fn eve_of_part(eve: time.Date?, last_days: [time.Date], at: Int) -> time.Da
   last_days.get(at - 1) else eve
 }
 
+// The replay stands at the end of that day, or at its start if there's none, with those totals.
+spec fn has_reached(replay: Replay, totals: Totals, day: time.Date?) -> Bool {
+  opaque
+
+  totals.are_of(replay.account)
+    and totals.add_up()
+    and books_in(totals) == books_on(replay.mailings, replay.events, day)
+    and events_before(replay.events, day) == replay.events[..replay.next_event]
+    and if day is some(last_day) {
+      every at, event in replay.events { (at < replay.next_event) == (event.date <= last_day) }
+        and every at in 0..replay.next_mailing { replay.mailings[at].date <= last_day }
+    } else {
+      replay.next_event == 0 and replay.next_mailing == 0
+    }
+}
+
+// Carries the replay and its totals on to the end of `last_day`.
+fn next_entry(
+  edit replay: Replay,
+  edit totals: Totals,
+  last_day: time.Date,
+  eve: ProofOnly<time.Date?>,
+) -> Entry {
+  proved require has_reached(replay, totals, eve) and if eve is some(day) { day <= last_day }
+  claim if succeeds {
+    has_reached(replay, totals, last_day)
+      and result.is_for(replay.mailings, replay.events, eve, last_day)
+  }
+
+  first_paid = first_paid_for_row(replay, totals, last_day, eve)
+  opening = totals
+  totals = totals_through(edit replay, last_day)
+  Entry.between(opening, totals, first_paid)
+}
+
 fn totals_through(edit replay: Replay, day: time.Date) -> Totals {
   proved require every at in 0..replay.next_mailing { replay.mailings[at].date <= day }
   proved require every at in 0..replay.next_event { replay.events[at].date <= day }
-  claim if succeeds {
-    books_in(result) == books_on(replay.mailings, replay.events, day)
-  }
+  claim if succeeds { has_reached(replay, result, day) }
 
   replay.advance_through(day)
   totals = replay.account.totals()
@@ -184,7 +223,16 @@ fn totals_through(edit replay: Replay, day: time.Date) -> Totals {
 }
 
 // There's a row for someone who is owed an issue as the period opens, or has an event in it.
-fn first_paid_for_row(replay: Replay, opening: Totals, last_day: time.Date) -> time.Date? {
+fn first_paid_for_row(
+  replay: Replay,
+  opening: Totals,
+  last_day: time.Date,
+  eve: ProofOnly<time.Date?>,
+) -> time.Date? {
+  proved require has_reached(replay, opening, eve)
+  claim (result is not none) == is_listed(replay.mailings, replay.events, eve, last_day)
+  claim if result is not none { result == first_paid_since(replay.events, eve) }
+
   next_date = replay.events.get(replay.next_event)?.date
   has_event = next_date is some(date) and date <= last_day
   if opening.remaining == 0 and not has_event { return none }
