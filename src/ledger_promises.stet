@@ -3,7 +3,8 @@
 part of promises
 
 import ./accounts { cents_for }
-import ./entries { for_period }
+import ./books { books_on, copies_due, events_before, first_paid_since }
+import ./entries { Entry, for_period }
 import ./periods { Period }
 
 // An entry closes with the issues and the value that the statement for its last day says are owed.
@@ -46,5 +47,227 @@ pub proof fn parts_add_up(calendar: Calendar, subscriber: Subscriber, early: Per
       and first.paid.units + second.paid.units == whole.paid.units
       and first.earned.units + second.earned.units == whole.earned.units
       and first.refunded.units + second.refunded.units == whole.refunded.units
+  }
+}
+
+// A row that assumes nothing keeps its counts and amounts when mailings are added before the
+// calendar's start, after its end or both.
+pub proof fn row_without_gaps_is_final(
+  calendar: Calendar,
+  longer: Calendar,
+  start: Size,
+  end: Size,
+  subscriber: Subscriber,
+  period: Period,
+) {
+  require start <= end <= longer.mailings.size and longer.mailings[start..end] == calendar.mailings
+  claim if for_period(calendar, subscriber, period) returns told
+      and for_period(longer, subscriber, period) returns actual
+      and told.has_row()
+      and told.gaps(calendar, period).is_empty() {
+    actual == told
+  }
+
+  spec eve = period.eve()
+  if covers(calendar.mailings, first_paid_since(subscriber.events, eve), period.through) {
+    if eve is some(day) {
+      covered_balances_agree(longer.mailings, start, end, subscriber.events, eve, day)
+    }
+
+    covered_balances_agree(longer.mailings, start, end, subscriber.events, eve, period.through)
+    covered_movements_agree(longer.mailings, start, end, subscriber.events, eve, period.through)
+  }
+}
+
+// The rest are lemmas for those proofs.
+
+proof fn earlier_events_come_first(events: [Event], eve: time.Date?) {
+  require histories.are_in_order(events)
+
+  spec past = events_before(events, eve)
+  claim past.size <= events.size and past == events[..past.size]
+  claim every at, event in events { (at < past.size) == (eve is some(day) and event.date <= day) }
+
+  if eve is some(day) { past_events_come_first(events, day) }
+}
+
+proof fn later_subscriptions_begin_later(events: [Event], eve: time.Date?, count: Int) {
+  require histories.are_in_order(events) and events_before(events, eve).size <= count <= events.size
+  decreases count
+  claim if first_paid_in(events[..count]) is some(later) {
+    first_paid_since(events, eve) is some(began) and began <= later
+  }
+
+  earlier_events_come_first(events, eve)
+  if count > events_before(events, eve).size {
+    later_subscriptions_begin_later(events, eve, count - 1)
+  }
+}
+
+// From `eve` on, the mailings that come before the calendar's start change nothing that's owed.
+proof fn covered_issues_agree_on(
+  mailings: [Mailing],
+  start: Int,
+  events: [Event],
+  eve: time.Date?,
+  day: time.Date,
+  count: Int,
+) {
+  require calendars.are_in_order(mailings) and histories.are_in_order(events)
+  require 0 <= start < mailings.size and 0 <= count <= mailings.size
+  require first_paid_since(events, eve) is some(began) and mailings[start].date <= began
+  require if eve is some(earlier) { earlier <= day }
+
+  spec past = events_through(events, day)
+  claim owed_after(mailings[..count], past) == owed_after(mailings[min(start, count)..count], past)
+
+  earlier_events_come_first(events, eve)
+  past_events_come_first(events, day)
+  later_subscriptions_begin_later(events, eve, past.size)
+  earlier_mailings_add_no_issues(mailings[..count], past, min(start, count))
+}
+
+proof fn covered_balances_agree(
+  mailings: [Mailing],
+  start: Int,
+  end: Int,
+  events: [Event],
+  eve: time.Date?,
+  day: time.Date,
+) {
+  require calendars.are_in_order(mailings) and histories.are_in_order(events)
+  require 0 <= start <= end <= mailings.size
+  require covers(mailings[start..end], first_paid_since(events, eve), day)
+  require if eve is some(earlier) { earlier <= day }
+
+  spec told = books_on(mailings[start..end], events, day)
+  spec actual = books_on(mailings, events, day)
+  claim actual.remaining == told.remaining and actual.owed == told.owed
+  claim actual.bought == told.bought and actual.paid == told.paid
+
+  count = mailings_through(mailings, day).size
+  past_mailings_come_first(mailings, day)
+  mailings_through_is_prefix(mailings[start..end], day, count - min(start, count))
+  covered_issues_agree_on(mailings, start, events, eve, day, count)
+}
+
+proof fn covered_copies_agree(
+  mailings: [Mailing],
+  start: Int,
+  end: Int,
+  events: [Event],
+  eve: time.Date?,
+  low: Int,
+  high: Int,
+) {
+  require calendars.are_in_order(mailings) and histories.are_in_order(events)
+  require 0 <= start < end <= mailings.size and 0 <= low <= high <= end
+  require first_paid_since(events, eve) is some(began) and mailings[start].date <= began
+  require if eve is some(day) {
+    every at in low..high { day < mailings[at].date }
+  }
+
+  decreases high
+
+  spec part = mailings[start..end]
+  claim copies_due(mailings, events, high) - copies_due(mailings, events, low)
+    == copies_due(part, events, high - start) - copies_due(part, events, low - start)
+
+  if low < high {
+    last = high - 1
+    covered_copies_agree(mailings, start, end, events, eve, low, last)
+    covered_issues_agree_on(mailings, start, events, eve, mailings[last].date, last)
+    if last < start {
+      past = events_through(events, mailings[last].date)
+      earlier_events_come_first(events, eve)
+      past_events_come_first(events, mailings[last].date)
+      later_subscriptions_begin_later(events, eve, past.size)
+      earlier_mailings_add_no_issues(mailings[..last], past, 0)
+      prove first_paid_in(past) is none
+    }
+
+    prove issues_due(mailings, events, last) == issues_due(part, events, last - start)
+  }
+}
+
+// How many more issues and cents were refunded with `mailings` than with `part`.
+spec fn refund_difference(mailings: [Mailing], part: [Mailing], events: [Event]) -> (Int, Int) {
+  actual = cancellations_in(mailings, events)
+  told = cancellations_in(part, events)
+  (
+    actual.sum(each => each.issues) - told.sum(each => each.issues),
+    actual.sum(each => each.cents) - told.sum(each => each.cents),
+  )
+}
+
+proof fn covered_refunds_agree(
+  mailings: [Mailing],
+  start: Int,
+  end: Int,
+  events: [Event],
+  eve: time.Date?,
+  count: Int,
+) {
+  require calendars.are_in_order(mailings) and histories.are_in_order(events)
+  require 0 <= start < end <= mailings.size
+    and events_before(events, eve).size <= count <= events.size
+  require first_paid_since(events, eve) is some(began) and mailings[start].date <= began
+  require every at in 0..count { events[at].date <= mailings[end - 1].date }
+  decreases count
+
+  spec part = mailings[start..end]
+  claim refund_difference(mailings, part, events[..count])
+    == refund_difference(mailings, part, events_before(events, eve))
+
+  earlier_events_come_first(events, eve)
+  if count > events_before(events, eve).size {
+    last = count - 1
+    covered_refunds_agree(mailings, start, end, events, eve, last)
+    later_subscriptions_begin_later(events, eve, last)
+    earlier_mailings_add_no_issues(
+      part.filter(mailing => mailing.date < events[last].date),
+      events[..last],
+      0,
+    )
+    covered_issues_agree(mailings, start, end, events[..last], events[last].date)
+  }
+}
+
+proof fn covered_movements_agree(
+  mailings: [Mailing],
+  start: Int,
+  end: Int,
+  events: [Event],
+  eve: time.Date?,
+  day: time.Date,
+) {
+  require calendars.are_in_order(mailings) and histories.are_in_order(events)
+  require 0 <= start <= end <= mailings.size
+  require covers(mailings[start..end], first_paid_since(events, eve), day)
+  require if eve is some(earlier) { earlier <= day }
+
+  spec part = mailings[start..end]
+  spec opening = books_on(mailings, events, eve)
+  spec closing = books_on(mailings, events, day)
+  spec told_opening = books_on(part, events, eve)
+  spec told_closing = books_on(part, events, day)
+  claim closing.mailings - opening.mailings == told_closing.mailings - told_opening.mailings
+  claim closing.canceled - opening.canceled == told_closing.canceled - told_opening.canceled
+  claim closing.refunded - opening.refunded == told_closing.refunded - told_opening.refunded
+
+  earlier_events_come_first(events, eve)
+  past_events_come_first(events, day)
+  covered_refunds_agree(mailings, start, end, events, eve, events_through(events, day).size)
+
+  high = mailings_through(mailings, day).size
+  past_mailings_come_first(mailings, day)
+  mailings_through_is_prefix(part, day, max(high - start, 0))
+  if eve is some(earlier) {
+    low = mailings_through(mailings, earlier).size
+    past_mailings_come_first(mailings, earlier)
+    mailings_through_is_prefix(part, earlier, max(low - start, 0))
+    covered_copies_agree(mailings, start, end, events, eve, low, high)
+  } else {
+    covered_copies_agree(mailings, start, end, events, eve, 0, high)
   }
 }

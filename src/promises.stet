@@ -7,8 +7,8 @@ import ./accounts { Account, issues_left }
 import ./calendars { Calendar, Mailing }
 import ./entitlements {
   all_make_sense, cancellations_in, events_through, first_paid_in, mailings_before_is_prefix,
-  issues_due, mailings_through, owed_after, past_events_come_first, past_mailings_come_first,
-  purchases_in, remaining_issues_are_newest, standing_after,
+  issues_due, mailings_through, mailings_through_is_prefix, owed_after, past_events_come_first,
+  past_mailings_come_first, purchases_in, remaining_issues_are_newest, standing_after,
 }
 import ./histories { Event, Subscriber }
 import ./statements { prepare }
