@@ -71,11 +71,13 @@ pub spec fn cents_earned(payment: Payment) -> Int {
   payment.paid.units - cents_for(payment, payment.bought - payment.delivered)
 }
 
-// Nothing that was mailed, bought, earned or refunded has been taken back.
+// Nothing that was mailed, bought, earned or refunded has been taken back, and each mailing since
+// has used an issue.
 pub spec fn Account.has_grown_from(self, before: Account) -> Bool {
   @deliveries.size >= before.deliveries.size
     and @payments.sum(each => each.bought) >= before.payments.sum(each => each.bought)
-    and @payments.sum(each => each.delivered) >= before.payments.sum(each => each.delivered)
+    and @payments.sum(each => each.delivered) - before.payments.sum(each => each.delivered)
+      >= @deliveries.size - before.deliveries.size
     and @payments.sum(each => each.canceled) >= before.payments.sum(each => each.canceled)
     and @payments.sum(each => each.paid.units) >= before.payments.sum(each => each.paid.units)
     and @payments.sum(each => cents_earned(each)) >= before.payments.sum(each => cents_earned(each))
@@ -248,7 +250,7 @@ fn use_oldest_issue(edit payments: List<Payment>, edit oldest_open: Size) {
   if payments[oldest_open].remaining == 0 { oldest_open += 1 }
 }
 
-proof fn amounts_are_in_cents(all: [Payment]) {
+pub proof fn amounts_are_in_cents(all: [Payment]) {
   claim all.sum(payment => payment.earned()).units == all.sum(payment => cents_earned(payment))
   claim all.sum(payment => payment.refunded()).units
     == all.sum(payment => cents_for(payment, payment.canceled))

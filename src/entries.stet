@@ -35,6 +35,8 @@ pub type Entry {
   claim @bought >= 0 and @delivered >= 0 and @canceled >= 0
   claim @opening_owed >= 0 and @closing_owed >= 0
   claim @paid >= 0 and @earned >= 0 and @refunded >= 0
+  // Each copy that's sent uses an issue.
+  claim @mailings <= @delivered
 
 // It opens and closes with those books, and has all that happened in between.
 spec fn Entry.spans(self, opening: Books, closing: Books) -> Bool {
@@ -96,6 +98,7 @@ fn Entry.between(opening: Totals, closing: Totals, first_paid: time.Date?) -> En
   proved require closing.bought >= opening.bought and closing.paid >= opening.paid
   proved require closing.delivered >= opening.delivered and closing.earned >= opening.earned
   proved require closing.canceled >= opening.canceled and closing.refunded >= opening.refunded
+  proved require closing.delivered - opening.delivered >= closing.mailings - opening.mailings
   claim result.spans(books_in(opening), books_in(closing)) and result.first_paid == first_paid
 
   Entry {

@@ -2,8 +2,8 @@
 // and with its statements, so they don't rely on the definitions in books.stet.
 part of promises
 
-import ./accounts { cents_for }
-import ./books { books_on, copies_due, events_before, first_paid_since }
+import ./accounts { amounts_are_in_cents }
+import ./books { books_on, copies_due, events_before, first_paid_since, is_listed }
 import ./entries { Entry, for_period }
 import ./periods { Period }
 
@@ -17,11 +17,12 @@ pub proof fn closing_figures_are_the_statements(
       and prepare(calendar, subscriber, period.through) returns statement {
     bought = statement.account.payments
     entry.closing_issues == issues_left(bought)
-      and entry.closing_owed.units == bought.sum(payment => cents_for(payment, payment.remaining))
+      and entry.closing_owed == bought.sum(payment => payment.owed())
   }
 
   if prepare(calendar, subscriber, period.through) returns statement {
     remaining_issues_are_newest(statement.account.payments)
+    amounts_are_in_cents(statement.account.payments)
   }
 }
 
@@ -79,7 +80,75 @@ pub proof fn row_without_gaps_is_final(
   }
 }
 
+// Whoever is left out of a ledger has no figure but 0, however many mailings the calendar lacks
+// before its start or after its end.
+pub proof fn nobody_is_left_out(
+  calendar: Calendar,
+  longer: Calendar,
+  start: Size,
+  end: Size,
+  subscriber: Subscriber,
+  period: Period,
+) {
+  require start <= end <= longer.mailings.size and longer.mailings[start..end] == calendar.mailings
+  claim if for_period(calendar, subscriber, period) returns told
+      and for_period(longer, subscriber, period) returns actual
+      and not told.has_row() {
+    told == Entry.empty() and actual == Entry.empty()
+  }
+
+  if period.eve() is some(eve) {
+    longer_calendar_owes_no_more(longer.mailings, start, end, subscriber.events, eve)
+  }
+
+  if not is_listed(calendar.mailings, subscriber.events, period.eve(), period.through) {
+    unlisted_books_stand_still(calendar.mailings, subscriber.events, period.eve(), period.through)
+    unlisted_books_stand_still(longer.mailings, subscriber.events, period.eve(), period.through)
+  }
+}
+
 // The rest are lemmas for those proofs.
+
+proof fn longer_calendar_owes_no_more(
+  mailings: [Mailing],
+  start: Int,
+  end: Int,
+  events: [Event],
+  day: time.Date,
+) {
+  require calendars.are_in_order(mailings) and histories.are_in_order(events)
+  require 0 <= start <= end <= mailings.size
+  claim books_on(mailings, events, day).remaining
+    <= books_on(mailings[start..end], events, day).remaining
+
+  count = mailings_through(mailings, day).size
+  low = min(start, count)
+  high = min(end, count)
+  past_events_come_first(events, day)
+  past_mailings_come_first(mailings, day)
+  mailings_through_is_prefix(mailings[start..end], day, high - low)
+  mailings_add_no_issues(mailings, events_through(events, day), high, count)
+  earlier_mailings_add_no_issues(mailings[..high], events_through(events, day), low)
+}
+
+proof fn unlisted_books_stand_still(
+  mailings: [Mailing],
+  events: [Event],
+  eve: time.Date?,
+  day: time.Date,
+) {
+  require histories.are_in_order(events) and if eve is some(earlier) { earlier <= day }
+  require not is_listed(mailings, events, eve, day)
+
+  spec opening = books_on(mailings, events, eve)
+  spec closing = books_on(mailings, events, day)
+  claim opening.remaining == 0 and opening.owed == 0
+  claim closing.bought == opening.bought and closing.paid == opening.paid
+
+  earlier_events_come_first(events, eve)
+  past_events_come_first(events, day)
+  prove events_through(events, day) == events_before(events, eve)
+}
 
 proof fn earlier_events_come_first(events: [Event], eve: time.Date?) {
   require histories.are_in_order(events)
