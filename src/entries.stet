@@ -143,8 +143,10 @@ pub fn for_parts(
   var replay = Replay(calendar, subscriber), found = List<Entry>()
   var totals = if eve is some(day) { totals_through(edit replay, day) } else { Totals {} }
   for at, last_day in last_days {
-    invariant replay.mailings == calendar.mailings and replay.events == subscriber.events
+    // The replay stands on the eve of this part,
     invariant has_reached(replay, totals, eve_of_part(eve, last_days, at))
+
+    // and the earlier parts have their entries.
     invariant are_parts(found, calendar, subscriber, eve, last_days[..at])
 
     found.push(

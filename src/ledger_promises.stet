@@ -103,7 +103,6 @@ pub proof fn nobody_is_left_out(
 
   if not is_listed(calendar.mailings, subscriber.events, period.eve(), period.through) {
     unlisted_books_stand_still(calendar.mailings, subscriber.events, period.eve(), period.through)
-    unlisted_books_stand_still(longer.mailings, subscriber.events, period.eve(), period.through)
   }
 }
 
@@ -146,7 +145,6 @@ proof fn unlisted_books_stand_still(
   claim closing.bought == opening.bought and closing.paid == opening.paid
 
   earlier_events_come_first(events, eve)
-  past_events_come_first(events, day)
   prove events_through(events, day) == events_before(events, eve)
 }
 
@@ -190,7 +188,6 @@ proof fn covered_issues_agree_on(
   spec past = events_through(events, day)
   claim owed_after(mailings[..count], past) == owed_after(mailings[min(start, count)..count], past)
 
-  earlier_events_come_first(events, eve)
   past_events_come_first(events, day)
   later_subscriptions_begin_later(events, eve, past.size)
   earlier_mailings_add_no_issues(mailings[..count], past, min(start, count))
@@ -248,14 +245,10 @@ proof fn covered_copies_agree(
     covered_issues_agree_on(mailings, start, events, eve, mailings[last].date, last)
     if last < start {
       past = events_through(events, mailings[last].date)
-      earlier_events_come_first(events, eve)
       past_events_come_first(events, mailings[last].date)
       later_subscriptions_begin_later(events, eve, past.size)
       earlier_mailings_add_no_issues(mailings[..last], past, 0)
-      prove first_paid_in(past) is none
     }
-
-    prove issues_due(mailings, events, last) == issues_due(part, events, last - start)
   }
 }
 
@@ -324,7 +317,6 @@ proof fn covered_movements_agree(
   claim closing.canceled - opening.canceled == told_closing.canceled - told_opening.canceled
   claim closing.refunded - opening.refunded == told_closing.refunded - told_opening.refunded
 
-  earlier_events_come_first(events, eve)
   past_events_come_first(events, day)
   covered_refunds_agree(mailings, start, end, events, eve, events_through(events, day).size)
 

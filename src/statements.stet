@@ -179,7 +179,6 @@ fn Replay.mail_up_to(edit self, end: Size) {
 
   for at in @next_mailing..end {
     invariant is_account_after(@account, @mailings, @events, at, @next_event)
-    invariant @account.has_grown_from(old @account)
 
     if not @account.is_receiving() {
       proof nothing_is_due_while_idle(@mailings, @events, @next_event, at, end)
