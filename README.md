@@ -1,8 +1,8 @@
 # entitlements
 
 Tracks the magazine issues owed to subscribers through pauses, double issues and cancellations, and
-works out refunds to the cent. It reads two files, prints a statement for each subscriber, and
-changes nothing.
+works out refunds to the cent. It reads two files, prints a statement for each subscriber or a
+ledger for a period, and changes nothing.
 
     stet build
     tmp/main examples/calendar.csv examples/history.csv --as-of 2027-07-31
@@ -81,6 +81,39 @@ ignored. `‘` and `’` count as `'`. Two people with the same name need to be 
   and nothing else.
 - One bad line stops the whole report, since it may belong to any subscriber.
 
+## Closing the books
+`--ledger-from DATE` prints CSV in place of the statements, for the days from DATE through the
+report's day. DATE can't be after that day, and a mistake anywhere in the files stops a ledger too.
+
+    tmp/main examples/calendar.csv examples/history.csv --ledger-from 2027-04-01 --as-of 2027-04-30
+
+    subscriber,status,mailings,opening_issues,bought,delivered,canceled,closing_issues,opening_owed,paid,earned,refunded,closing_owed,final_mailing,assumes
+    Ann Lee,canceled,1,3,12,1,14,0,10.00,45.00,3.34,51.66,0.00,2027-04-10,nothing was mailed before 2027-01-10
+    Bo Diaz,active,1,4,0,1,0,3,12.00,0.00,3.00,0.00,9.00,2027-07-10,nothing was mailed before 2027-01-10
+    Cy Okafor,paused,0,7,0,0,0,7,23.33,0.00,0.00,0.00,23.33,2027-11-10,nothing was mailed before 2027-01-10
+    ,total,2,14,12,2,14,10,45.33,45.00,6.34,51.66,32.33,,nothing was mailed before 2027-01-10
+
+- A subscriber has a row if they're owed an issue as the period opens, or have an event in it. The
+  order, name and status are as in the statements. The last row is always the total.
+- The opening figures are the issues remaining and the value owed at the end of the day before DATE,
+  and the closing ones at the end of the report's day.
+- `mailings` counts the copies sent, so a one-day ledger shows who gets that day's mailing.
+  `bought`, `delivered` and `canceled` count issues, without a double's free half.
+- `paid`, `earned` and `refunded` are how much the statement's columns of those names grew. So 20.00
+  for six issues earns 3.34 with the first and 3.33 with the second.
+- `final_mailing` is the date of the final issue, if the statement names one. Booked events affect
+  nothing else.
+- **`assumes` says what the calendar can't vouch for.** That's `nothing was mailed before` its first
+  date if the subscriber's first payment since their last cancellation before the period is earlier,
+  and `after` its last date if the period ends later. It may be both, and with an empty calendar
+  it's just `nothing was mailed`. The total assumes all that its rows do.
+- A name that begins with `=`, `+`, `-` or `@` gets `'` before it, so that a spreadsheet doesn't run
+  it as a formula. A name is quoted only if it has a comma or a double quote.
+
+Adding `--monthly` prints one row for each calendar month, with the first and last cut to the
+period. Each has the figures and `assumes` of the total in a ledger for just those days. The columns
+`from,through` replace `subscriber,status`, and there's no `final_mailing` and no total row.
+
 ## Limits
 These slips can't be told from a correct file, so they give a wrong figure with no warning:
 - Near spellings, such as `O'Neil` and `ONeil`, `Işık` and `IŞIK`, or `00123` and `123`, are
@@ -121,12 +154,26 @@ These are proved for every calendar, every subscriber's events and every report 
   past the calendar's end.
 - A subscriber's events are refused if and only if one makes no sense, and the first such line is
   the one that's named.
-- The command writes a report only if no header or row was refused, the CSV wasn't broken and every
-  subscriber's events made sense. It replays each subscriber against the calendar that it read, and
-  for the day that `--as-of` gives.
+- The command writes statements or a ledger only if no header or row was refused, the CSV wasn't
+  broken and every subscriber's events made sense. For the statements, it replays each subscriber
+  against the calendar that it read, and for the day that `--as-of` gives.
 
-src/entitlements.stet defines what's due, the claims on `prepare` in src/statements.stet hold the
-replay to that, and src/promises.stet states the harms separately.
+These are proved of a ledger, for every period too:
+- The figures for every row balance exactly, in issues and in cents, and none is negative. That
+  includes the total and each month.
+- A subscriber's figures are just what the calendar and their events give for those days. They close
+  with the issues remaining and the value owed in their statement for the last day.
+- A subscriber is found to have a row just when they're owed an issue as the period opens, or have
+  an event in it. Anyone else's figures are all 0, even with mailings added before the calendar's
+  start or after its end.
+- Wherever a period is cut in two, a subscriber's second part opens as their first closed, and the
+  parts add up to the whole, to the cent.
+- If a subscriber's row is found to assume nothing, it has the same counts and amounts when mailings
+  are added before the calendar's start or after its end.
+
+src/entitlements.stet defines what's due, and the claims on `prepare` in src/statements.stet hold
+the replay to that. src/books.stet and the claims in src/entries.stet do the same for a ledger.
+src/promises.stet and src/ledger_promises.stet state the harms separately.
 
 **The proofs start after the rows are parsed, and stop before the figures become text.** These are
 only tested:
@@ -136,13 +183,19 @@ only tested:
 - Printing the "assumes" lines, which of them a refund gets, and that it gets none it doesn't need.
 - Printing the whole report, with its wording and layout, each subscriber's status, the totals and
   ranges under "Delivered", and the warnings about a short calendar.
+- Dividing a period into months, and adding the subscribers' figures into a ledger's total or its
+  months. So for those rows, it's only tested that they close as the statements do, add up across a
+  split and stay the same with a longer calendar.
+- Printing a ledger: that each subscriber's figures reach their row, and its order, names, quoting,
+  status, `final_mailing` and `assumes`.
 - The messages, the exit codes, and finding today's date.
 - That a final issue which is named within the calendar's dates stays when the calendar is extended.
 
-The tests have examples, compare whole reports with a day-by-day model, and compare each day's final
-issue with a later report. Their generated histories run from two weeks to several years. Others cut
-the calendar short, paste each payment at every line, and vary how names are typed. A script
-runs a history of 50,000 subscribers.
+The tests have examples, compare whole reports and ledgers with a day-by-day model, each day's final
+issue with a later report, and each month with its own ledger. Their generated histories run from
+two weeks to several years. Others split a period, cut the calendar short, paste each payment at
+every line, and vary how names are typed. Scripts run the statements for 50,000 subscribers, and
+close ten years of books for 200,000.
 
 Overflow is checked at run time: a history whose payments are too large to add up is refused. It
 isn't proved that the program never panics.
