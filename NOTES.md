@@ -1,7 +1,16 @@
 # Notes
 
 ## Open questions for the owner
-None.
+**Should a renewal that overlaps an early payment lose the warning too?** The ticket "Stop warning
+about payments that are used up" says so, but that breaks rules 8 and 13, which it doesn't name. With
+examples/calendar.csv, Ann pays 10.00 for 3 issues on 2027-01-02, renews for 6 at 20.00 on 03-01 and
+cancels on 05-20. Her early payment ran out on 03-10, and her refund is 13.33. But if the calendar
+lacks a mailing on 01-05, March came out of her renewal, and the refund should be 10.00.
+
+So rule 15 keeps the warning just where dropping it would break one of those rules. The cost is that
+someone who always renews ahead still carries it for years, and so do the totals. Adding the last
+real mailing before the earliest payment, and any since, to the calendar ends it for everyone. To
+drop it regardless, rules 8 and 13 would have to give up mailings before the calendar's start.
 
 ## Rules that must always hold
 1. For every payment, what's earned, what's refunded and what's still owed add up to exactly what
@@ -28,6 +37,11 @@ None.
     whole, to the cent.
 13. A ledger row that assumes nothing keeps its counts and amounts when mailings are added before
     the calendar's start or after its end.
+14. A refund that includes an issue of an early payment, one dated before the calendar's first date,
+    always has a warning. So does a ledger row that counts one, even if it's free or saved by a pause.
+15. Once my early payments have no issues left, my refunds and later rows don't assume that "nothing
+    was mailed before", unless such a mailing would change their figures and they assume nothing
+    else.
 
 ## Other rules that a user would notice
 - Subscribers are listed in the order that the history first names them, with that spelling.
@@ -67,5 +81,5 @@ None.
   character in it becomes `�`, and each row is one line.
 - `--ledger-from` is compared with the report's day before either file is read, so a late one exits
   with 2 even if the files have mistakes.
-- Unlike a refund for 0 issues, a ledger row whose figures are all 0 still says what it assumes. A
-  total or a month with no subscriber's row in it assumes nothing.
+- Unlike a refund for 0 issues, a ledger row whose figures are all 0 still warns of a calendar that
+  has ended or is empty. A total or a month with no subscriber's row in it assumes nothing.
