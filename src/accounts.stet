@@ -8,8 +8,16 @@ pub type MailingSize = Int where 1 <= it <= 2
 // `mailing` is a position in the calendar. `free` is the part of it that no payment covered.
 pub data Delivery { mailing: Size, used: MailingSize, free: Count }
 
-// It covers the payments from the one on `first_paid` up to the cancellation on `date`.
-pub data Refund { first_paid: time.Date, date: time.Date, issues: Int, amount: Money }
+// How far back the issues that are owed go. Both dates are none if no issues are.
+pub data Origin {
+  // The date of the oldest payment that has issues left.
+  oldest_paid: time.Date? = none,
+  // The first day on which a mailing would have been sent, since the issues last ran out. It can be
+  // before `oldest_paid`, since a mailing that ends a payment sooner starts its renewal sooner too.
+  due_since: time.Date? = none,
+}
+
+pub data Refund { origin: Origin, date: time.Date, issues: Int, amount: Money }
 
 // The mailings sent so far, and each column of the payments added up.
 pub data Totals {
@@ -43,6 +51,8 @@ pub type Account {
   oldest_open: Size = 0,
   // The date of the first payment that no cancellation has followed.
   pub readonly first_paid: time.Date? = none,
+  // As in Origin.
+  pub readonly due_since: time.Date? = none,
 }
   claim @oldest_open <= @payments.size
   claim every at, payment in @payments { (payment.remaining == 0) == (at < @oldest_open) }
@@ -149,6 +159,10 @@ pub fn Account.is_receiving(self) -> Bool {
   @standing == :active and @oldest_open < @payments.size
 }
 
+pub fn Account.origin(self) -> Origin {
+  Origin { oldest_paid: @payments.get(@oldest_open)?.date, due_since: @due_since }
+}
+
 // A payment restarts a canceled subscription, but doesn't end a pause.
 pub fn Account.pay(edit self, date: time.Date, price: Price, issues: IssuesBought) {
   claim @payments == old @payments + [Payment(date, price, issues)]
@@ -160,24 +174,37 @@ pub fn Account.pay(edit self, date: time.Date, price: Price, issues: IssuesBough
   @payments.push(Payment(date, price, issues))
   if @first_paid is none { @first_paid = date }
   if @standing == :canceled { @standing = :active }
+  if @is_receiving() { @due_since = @due_since else date }
 }
 
-pub fn Account.pause(edit self) {
+pub fn Account.pause(edit self, date: time.Date) {
   claim succeeds == (not (old @payments).is_empty() and old @standing == :active)
-  claim self == if succeeds { Account { ..old self, standing: :paused } } else { old self }
+  claim self
+    == if succeeds {
+      Account { ..old self, standing: :paused, due_since: @due_since }
+    } else {
+      old self
+    }
 
   @check_is_subscribed()
   if @standing == :paused { fail Refusal.paused }
   @standing = :paused
+  if @due_since == date { @due_since = none }  // The pause comes before that day's mailing.
 }
 
-pub fn Account.resume(edit self) {
+pub fn Account.resume(edit self, date: time.Date) {
   claim succeeds == (not (old @payments).is_empty() and old @standing == :paused)
-  claim self == if succeeds { Account { ..old self, standing: :active } } else { old self }
+  claim self
+    == if succeeds {
+      Account { ..old self, standing: :active, due_since: @due_since }
+    } else {
+      old self
+    }
 
   @check_is_subscribed()
   if @standing != :paused { fail Refusal.not_paused }
   @standing = :active
+  if @is_receiving() { @due_since = @due_since else date }
 }
 
 // Refunds every remaining issue, each at the price of the payment that bought it.
@@ -190,7 +217,7 @@ pub fn Account.cancel(edit self, date: time.Date) {
       and issues_left(@payments) == 0
       and @refunds.last() is some(refund)
       and @refunds == old @refunds + [refund]
-      and refund.first_paid == old @first_paid
+      and refund.origin == (old self).origin()
       and refund.date == date
       and refund.issues == issues_left(old @payments)
       and refund.amount.units
@@ -201,8 +228,7 @@ pub fn Account.cancel(edit self, date: time.Date) {
   claim @has_grown_from(old self)
 
   @check_is_subscribed()
-  first_paid = @first_paid.take() else never
-  var refund = Refund { first_paid, date, issues: 0, amount: 0 }
+  var refund = Refund { origin: @origin(), date, issues: 0, amount: 0 }
   for at in @oldest_open..@payments.size {
     refund.issues += @payments[at].remaining
     refund.amount += @payments[at].cancel()
@@ -211,6 +237,8 @@ pub fn Account.cancel(edit self, date: time.Date) {
   @refunds.push(refund)
   @oldest_open = @payments.size
   @standing = :canceled
+  @first_paid = none
+  @due_since = none
 }
 
 fn Account.check_is_subscribed(self) {
@@ -241,6 +269,7 @@ pub fn Account.mail(edit self, mailing: Size, size: MailingSize) {
   if uses_two { use_oldest_issue(edit @payments, edit @oldest_open) }
   used = if uses_two { 2 } else { 1 }
   @deliveries.push(Delivery { mailing, used, free: size - used })
+  if @oldest_open == @payments.size { @due_since = none }
 }
 
 fn use_oldest_issue(edit payments: List<Payment>, edit oldest_open: Size) {

@@ -40,12 +40,12 @@ test "nothing is mailed once the issues run out" {
 
 test "a pause saves the issues for later, and a renewal doesn't end it" {
   var account = paid_for([(6.00, 2)])
-  account.pause()
+  account.pause(day())
   account.mail(0, 1)
   account.pay(day(), 6.00, 2)
   account.mail(1, 2)
   expect account.remaining() == 4
-  account.resume()
+  account.resume(day())
   account.mail(2, 1)
   expect account.deliveries == [Delivery { mailing: 2, used: 1, free: 0 }]
 }
@@ -54,13 +54,14 @@ test "each issue is refunded at the price of the payment that bought it" {
   var account = paid_for([(10.00, 3), (20.00, 4)])
   account.mail(0, 1)
   account.cancel(day())
-  expect account.refunds == [Refund { first_paid: day(), date: day(), issues: 6, amount: 26.66 }]
+  origin = Origin { oldest_paid: day(), due_since: day() }
+  expect account.refunds == [Refund { origin, date: day(), issues: 6, amount: 26.66 }]
   expect account.remaining() == 0
 }
 
 test "a payment after a cancellation starts afresh, and nothing is refunded twice" {
   var account = paid_for([(10.00, 3)])
-  account.pause()
+  account.pause(day())
   account.cancel(day())
   account.mail(0, 1)
   account.pay(day(), 20.00, 4)
@@ -71,15 +72,15 @@ test "a payment after a cancellation starts afresh, and nothing is refunded twic
 
 test "an event that makes no sense is refused" {
   var account = Account()
-  expect account.pause() fails :never_paid
-  expect account.resume() fails :never_paid
+  expect account.pause(day()) fails :never_paid
+  expect account.resume(day()) fails :never_paid
   expect account.cancel(day()) fails :never_paid
   account.pay(day(), 10.00, 3)
-  expect account.resume() fails :not_paused
-  account.pause()
-  expect account.pause() fails :paused
+  expect account.resume(day()) fails :not_paused
+  account.pause(day())
+  expect account.pause(day()) fails :paused
   account.cancel(day())
-  expect account.pause() fails :canceled
-  expect account.resume() fails :canceled
+  expect account.pause(day()) fails :canceled
+  expect account.resume(day()) fails :canceled
   expect account.cancel(day()) fails :canceled
 }

@@ -1,6 +1,6 @@
 // The publication calendar: what is mailed, and when.
 import time
-import ./accounts { MailingSize, Refund }
+import ./accounts { MailingSize, Origin, Refund }
 import ./sheets { BadRow, Mistake, Row }
 
 pub table Kind | size: MailingSize {
@@ -25,15 +25,20 @@ pub type Gap = before(time.Date) | after(time.Date) | every_day
 
 // The gaps in which a mailing could have used some of the issues that were refunded.
 pub fn Calendar.gaps_for(self, refund: Refund) -> List<Gap> {
-  if refund.issues == 0 { [] } else { @gaps_between(refund.first_paid, refund.date) }
+  if refund.issues == 0 { [] } else { @gaps_between(refund.origin, refund.date) }
 }
 
-// The gaps that fall in those days, in order.
-pub fn Calendar.gaps_between(self, first_day: time.Date, last_day: time.Date) -> List<Gap> {
+// The gaps to warn of, in order, for figures that go back to `origin` and run through `last_day`.
+pub fn Calendar.gaps_between(self, origin: Origin, last_day: time.Date) -> List<Gap> {
   (some(first), some(last)) = (@mailings.first(), @mailings.last()) else return [:every_day]
+  has_early_payment = origin.oldest_paid is some(paid) and paid < first.date
+  was_due_early = origin.due_since is some(due) and due < first.date
+  ends_late = last_day > last.date
+
+  // A used-up payment gets no warning, unless a figure that it could still change would have none.
   var gaps = List<Gap>()
-  if first_day < first.date { gaps.push(:before(first.date)) }
-  if last_day > last.date { gaps.push(:after(last.date)) }
+  if has_early_payment or (was_due_early and not ends_late) { gaps.push(:before(first.date)) }
+  if ends_late { gaps.push(:after(last.date)) }
   gaps
 }
 

@@ -1,7 +1,7 @@
 // What a subscriber is entitled to, worked out from the calendar and their events alone. Only
 // claims use this. It shares no code with the replay or the account, so that it can judge them.
 import time
-import ./accounts { Account, Delivery, Standing, cents_for, issues_left }
+import ./accounts { Account, Delivery, Origin, Standing, cents_for, issues_left }
 import ./calendars { Mailing }
 import ./histories { Event }
 import ./payments { IssuesBought, Payment, Price }
@@ -139,17 +139,51 @@ pub spec fn price_of_newest(purchases: [(time.Date, Price, IssuesBought)], issue
   price_of_newest(purchases[..purchases.size - 1], issues - taken) + price.units * taken / bought
 }
 
-pub spec data Cancellation { first_paid: time.Date?, date: time.Date, issues: Int, cents: Int }
+// The date of the oldest payment that bought one of those issues.
+pub spec fn date_of_newest(
+  purchases: [(time.Date, Price, IssuesBought)],
+  issues: Int,
+) -> time.Date? {
+  if issues <= 0 { return none }
+  (date, _, bought) = try purchases.last()
+  date_of_newest(purchases[..purchases.size - 1], issues - bought) else date
+}
+
+// The first day whose events left the subscriber active and owed an issue, since they were last
+// owed none.
+pub spec fn due_since_after(mailings: [Mailing], events: [Event]) -> time.Date? {
+  decreases mailings.size + events.size
+
+  event = try events.last()
+  if owed_after(mailings, events) == 0 { return none }
+  if mailings.last() is some(mailing) and event.date <= mailing.date {
+    return due_since_after(mailings[..mailings.size - 1], events)
+  }
+
+  earlier = due_since_after(mailings, events[..events.size - 1])
+  if standing_after(events) == :active { return earlier else event.date }
+  if event.action == :pause and earlier == event.date { none } else { earlier }
+}
+
+pub spec fn origin_after(mailings: [Mailing], events: [Event]) -> Origin {
+  Origin {
+    oldest_paid: date_of_newest(purchases_in(events), owed_after(mailings, events)),
+    due_since: due_since_after(mailings, events),
+  }
+}
+
+pub spec data Cancellation { origin: Origin, date: time.Date, issues: Int, cents: Int }
 
 // Each cancellation, with what was owed just before it.
 pub spec fn cancellations_in(mailings: [Mailing], events: [Event]) -> [Cancellation] {
   event = events.last() else return []
   earlier = events[..events.size - 1]
   if event.action != :cancel { return cancellations_in(mailings, earlier) }
-  issues = owed_after(mailings.filter(mailing => mailing.date < event.date), earlier)
+  mailed = mailings.filter(mailing => mailing.date < event.date)
+  issues = owed_after(mailed, earlier)
   cents = price_of_newest(purchases_in(earlier), issues)
   cancellations_in(mailings, earlier)
-    + [Cancellation { first_paid: first_paid_in(earlier), date: event.date, issues, cents }]
+    + [Cancellation { origin: origin_after(mailed, earlier), date: event.date, issues, cents }]
 }
 
 // The account has a payment for each `pay` and a refund for each `cancel`, and no others.
@@ -157,7 +191,7 @@ pub spec fn is_money_recorded(account: Account, mailings: [Mailing], events: [Ev
   account.payments.map(payment => (payment.date, payment.paid, payment.bought))
       == purchases_in(events)
     and account.refunds.map(refund => Cancellation {
-      first_paid: refund.first_paid,
+      origin: refund.origin,
       date: refund.date,
       issues: refund.issues,
       cents: refund.amount.units,

@@ -1,7 +1,7 @@
 // The figures in a ledger's row: how an account stood as a period opened and closed, and what
 // happened in between.
 import time
-import ./accounts { Totals }
+import ./accounts { Origin, Totals }
 import ./books {
   Books, books_in, books_on, events_before, first_paid_since, is_listed, totals_are_the_books,
 }
@@ -73,7 +73,11 @@ pub fn Entry.has_row(self) -> Bool { @first_paid is not none }
 
 // The days on which a mailing that the calendar doesn't have could change this entry.
 pub fn Entry.gaps(self, calendar: Calendar, period: Period) -> List<Gap> {
-  if @first_paid is some(date) { calendar.gaps_between(date, period.through) } else { [] }
+  if @first_paid is some(date) {
+    calendar.gaps_between(Origin { oldest_paid: date }, period.through)
+  } else {
+    []
+  }
 }
 
 // A total keeps the earliest first payment, so it has every gap that one of its rows has.

@@ -255,6 +255,133 @@ test "so does one for a subscription that began before the calendar" with scenar
   })
 }
 
+test "a refund doesn't warn of an early payment that was used up" with scenarios {
+  with_tool(() => {
+    rows = """
+      2027-01-02,Ann,pay,3,10.00
+      2027-04-01,Ann,pay,6,20.00
+      2027-05-20,Ann,cancel,,
+      """
+    expect statements_on("2027-05-31", rows) == """
+      Ann: canceled
+        Delivered    5 issues in 5 mailings
+                     January (2027-01-10) to May (2027-05-10)
+        Remaining    0 issues
+        Final issue  May (2027-05-10)
+        Refund       13.33 for 4 issues, canceled on 2027-05-20
+        Payment     Issues  Delivered  Remaining   Paid  Earned  Refunded  Owed
+        2027-01-02       3          3          0  10.00   10.00      0.00  0.00
+        2027-04-01       6          2          0  20.00    6.67     13.33  0.00
+
+      """
+  })
+}
+
+test "a free early payment that a pause saved is warned of, and one on the first date isn't"
+    with scenarios {
+  with_tool(() => {
+    rows = """
+      2027-01-05,Cy,pay,3,0
+      2027-01-20,Cy,pause,,
+      2027-04-01,Cy,pay,6,20.00
+      2027-05-20,Cy,cancel,,
+      2027-01-10,Di,pay,6,20.00
+      2027-04-20,Di,cancel,,
+      """
+    expect statements_on("2027-05-31", rows) == """
+      Cy: canceled
+        Delivered    1 issue in 1 mailing
+                     January (2027-01-10)
+        Remaining    0 issues
+        Final issue  January (2027-01-10)
+        Refund       20.00 for 8 issues, canceled on 2027-05-20
+                     assumes nothing was mailed before 2027-01-10
+        Payment     Issues  Delivered  Remaining   Paid  Earned  Refunded  Owed
+        2027-01-05       3          1          0   0.00    0.00      0.00  0.00
+        2027-04-01       6          0          0  20.00    0.00     20.00  0.00
+
+      Di: canceled
+        Delivered    4 issues in 4 mailings
+                     January (2027-01-10) to April (2027-04-10)
+        Remaining    0 issues
+        Final issue  April (2027-04-10)
+        Refund       6.66 for 2 issues, canceled on 2027-04-20
+        Payment     Issues  Delivered  Remaining   Paid  Earned  Refunded  Owed
+        2027-01-10       6          4          0  20.00   13.34      6.66  0.00
+
+      """
+  })
+}
+
+test "a refund that loses the warning about the start keeps the one about the end" with scenarios {
+  with_tool(() => {
+    rows = """
+      2027-01-04,Bo,pay,2,6.00
+      2027-03-20,Bo,pay,12,45.00
+      2028-01-15,Bo,cancel,,
+      """
+    expect statements_on("2028-01-31", rows) == """
+      Bo: canceled
+        Delivered    11 issues in 10 mailings
+                     January (2027-01-10) to February (2027-02-10)
+                     April (2027-04-10) to December (2027-12-10)
+        Remaining    0 issues
+        Final issue  December (2027-12-10)
+        Refund       11.25 for 3 issues, canceled on 2028-01-15
+                     assumes nothing was mailed after 2027-12-10
+        Payment     Issues  Delivered  Remaining   Paid  Earned  Refunded  Owed
+        2027-01-04       2          2          0   6.00    6.00      0.00  0.00
+        2027-03-20      12          9          0  45.00   33.75     11.25  0.00
+
+      """
+  })
+}
+
+// The lines for one refund, without their indents or its label.
+fn refund_after(rows: [Str]) -> List<Text> {
+  text = statements_on("2028-12-31", rows.join("\n"))
+  refund = text.cut_text("  Refund  ").1 else panic("the test has a cancellation")
+  refund.cut_text("\n  Payment").0.lines().map(line => "{line.trim()}")
+}
+
+const early_payment = "2027-01-02,Ann,pay,3,10.00"  // Its last issue goes out on 2027-03-10.
+const early_warning = "assumes nothing was mailed before 2027-01-10"
+
+fn add_earlier_mailing() {
+  write_file("calendar.csv", concat([calendar_file, "2027-01-02,Extra,single\n"]))
+}
+
+test "a renewal that overlaps an early payment keeps the warning, as its refund could change"
+    with scenarios {
+  with_tool(() => {
+    rows = [early_payment, "2027-03-10,Ann,pay,6,20.00", "2027-05-20,Ann,cancel,,"]
+    expect refund_after(rows) == ["13.33 for 4 issues, canceled on 2027-05-20", early_warning]
+    add_earlier_mailing()
+    expect refund_after(rows) == ["10.00 for 3 issues, canceled on 2027-05-20"]
+  })
+}
+
+test "it loses the warning if it has the one about the calendar's end" with scenarios {
+  with_tool(() => {
+    expect refund_after([early_payment, "2027-03-10,Ann,pay,12,36", "2027-12-11,Ann,cancel,,"]) == [
+      "9.00 for 3 issues, canceled on 2027-12-11",
+      "assumes nothing was mailed after 2027-12-10",
+    ]
+  })
+}
+
+test "it also loses it if a pause covered every day before the calendar" with scenarios {
+  with_tool(() => {
+    rows = "{early_payment}\n2027-03-10,Ann,pay,6,20.00\n2027-05-20,Ann,cancel,,"
+    refund = "13.33 for 4 issues, canceled on 2027-05-20"
+    expect refund_after([rows, "2027-01-02,Ann,pause,,", "2027-01-10,Ann,resume,,"]) == [refund]
+    expect refund_after([rows, "2027-01-03,Ann,pause,,", "2027-01-10,Ann,resume,,"])
+      == [refund, early_warning]
+    expect refund_after([rows, "2027-01-02,Ann,pause,,", "2027-01-09,Ann,resume,,"])
+      == [refund, early_warning]
+  })
+}
+
 test "with an empty calendar, a refund assumes that nothing was mailed" with scenarios {
   with_tool(() => {
     write_file("calendar.csv", "date,issue,kind\n")

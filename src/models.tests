@@ -11,14 +11,15 @@ pub data Purchase {
   refunded: Int = 0,
 }
 
+pub data Payout { day: Int, issues: Int, cents: Int, has_early_ticket: Bool }
+
 pub data Model {
   purchases: List<Purchase> = [],
   tickets: List<Int> = [],  // the purchase that each unused issue came from, oldest first
   state: Text = "active",
   days_mailed: List<Int> = [],
   free: Int = 0,
-  refund_lines: Text = "",
-  days_paid: List<Int> = [],  // since the last cancellation
+  payouts: List<Payout> = [],
   last_day_waiting: Int = 0,  // the last day on which they were active with a ticket
 }
 
@@ -31,20 +32,9 @@ fn Model.allows(self, deed: Deed) -> Bool {
   }
 }
 
-fn Model.assumption_lines(self, sample: Sample, day_canceled: Int) -> Text {
-  if @tickets.is_empty() { return "" }
-  days = sample.mailing_days()
-  (some(first), some(last)) = (days.min(), days.max()) else return "assumes nothing was mailed\n"
-  var text = ""
-  if @days_paid[0] < first {
-    text.add("assumes nothing was mailed before {sample.date(first)}\n")
-  }
-
-  if day_canceled > last {
-    text.add("assumes nothing was mailed after {sample.date(last)}\n")
-  }
-
-  text
+pub fn Model.has_early_ticket(self, sample: Sample) -> Bool {
+  first = sample.mailing_days().min() else return false
+  @tickets.any(ticket => @purchases[ticket].date < sample.date(first))
 }
 
 fn Model.record(edit self, line: Line, sample: Sample) {
@@ -53,7 +43,6 @@ fn Model.record(edit self, line: Line, sample: Sample) {
     :pay(cents, issues) => {
       for _ in 0..issues { @tickets.push(@purchases.size) }
       @purchases.push(Purchase { date, cents, issues })
-      @days_paid.push(line.day)
       if @state == "canceled" { @state = "active" }
     }
     :pause => @state = "paused"
@@ -66,11 +55,9 @@ fn Model.record(edit self, line: Line, sample: Sample) {
         cents += @purchases[at].cents * unused / @purchases[at].issues
       }
 
-      issues = @tickets.size.with_noun("issue")
-      @refund_lines.add("Refund {money(cents)} for {issues}, canceled on {date}\n")
-      @refund_lines.add(@assumption_lines(sample, line.day))
+      has_early_ticket = @has_early_ticket(sample)
+      @payouts.push(Payout { day: line.day, issues: @tickets.size, cents, has_early_ticket })
       @tickets.clear()
-      @days_paid.clear()
       @state = "canceled"
     }
   }
@@ -143,4 +130,10 @@ pub fn with_calendar_cut(sample: Sample, first: Int, last: Int) -> Sample {
   })
 
   Sample { ..sample, slots }
+}
+
+// Mails a double issue on each of the sample's days before the calendar's start.
+pub fn with_earlier_mailings(sample: Sample) -> Sample {
+  first = sample.mailing_days().min() else return sample
+  Sample { ..sample, slots: List.filled(first - 1, Slot.double) + sample.slots[first - 1..] }
 }

@@ -270,7 +270,7 @@ proof fn covered_cancellations_agree(mailings: [Mailing], start: Int, end: Int, 
   spec told = cancellations_in(mailings[start..end], events)
   spec actual = cancellations_in(mailings, events)
   claim told.size == actual.size and every at, each in told {
-    if each.issues == 0 or covers(mailings[start..end], each.first_paid, each.date) {
+    if each.issues == 0 or covers(mailings[start..end], each.origin.due_since, each.date) {
       actual[at] == each
     }
   }

@@ -2,7 +2,8 @@
 import ./calendars
 import ./histories
 import ./models {
-  Model, Purchase, live, senseless_lines, with_calendar_cut, without_senseless_lines,
+  Model, Payout, Purchase, live, senseless_lines, with_calendar_cut, with_earlier_mailings,
+  without_senseless_lines,
 }
 import ./samples { Person, Sample, SmallSample, money }
 
@@ -32,6 +33,25 @@ fn Model.payment_lines(self) -> Text {
   text
 }
 
+// `fuller` is the same refund, had there been mailings before the calendar's start.
+fn refund_lines(sample: Sample, payout: Payout, fuller: Payout) -> Text {
+  issues = payout.issues.with_noun("issue")
+  var text = "Refund {money(payout.cents)} for {issues}, canceled on {sample.date(payout.day)}\n"
+  if payout.issues == 0 { return text }
+  days = sample.mailing_days()
+  (some(first), some(last)) =
+    (days.min(), days.max()) else return text + "assumes nothing was mailed\n"
+  if payout.has_early_ticket or (payout.day <= last and fuller.issues != payout.issues) {
+    text.add("assumes nothing was mailed before {sample.date(first)}\n")
+  }
+
+  if payout.day > last {
+    text.add("assumes nothing was mailed after {sample.date(last)}\n")
+  }
+
+  text
+}
+
 fn model_statement(sample: Sample, person: Person, as_of: Int) -> Text {
   now = live(sample, person, as_of).0
   end = live(sample, person, sample.last_day()).0
@@ -43,7 +63,8 @@ fn model_statement(sample: Sample, person: Person, as_of: Int) -> Text {
   text.add("Remaining {now.tickets.size.with_noun("issue")}\n")
   last_known_day = max(as_of, sample.mailing_days().last() else 0)
   text.add("Final issue {end.final_issue(sample, last_known_day)}\n")
-  text.add(now.refund_lines)
+  fuller = live(with_earlier_mailings(sample), person, as_of).0
+  for at, payout in now.payouts { text.add(refund_lines(sample, payout, fuller.payouts[at])) }
   for line in sample.lines.sorted_by(each => each.day) {
     if line.person == person and line.day > as_of {
       text.add("Booked {line.deed.word()} on {sample.date(line.day)}\n")
