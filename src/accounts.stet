@@ -49,8 +49,6 @@ pub type Account {
   pub readonly refunds: List<Refund> = [],
   // The position of the oldest payment that has issues left, or the list's size if none has.
   oldest_open: Size = 0,
-  // The date of the first payment that no cancellation has followed.
-  pub readonly first_paid: time.Date? = none,
   // As in Origin.
   pub readonly due_since: time.Date? = none,
 }
@@ -67,7 +65,7 @@ pub type Account {
   claim @refunds.sum(refund => refund.amount.units)
     == @payments.sum(payment => cents_for(payment, payment.canceled))
   claim if @standing == :canceled { @oldest_open == @payments.size }
-  claim (@first_paid is none) == (@payments.is_empty() or @standing == :canceled)
+  claim if @oldest_open == @payments.size { @due_since is none }
 
 pub spec fn issues_left(payments: [Payment]) -> Int { payments.sum(payment => payment.remaining) }
 
@@ -168,11 +166,10 @@ pub fn Account.pay(edit self, date: time.Date, price: Price, issues: IssuesBough
   claim @payments == old @payments + [Payment(date, price, issues)]
   claim @deliveries == old @deliveries and @refunds == old @refunds
   claim @standing == if old @standing == :paused { :paused } else { :active }
-  claim @first_paid == ((old @first_paid) else date)
+  claim @due_since == if @standing == :paused { old @due_since } else { (old @due_since) else date }
   claim @has_grown_from(old self)
 
   @payments.push(Payment(date, price, issues))
-  if @first_paid is none { @first_paid = date }
   if @standing == :canceled { @standing = :active }
   if @is_receiving() { @due_since = @due_since else date }
 }
@@ -237,7 +234,6 @@ pub fn Account.cancel(edit self, date: time.Date) {
   @refunds.push(refund)
   @oldest_open = @payments.size
   @standing = :canceled
-  @first_paid = none
   @due_since = none
 }
 
@@ -260,7 +256,8 @@ pub fn Account.mail(edit self, mailing: Size, size: MailingSize) {
   }
 
   claim are_same_purchases(old @payments, @payments)
-  claim @standing == old @standing and @refunds == old @refunds and @first_paid == old @first_paid
+  claim @standing == old @standing and @refunds == old @refunds
+  claim @due_since == if issues_left(@payments) == 0 { none } else { old @due_since }
   claim @has_grown_from(old self)
 
   if not @is_receiving() { return }

@@ -1,11 +1,11 @@
 // What a subscriber's books should say, worked out from the calendar and their events alone. Like
 // entitlements.stet, it's only for claims.
 import time
-import ./accounts { Account, Delivery, Totals, issues_left }
+import ./accounts { Account, Delivery, Origin, Totals, issues_left }
 import ./calendars { Mailing }
 import ./entitlements {
-  are_deliveries_due, cancellations_in, events_through, first_paid_in, is_money_recorded,
-  issues_due, mailings_through, owed_after, price_of_newest, purchases_in,
+  are_deliveries_due, cancellations_in, events_through, is_money_recorded, issues_due,
+  mailings_through, origin_after, owed_after, price_of_newest, purchases_in,
   remaining_issues_are_newest,
 }
 import ./histories { Event }
@@ -66,11 +66,27 @@ pub spec fn is_listed(
   }
 }
 
-// The date of the first payment since the last cancellation up to `eve`. If it's still to come,
-// it's the next event, since no other would make sense.
-pub spec fn first_paid_since(events: [Event], eve: time.Date?) -> time.Date? {
-  past = events_before(events, eve)
-  first_paid_in(past) else events.get(past.size)?.date
+pub spec fn origin_on(mailings: [Mailing], events: [Event], day: time.Date?) -> Origin {
+  last_day = day else return Origin {}
+  origin_after(mailings_through(mailings, last_day), events_through(events, last_day))
+}
+
+// A period goes back as far as the issues that are owed at the end of `eve`, or else to its own
+// first payment.
+pub spec fn origin_of_period(
+  mailings: [Mailing],
+  events: [Event],
+  eve: time.Date?,
+  last_day: time.Date,
+) -> Origin {
+  opening = origin_on(mailings, events, eve)
+  payment = events.first_where(event => {
+    event.action is :pay(_, _)
+      and event.date <= last_day
+      and (eve is not some(day) or day < event.date)
+  })
+
+  Origin { ..opening, oldest_paid: opening.oldest_paid else payment?.date }
 }
 
 // What's delivered and earned is left out, since it's whatever balances the rest.

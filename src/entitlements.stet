@@ -117,19 +117,6 @@ pub spec fn purchases_in(events: [Event]) -> [(time.Date, Price, IssuesBought)] 
   }
 }
 
-// The date of the first payment that no cancellation has followed.
-pub spec fn first_paid_in(events: [Event]) -> time.Date? {
-  claim if result is some(date) { events.any(event => event.date == date) }
-
-  event = try events.last()
-  earlier = first_paid_in(events[..events.size - 1])
-  match event.action {
-    :pay(_, _) => earlier else event.date
-    :pause | :resume => earlier
-    :cancel => none
-  }
-}
-
 // The price in cents of that many of the issues bought last, rounded down for each payment.
 pub spec fn price_of_newest(purchases: [(time.Date, Price, IssuesBought)], issues: Int) -> Int {
   claim if issues == 0 { result == 0 }

@@ -3,7 +3,8 @@
 import time
 import ./accounts { Origin, Totals }
 import ./books {
-  Books, books_in, books_on, events_before, first_paid_since, is_listed, totals_are_the_books,
+  Books, books_in, books_on, events_before, is_listed, origin_of_period, origin_on,
+  totals_are_the_books,
 }
 import ./calendars { Calendar, Gap, Mailing }
 import ./entitlements { all_make_sense, events_through_is_prefix, mailings_through_is_prefix }
@@ -24,8 +25,9 @@ pub type Entry {
   pub readonly earned: Money = 0,
   pub readonly refunded: Money = 0,
   pub readonly closing_owed: Money = 0,
-  // The first payment since the last cancellation before the period. It's none if there's no row.
-  pub readonly first_paid: time.Date? = none,
+  pub readonly has_row: Bool = false,
+  // This covers the issues that are owed as the period opens, and the payments made in it.
+  pub readonly origin: Origin = Origin {},
 }
   // Every row balances, whether it's a subscriber's, a total or a month's, and none of it is
   // negative.
@@ -62,25 +64,19 @@ pub spec fn Entry.is_for(
   opaque
 
   @spans(books_on(mailings, events, eve), books_on(mailings, events, last_day))
-    and (@first_paid is not none) == is_listed(mailings, events, eve, last_day)
-    and if @first_paid is not none { @first_paid == first_paid_since(events, eve) }
+    and @has_row == is_listed(mailings, events, eve, last_day)
+    and @origin == origin_of_period(mailings, events, eve, last_day)
 }
 
 // The entry for someone who has no row, and the total of no rows.
 pub fn Entry.empty() -> Entry { Entry {} }
 
-pub fn Entry.has_row(self) -> Bool { @first_paid is not none }
-
-// The days on which a mailing that the calendar doesn't have could change this entry.
+// The gaps in the calendar that this entry's row warns of.
 pub fn Entry.gaps(self, calendar: Calendar, period: Period) -> List<Gap> {
-  if @first_paid is some(date) {
-    calendar.gaps_between(Origin { oldest_paid: date }, period.through)
-  } else {
-    []
-  }
+  if @has_row { calendar.gaps_between(@origin, period.through) } else { [] }
 }
 
-// A total keeps the earliest first payment, so it has every gap that one of its rows has.
+// A total keeps the earliest dates, so it has every gap that one of its rows has.
 pub fn Entry.add(edit self, other: Entry) {
   @mailings += other.mailings
   @opening_issues += other.opening_issues
@@ -93,17 +89,24 @@ pub fn Entry.add(edit self, other: Entry) {
   @earned += other.earned
   @refunded += other.refunded
   @closing_owed += other.closing_owed
-  if other.first_paid is some(date) { @first_paid = min(date, @first_paid else date) }
+  @has_row = @has_row or other.has_row
+  @origin.oldest_paid = earlier_of(@origin.oldest_paid, other.origin.oldest_paid)
+  @origin.due_since = earlier_of(@origin.due_since, other.origin.due_since)
+}
+
+fn earlier_of(one: time.Date?, other: time.Date?) -> time.Date? {
+  if one is some(date) { min(date, other else date) } else { other }
 }
 
 // Amounts are differences between two statements, so no split of a period can round them anew.
-fn Entry.between(opening: Totals, closing: Totals, first_paid: time.Date?) -> Entry {
+fn Entry.between(opening: Totals, closing: Totals, has_row: Bool, origin: Origin) -> Entry {
   proved require opening.add_up() and closing.add_up() and closing.mailings >= opening.mailings
   proved require closing.bought >= opening.bought and closing.paid >= opening.paid
   proved require closing.delivered >= opening.delivered and closing.earned >= opening.earned
   proved require closing.canceled >= opening.canceled and closing.refunded >= opening.refunded
   proved require closing.delivered - opening.delivered >= closing.mailings - opening.mailings
-  claim result.spans(books_in(opening), books_in(closing)) and result.first_paid == first_paid
+  claim result.spans(books_in(opening), books_in(closing))
+  claim result.has_row == has_row and result.origin == origin
 
   Entry {
     mailings: closing.mailings - opening.mailings,
@@ -117,7 +120,8 @@ fn Entry.between(opening: Totals, closing: Totals, first_paid: time.Date?) -> En
     earned: closing.earned - opening.earned,
     refunded: closing.refunded - opening.refunded,
     closing_owed: closing.owed,
-    first_paid,
+    has_row,
+    origin,
   }
 }
 
@@ -190,6 +194,7 @@ spec fn has_reached(replay: Replay, totals: Totals, day: time.Date?) -> Bool {
   totals.are_of(replay.account)
     and totals.add_up()
     and books_in(totals) == books_on(replay.mailings, replay.events, day)
+    and replay.account.origin() == origin_on(replay.mailings, replay.events, day)
     and events_before(replay.events, day) == replay.events[..replay.next_event]
     and if day is some(last_day) {
       every at, event in replay.events { (at < replay.next_event) == (event.date <= last_day) }
@@ -212,10 +217,11 @@ fn next_entry(
       and result.is_for(replay.mailings, replay.events, eve, last_day)
   }
 
-  first_paid = first_paid_for_row(replay, totals, last_day, eve)
+  has_row = gets_row(replay, totals, last_day, eve)
+  origin = origin_for_row(replay, proof_only(totals), last_day, eve)
   opening = totals
   totals = totals_through(edit replay, last_day)
-  Entry.between(opening, totals, first_paid)
+  Entry.between(opening, totals, has_row, origin)
 }
 
 fn totals_through(edit replay: Replay, day: time.Date) -> Totals {
@@ -232,20 +238,34 @@ fn totals_through(edit replay: Replay, day: time.Date) -> Totals {
 }
 
 // There's a row for someone who is owed an issue as the period opens, or has an event in it.
-fn first_paid_for_row(
+fn gets_row(
   replay: Replay,
   opening: Totals,
   last_day: time.Date,
   eve: ProofOnly<time.Date?>,
-) -> time.Date? {
+) -> Bool {
   proved require has_reached(replay, opening, eve)
-  claim (result is not none) == is_listed(replay.mailings, replay.events, eve, last_day)
-  claim if result is not none { result == first_paid_since(replay.events, eve) }
+  claim result == is_listed(replay.mailings, replay.events, eve, last_day)
 
-  next_date = replay.events.get(replay.next_event)?.date
-  has_event = next_date is some(date) and date <= last_day
-  if opening.remaining == 0 and not has_event { return none }
+  has_event = replay.events.get(replay.next_event) is some(event) and event.date <= last_day
+  opening.remaining > 0 or has_event
+}
 
-  // For someone who has canceled or never paid, only a payment can come next.
-  replay.account.first_paid else next_date
+fn origin_for_row(
+  replay: Replay,
+  opening: ProofOnly<Totals>,
+  last_day: time.Date,
+  eve: ProofOnly<time.Date?>,
+) -> Origin {
+  proved require has_reached(replay, opening, eve)
+  claim result == origin_of_period(replay.mailings, replay.events, eve, last_day)
+
+  origin = replay.account.origin()
+  if origin.oldest_paid is not none { return origin }
+  for event in replay.events[replay.next_event..] {
+    if event.date > last_day { break }
+    if event.action is :pay(_, _) { return Origin { oldest_paid: event.date } }
+  }
+
+  Origin {}
 }

@@ -34,7 +34,8 @@ test "a period opens at the end of the day before, and includes its first and la
     paid: 45.00,
     earned: 10.00,
     refunded: 51.66,
-    first_paid: day("2027-01-10"),
+    has_row: true,
+    origin: Origin { oldest_paid: day("2027-01-10"), due_since: day("2027-01-10") },
   }
 }
 
@@ -50,16 +51,23 @@ test "a double's free half isn't counted" {
 }
 
 test "there's a row for someone who is owed an issue as the period opens, or has an event in it" {
-  expect entry("2027-04-01", "2027-04-30", ["2027-01-01,pay,1,0", "2027-01-02,pause,,"]).has_row()
-  expect entry("2027-04-01", "2027-04-30", ["2027-01-01,pay,1,3", "2027-04-30,pause,,"]).has_row()
+  expect entry("2027-04-01", "2027-04-30", ["2027-01-01,pay,1,0", "2027-01-02,pause,,"]).has_row
+  expect entry("2027-04-01", "2027-04-30", ["2027-01-01,pay,1,3", "2027-04-30,pause,,"]).has_row
   expect entry("2027-04-01", "2027-04-30", ["2027-01-01,pay,1,3", "2027-05-01,pay,1,3"])
     == Entry.empty()
 }
 
-test "only a cancellation before the period moves the first payment" {
+test "a payment is in play until the period after its cancellation" {
   rows = ["2027-01-01,pay,9,9", "2027-02-01,cancel,,", "2027-03-01,pay,9,9"]
-  expect entry("2027-02-01", "2027-03-31", rows).first_paid == day("2027-01-01")
-  expect entry("2027-02-02", "2027-03-31", rows).first_paid == day("2027-03-01")
+  expect entry("2027-02-01", "2027-03-31", rows).origin.oldest_paid == day("2027-01-01")
+  expect entry("2027-02-02", "2027-03-31", rows).origin.oldest_paid == day("2027-03-01")
+}
+
+test "or until the period after its last issue, though a renewal carries on its first day" {
+  rows = ["2027-01-01,pay,2,9", "2027-02-01,pay,9,9"]
+  expect entry("2027-02-10", "2027-03-31", rows).origin.oldest_paid == day("2027-01-01")
+  expect entry("2027-02-11", "2027-03-31", rows).origin
+    == Origin { oldest_paid: day("2027-02-01"), due_since: day("2027-01-01") }
 }
 
 test "a period may run from the first date that there is to the last" {

@@ -3,7 +3,7 @@
 part of promises
 
 import ./accounts { amounts_are_in_cents }
-import ./books { books_on, copies_due, events_before, first_paid_since, is_listed }
+import ./books { books_on, copies_due, events_before, is_listed, origin_of_period }
 import ./entries { Entry, for_period }
 import ./periods { Period }
 
@@ -64,18 +64,22 @@ pub proof fn row_without_gaps_is_final(
   require start <= end <= longer.mailings.size and longer.mailings[start..end] == calendar.mailings
   claim if for_period(calendar, subscriber, period) returns told
       and for_period(longer, subscriber, period) returns actual
-      and told.has_row()
+      and told.has_row
       and told.gaps(calendar, period).is_empty() {
     actual == told
   }
 
   spec eve = period.eve()
-  if covers(calendar.mailings, first_paid_since(subscriber.events, eve), period.through) {
+  if covers_period(calendar.mailings, subscriber.events, eve, period.through) {
     if eve is some(day) {
-      covered_balances_agree(longer.mailings, start, end, subscriber.events, eve, day)
+      covered_balances_agree(
+        longer.mailings, start, end, subscriber.events, eve, period.through, day,
+      )
     }
 
-    covered_balances_agree(longer.mailings, start, end, subscriber.events, eve, period.through)
+    covered_balances_agree(
+      longer.mailings, start, end, subscriber.events, eve, period.through, period.through,
+    )
     covered_movements_agree(longer.mailings, start, end, subscriber.events, eve, period.through)
   }
 }
@@ -93,7 +97,7 @@ pub proof fn nobody_is_left_out(
   require start <= end <= longer.mailings.size and longer.mailings[start..end] == calendar.mailings
   claim if for_period(calendar, subscriber, period) returns told
       and for_period(longer, subscriber, period) returns actual
-      and not told.has_row() {
+      and not told.has_row {
     told == Entry.empty() and actual == Entry.empty()
   }
 
@@ -158,38 +162,36 @@ proof fn earlier_events_come_first(events: [Event], eve: time.Date?) {
   if eve is some(day) { past_events_come_first(events, day) }
 }
 
-proof fn later_subscriptions_begin_later(events: [Event], eve: time.Date?, count: Int) {
-  require histories.are_in_order(events) and events_before(events, eve).size <= count <= events.size
-  decreases count
-  claim if first_paid_in(events[..count]) is some(later) {
-    first_paid_since(events, eve) is some(began) and began <= later
-  }
-
-  earlier_events_come_first(events, eve)
-  if count > events_before(events, eve).size {
-    later_subscriptions_begin_later(events, eve, count - 1)
-  }
+spec fn covers_period(
+  mailings: [Mailing],
+  events: [Event],
+  eve: time.Date?,
+  last_day: time.Date,
+) -> Bool {
+  origin = origin_of_period(mailings, events, eve, last_day)
+  covers(mailings, origin.oldest_paid, last_day) and covers(mailings, origin.due_since, last_day)
 }
 
 // From `eve` on, the mailings that come before the calendar's start change nothing that's owed.
 proof fn covered_issues_agree_on(
   mailings: [Mailing],
   start: Int,
+  end: Int,
   events: [Event],
   eve: time.Date?,
+  last_day: time.Date,
   day: time.Date,
   count: Int,
 ) {
   require calendars.are_in_order(mailings) and histories.are_in_order(events)
-  require 0 <= start < mailings.size and 0 <= count <= mailings.size
-  require first_paid_since(events, eve) is some(began) and mailings[start].date <= began
-  require if eve is some(earlier) { earlier <= day }
+  require 0 <= start < end <= mailings.size and 0 <= count <= end
+  require covers_period(mailings[start..end], events, eve, last_day)
+  require day <= last_day and if eve is some(earlier) { earlier <= day }
 
   spec past = events_through(events, day)
   claim owed_after(mailings[..count], past) == owed_after(mailings[min(start, count)..count], past)
 
   past_events_come_first(events, day)
-  later_subscriptions_begin_later(events, eve, past.size)
   earlier_mailings_add_no_issues(mailings[..count], past, min(start, count))
 }
 
@@ -199,12 +201,13 @@ proof fn covered_balances_agree(
   end: Int,
   events: [Event],
   eve: time.Date?,
+  last_day: time.Date,
   day: time.Date,
 ) {
   require calendars.are_in_order(mailings) and histories.are_in_order(events)
   require 0 <= start <= end <= mailings.size
-  require covers(mailings[start..end], first_paid_since(events, eve), day)
-  require if eve is some(earlier) { earlier <= day }
+  require covers_period(mailings[start..end], events, eve, last_day)
+  require day <= last_day and if eve is some(earlier) { earlier <= day }
 
   spec told = books_on(mailings[start..end], events, day)
   spec actual = books_on(mailings, events, day)
@@ -214,7 +217,7 @@ proof fn covered_balances_agree(
   count = mailings_through(mailings, day).size
   past_mailings_come_first(mailings, day)
   mailings_through_is_prefix(mailings[start..end], day, count - min(start, count))
-  covered_issues_agree_on(mailings, start, events, eve, day, count)
+  covered_issues_agree_on(mailings, start, end, events, eve, last_day, day, count)
 }
 
 proof fn covered_copies_agree(
@@ -223,12 +226,14 @@ proof fn covered_copies_agree(
   end: Int,
   events: [Event],
   eve: time.Date?,
+  last_day: time.Date,
   low: Int,
   high: Int,
 ) {
   require calendars.are_in_order(mailings) and histories.are_in_order(events)
   require 0 <= start < end <= mailings.size and 0 <= low <= high <= end
-  require first_paid_since(events, eve) is some(began) and mailings[start].date <= began
+  require covers_period(mailings[start..end], events, eve, last_day)
+  require every at in low..high { mailings[at].date <= last_day }
   require if eve is some(day) {
     every at in low..high { day < mailings[at].date }
   }
@@ -241,14 +246,8 @@ proof fn covered_copies_agree(
 
   if low < high {
     last = high - 1
-    covered_copies_agree(mailings, start, end, events, eve, low, last)
-    covered_issues_agree_on(mailings, start, events, eve, mailings[last].date, last)
-    if last < start {
-      past = events_through(events, mailings[last].date)
-      past_events_come_first(events, mailings[last].date)
-      later_subscriptions_begin_later(events, eve, past.size)
-      earlier_mailings_add_no_issues(mailings[..last], past, 0)
-    }
+    covered_copies_agree(mailings, start, end, events, eve, last_day, low, last)
+    covered_issues_agree_on(mailings, start, end, events, eve, last_day, mailings[last].date, last)
   }
 }
 
@@ -268,13 +267,14 @@ proof fn covered_refunds_agree(
   end: Int,
   events: [Event],
   eve: time.Date?,
+  last_day: time.Date,
   count: Int,
 ) {
   require calendars.are_in_order(mailings) and histories.are_in_order(events)
   require 0 <= start < end <= mailings.size
     and events_before(events, eve).size <= count <= events.size
-  require first_paid_since(events, eve) is some(began) and mailings[start].date <= began
-  require every at in 0..count { events[at].date <= mailings[end - 1].date }
+  require covers_period(mailings[start..end], events, eve, last_day)
+  require every at in 0..count { events[at].date <= last_day }
   decreases count
 
   spec part = mailings[start..end]
@@ -284,13 +284,7 @@ proof fn covered_refunds_agree(
   earlier_events_come_first(events, eve)
   if count > events_before(events, eve).size {
     last = count - 1
-    covered_refunds_agree(mailings, start, end, events, eve, last)
-    later_subscriptions_begin_later(events, eve, last)
-    earlier_mailings_add_no_issues(
-      part.filter(mailing => mailing.date < events[last].date),
-      events[..last],
-      0,
-    )
+    covered_refunds_agree(mailings, start, end, events, eve, last_day, last)
     covered_issues_agree(mailings, start, end, events[..last], events[last].date)
   }
 }
@@ -305,7 +299,7 @@ proof fn covered_movements_agree(
 ) {
   require calendars.are_in_order(mailings) and histories.are_in_order(events)
   require 0 <= start <= end <= mailings.size
-  require covers(mailings[start..end], first_paid_since(events, eve), day)
+  require covers_period(mailings[start..end], events, eve, day)
   require if eve is some(earlier) { earlier <= day }
 
   spec part = mailings[start..end]
@@ -318,7 +312,7 @@ proof fn covered_movements_agree(
   claim closing.refunded - opening.refunded == told_closing.refunded - told_opening.refunded
 
   past_events_come_first(events, day)
-  covered_refunds_agree(mailings, start, end, events, eve, events_through(events, day).size)
+  covered_refunds_agree(mailings, start, end, events, eve, day, events_through(events, day).size)
 
   high = mailings_through(mailings, day).size
   past_mailings_come_first(mailings, day)
@@ -327,8 +321,8 @@ proof fn covered_movements_agree(
     low = mailings_through(mailings, earlier).size
     past_mailings_come_first(mailings, earlier)
     mailings_through_is_prefix(part, earlier, max(low - start, 0))
-    covered_copies_agree(mailings, start, end, events, eve, low, high)
+    covered_copies_agree(mailings, start, end, events, eve, day, low, high)
   } else {
-    covered_copies_agree(mailings, start, end, events, eve, 0, high)
+    covered_copies_agree(mailings, start, end, events, eve, day, 0, high)
   }
 }

@@ -22,7 +22,7 @@ pub fn by_subscriber(calendar: Calendar, subscribers: [Subscriber], period: Peri
   for subscriber in subscribers {
     {
       entry = entries.for_period(calendar, subscriber, period)
-      if not entry.has_row() { continue }
+      if not entry.has_row { continue }
       statement = statements.prepare(calendar, subscriber, period.through)
       text.add(subscriber_row(calendar, period, statement, entry))
       total.add(entry)

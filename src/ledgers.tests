@@ -1,6 +1,8 @@
 import ./calendars
 import ./histories
-import ./models { Model, live, senseless_lines, with_calendar_cut, without_senseless_lines }
+import ./models {
+  Model, live, senseless_lines, with_calendar_cut, with_earlier_mailings, without_senseless_lines,
+}
 import ./samples { LongDay, Person, Sample, SmallDay, SmallSample, long_sample, money }
 
 test name_cell {
@@ -87,14 +89,19 @@ fn model_assumes(sample: Sample, is_early: Bool, through: Int) -> Text {
   }
 }
 
-fn began_before_calendar(sample: Sample, person: Person, from: Int) -> Bool {
-  var lines = sample.lines.filter(line => line.person == person).sorted_by(line => line.day)
-  if lines.find_last_where(line => line.deed == :cancel and line.day < from) is some(at) {
-    lines.remove_range(0, at + 1)
+fn warns_of_start(sample: Sample, person: Person, from: Int, through: Int) -> Bool {
+  days = sample.mailing_days()
+  (some(first), some(last)) = (days.min(), days.max()) else return false
+  (opening, closing) = (live(sample, person, from - 1).0, live(sample, person, through).0)
+  bought = closing.purchases[opening.purchases.size..]
+  if opening.has_early_ticket(sample) or bought.any(each => each.date < sample.date(first)) {
+    return true
   }
 
-  paid = lines.first_where(line => line.deed is :pay(_, _)) else panic("a row has a payment")
-  sample.mailing_days().all(day => paid.day < day)
+  // A row that earlier mailings would change can't go without any warning.
+  fuller = with_earlier_mailings(sample)
+  actual = model_figures(live(fuller, person, from - 1).0, live(fuller, person, through).0)
+  through <= last and actual != model_figures(opening, closing)
 }
 
 fn model_final_mailing(sample: Sample, person: Person, as_of: Int) -> Text {
@@ -113,7 +120,7 @@ fn model_ledger(sample: Sample, from: Int, through: Int) -> List<Text> {
 
     figures = model_figures(opening, closing)
     for at, figure in figures { total[at] += figure }
-    is_early = began_before_calendar(sample, person, from)
+    is_early = warns_of_start(sample, person, from, through)
     any_early = any_early or is_early
     is_expired = closing.state == "active" and closing.tickets.is_empty()
     status = if is_expired { "expired" } else { closing.state }

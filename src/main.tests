@@ -586,6 +586,89 @@ test "a ledger says what the calendar can't vouch for" with scenarios {
   })
 }
 
+test "a row warns of an early payment only if it has issues left as the period opens"
+    with scenarios {
+  with_tool(() => {
+    rows = """
+      2027-01-02,Ann,pay,3,10.00
+      2027-04-01,Ann,pay,6,20.00
+      2027-05-20,Ann,cancel,,
+      2027-01-03,Ed,pay,1,4.00
+      2027-04-05,Ed,cancel,,
+      2027-01-04,Bo,pay,2,6.00
+      2027-03-20,Bo,pay,12,45.00
+      2027-01-05,Cy,pay,3,0
+      2027-01-20,Cy,pause,,
+      2027-04-01,Cy,pay,6,20.00
+      2027-05-20,Cy,cancel,,
+      2027-01-10,Di,pay,6,20.00
+      2027-04-20,Di,cancel,,
+      """
+    write_file("history.csv", header + rows)
+    expect printed("--ledger-from 2027-04-01 --as-of 2027-04-30") == ledger_header + """
+      Ann,active,1,0,6,1,0,5,0.00,20.00,3.34,0.00,16.66,2027-05-10,
+      Ed,canceled,0,0,0,0,0,0,0.00,0.00,0.00,0.00,0.00,2027-01-10,
+      Bo,active,1,12,0,1,0,11,45.00,0.00,3.75,0.00,41.25,,
+      Cy,paused,0,2,6,0,0,8,0.00,20.00,0.00,0.00,20.00,2027-01-10,nothing was mailed before 2027-01-10
+      Di,canceled,1,3,0,1,2,0,10.00,0.00,3.34,6.66,0.00,2027-04-10,
+      ,total,3,17,12,3,2,24,55.00,40.00,10.43,6.66,77.91,,nothing was mailed before 2027-01-10
+
+      """
+  })
+}
+
+test "so it still warns in the period of that payment's last issue" with scenarios {
+  with_tool(() => {
+    rows = """
+      2027-01-02,Ann,pay,3,10.00
+      2027-04-01,Ann,pay,6,20.00
+      2027-05-20,Ann,cancel,,
+      2027-01-04,Bo,pay,2,6.00
+      2027-03-20,Bo,pay,12,45.00
+      2027-01-10,Di,pay,6,20.00
+      2027-04-20,Di,cancel,,
+      """
+    write_file("history.csv", header + rows)
+    expect printed("--ledger-from 2027-03-01 --as-of 2027-03-31") == ledger_header + """
+      Ann,expired,1,1,0,1,0,0,3.33,0.00,3.33,0.00,0.00,2027-05-10,nothing was mailed before 2027-01-10
+      Bo,active,0,0,12,0,0,12,0.00,45.00,0.00,0.00,45.00,,
+      Di,active,1,4,0,1,0,3,13.33,0.00,3.33,0.00,10.00,2027-04-10,
+      ,total,2,5,12,2,0,15,16.66,45.00,6.66,0.00,55.00,,nothing was mailed before 2027-01-10
+
+      """
+  })
+}
+
+test "a row that loses the warning about the start keeps the one about the end" with scenarios {
+  with_tool(() => {
+    rows = """
+      2027-01-04,Bo,pay,2,6.00
+      2027-03-20,Bo,pay,12,45.00
+      2027-01-06,Flo,pay,24,72.00
+      """
+    write_file("history.csv", header + rows)
+    expect printed("--ledger-from 2027-12-01 --as-of 2027-12-31") == ledger_header + """
+      Bo,active,1,4,0,1,0,3,15.00,0.00,3.75,0.00,11.25,,nothing was mailed after 2027-12-10
+      Flo,active,1,13,0,1,0,12,39.00,0.00,3.00,0.00,36.00,,nothing was mailed before 2027-01-10 or after 2027-12-10
+      ,total,2,17,0,2,0,15,54.00,0.00,6.75,0.00,47.25,,nothing was mailed before 2027-01-10 or after 2027-12-10
+
+      """
+  })
+}
+
+test "a row keeps the warning while an overlapping renewal's figures could change" with scenarios {
+  with_tool(() => {
+    write_file("history.csv", header + "{early_payment}\n2027-03-10,Ann,pay,6,20.00\n")
+    april = "--ledger-from 2027-04-01 --as-of 2027-04-30"
+    expect printed(april).lines()[1]
+      == "Ann,active,1,6,0,1,0,5,20.00,0.00,3.34,0.00,16.66,2027-09-10,"
+        + "nothing was mailed before 2027-01-10"
+    add_earlier_mailing()
+    expect printed(april).lines()[1]
+      == "Ann,active,1,5,0,1,0,4,16.66,0.00,3.33,0.00,13.33,2027-07-10,"
+  })
+}
+
 test "a ledger with no other rows still has its total" with scenarios {
   with_tool(() => {
     rows = """
@@ -650,6 +733,28 @@ test "month by month, the first and last months are cut to the period" with scen
       2027-07-01,2027-07-31,1,12,0,2,0,10,45.00,0.00,7.50,0.00,37.50,
       2027-08-01,2027-08-31,0,10,0,0,0,10,37.50,0.00,0.00,0.00,37.50,
       2027-09-01,2027-09-15,1,10,0,1,9,0,37.50,0.00,3.75,33.75,0.00,
+
+      """
+  })
+}
+
+test "the months stop warning once the early payments are used up" with scenarios {
+  with_tool(() => {
+    rows = """
+      2027-01-02,Ann,pay,3,10.00
+      2027-04-01,Ann,pay,6,20.00
+      2027-05-20,Ann,cancel,,
+      2027-01-04,Bo,pay,2,6.00
+      2027-03-20,Bo,pay,12,45.00
+      """
+    write_file("history.csv", header + rows)
+    expect printed("--ledger-from 2026-12-01 --as-of 2027-05-31 --monthly") == monthly_header + """
+      2026-12-01,2026-12-31,0,0,0,0,0,0,0.00,0.00,0.00,0.00,0.00,
+      2027-01-01,2027-01-31,2,0,5,2,0,3,0.00,16.00,6.34,0.00,9.66,nothing was mailed before 2027-01-10
+      2027-02-01,2027-02-28,2,3,0,2,0,1,9.66,0.00,6.33,0.00,3.33,nothing was mailed before 2027-01-10
+      2027-03-01,2027-03-31,1,1,12,1,0,12,3.33,45.00,3.33,0.00,45.00,nothing was mailed before 2027-01-10
+      2027-04-01,2027-04-30,2,12,6,2,0,16,45.00,20.00,7.09,0.00,57.91,
+      2027-05-01,2027-05-31,2,16,0,2,4,10,57.91,0.00,7.08,13.33,37.50,
 
       """
   })

@@ -6,7 +6,7 @@ import time
 import ./accounts { Account, issues_left }
 import ./calendars { Calendar, Mailing }
 import ./entitlements {
-  all_make_sense, cancellations_in, events_through, first_paid_in, mailings_before_is_prefix,
+  all_make_sense, cancellations_in, due_since_after, events_through, mailings_before_is_prefix,
   issues_due, mailings_through, mailings_through_is_prefix, owed_after, past_events_come_first,
   past_mailings_come_first, purchases_in, remaining_issues_are_newest, standing_after,
 }
@@ -208,15 +208,16 @@ proof fn mailings_add_no_issues(mailings: [Mailing], events: [Event], start: Int
   }
 }
 
-// Nor do earlier mailings, and those before the subscription began use none.
+// Nor do earlier mailings, and those before the subscriber was due one change nothing.
 proof fn earlier_mailings_add_no_issues(mailings: [Mailing], events: [Event], start: Int) {
-  require histories.are_in_order(events) and 0 <= start <= mailings.size
+  require calendars.are_in_order(mailings) and histories.are_in_order(events)
+  require 0 <= start <= mailings.size
   decreases mailings.size + events.size
   claim owed_after(mailings, events) <= owed_after(mailings[start..], events)
-  claim if first_paid_in(events) is none { owed_after(mailings[start..], events) == 0 }
-  claim if first_paid_in(events) is some(began)
-      and every at in 0..start { mailings[at].date < began } {
+  claim if due_since_after(mailings[start..], events) is not some(began)
+      or every at in 0..start { mailings[at].date < began } {
     owed_after(mailings, events) == owed_after(mailings[start..], events)
+      and due_since_after(mailings, events) == due_since_after(mailings[start..], events)
   }
 
   if events.last() is some(event) {
@@ -229,11 +230,10 @@ proof fn earlier_mailings_add_no_issues(mailings: [Mailing], events: [Event], st
   }
 }
 
-spec fn covers(mailings: [Mailing], first_paid: time.Date?, day: time.Date) -> Bool {
-  first_paid is some(began)
-    and not mailings.is_empty()
-    and mailings[0].date <= began
+spec fn covers(mailings: [Mailing], since: time.Date?, day: time.Date) -> Bool {
+  not mailings.is_empty()
     and day <= mailings[mailings.size - 1].date
+    and if since is some(began) { mailings[0].date <= began }
 }
 
 proof fn covered_issues_agree(
@@ -247,9 +247,11 @@ proof fn covered_issues_agree(
   require 0 <= start <= end <= mailings.size
 
   spec part = mailings[start..end]
-  spec owed = owed_after(part.filter(mailing => mailing.date < day), events)
-  claim if owed == 0 or covers(part, first_paid_in(events), day) {
-    owed_after(mailings.filter(mailing => mailing.date < day), events) == owed
+  spec told = part.filter(mailing => mailing.date < day)
+  spec actual = mailings.filter(mailing => mailing.date < day)
+  claim if owed_after(told, events) == 0 or covers(part, due_since_after(told, events), day) {
+    owed_after(actual, events) == owed_after(told, events)
+      and due_since_after(actual, events) == due_since_after(told, events)
   }
 
   // The first `count` mailings come before the day, and of those the part has `low..high`.

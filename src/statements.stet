@@ -5,7 +5,7 @@ import ./accounts { Account, issues_left }
 import ./calendars { Calendar, Mailing }
 import ./entitlements {
   all_make_sense, are_deliveries_due, due_since_after, events_through, events_through_is_prefix,
-  first_paid_in, is_first_senseless_line, is_money_recorded, issues_due, last_delivery_is_last_due,
+  is_first_senseless_line, is_money_recorded, issues_due, last_delivery_is_last_due,
   mailings_before_is_prefix, mailings_through, mailings_through_is_prefix,
   nothing_is_due_while_idle, one_more_mailing, owed_after, price_of_newest, purchases_in,
   remaining_issues_are_newest, standing_after,
@@ -126,7 +126,6 @@ spec fn is_account_after(
   0 <= next_mailing <= mailings.size
     and 0 <= next_event <= events.size
     and account.standing == standing_after(events[..next_event])
-    and account.first_paid == first_paid_in(events[..next_event])
     and account.due_since == due_since_after(mailings[..next_mailing], events[..next_event])
     and issues_left(account.payments) == owed_after(mailings[..next_mailing], events[..next_event])
     and are_deliveries_due(account.deliveries, mailings, events, next_mailing)
