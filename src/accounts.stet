@@ -158,6 +158,9 @@ pub fn Account.is_receiving(self) -> Bool {
 }
 
 pub fn Account.origin(self) -> Origin {
+  claim result.oldest_paid == @payments.first_where(payment => payment.remaining > 0)?.date
+  claim result.due_since == @due_since
+
   Origin { oldest_paid: @payments.get(@oldest_open)?.date, due_since: @due_since }
 }
 
@@ -183,6 +186,10 @@ pub fn Account.pause(edit self, date: time.Date) {
       old self
     }
 
+  claim if succeeds {
+    @due_since == if old @due_since == date { none } else { old @due_since }
+  }
+
   @check_is_subscribed()
   if @standing == :paused { fail Refusal.paused }
   @standing = :paused
@@ -197,6 +204,10 @@ pub fn Account.resume(edit self, date: time.Date) {
     } else {
       old self
     }
+
+  claim if succeeds {
+    @due_since == if issues_left(@payments) == 0 { none } else { (old @due_since) else date }
+  }
 
   @check_is_subscribed()
   if @standing != :paused { fail Refusal.not_paused }

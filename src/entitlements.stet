@@ -140,6 +140,7 @@ pub spec fn date_of_newest(
 // owed none.
 pub spec fn due_since_after(mailings: [Mailing], events: [Event]) -> time.Date? {
   decreases mailings.size + events.size
+  claim if owed_after(mailings, events) == 0 { result is none }
 
   event = try events.last()
   if owed_after(mailings, events) == 0 { return none }
@@ -219,6 +220,8 @@ pub proof fn one_more_mailing(mailings: [Mailing], events: [Event], played: Int,
 
   claim issues_due(mailings, events, at) == due
   claim owed_after(mailings[..at + 1], events[..played]) == owed - due
+  claim due_since_after(mailings[..at + 1], events[..played])
+    == if owed == due { none } else { due_since_after(mailings[..at], events[..played]) }
 
   events_through_is_prefix(events, mailings[at].date, played)
 }
@@ -242,6 +245,8 @@ pub proof fn nothing_is_due_while_idle(
   claim every at in start..end { issues_due(mailings, events, at) == 0 }
   claim owed_after(mailings[..end], events[..played])
     == owed_after(mailings[..start], events[..played])
+  claim due_since_after(mailings[..end], events[..played])
+    == due_since_after(mailings[..start], events[..played])
 
   if start < end {
     one_more_mailing(mailings, events, played, start)
@@ -299,4 +304,30 @@ pub proof fn remaining_issues_are_newest(payments: [Payment]) {
   )
 
   if not payments.is_empty() { remaining_issues_are_newest(payments[..payments.size - 1]) }
+}
+
+pub proof fn account_has_origin(account: Account, mailings: [Mailing], events: [Event]) {
+  require account.payments.map(payment => (payment.date, payment.paid, payment.bought))
+    == purchases_in(events)
+  require issues_left(account.payments) == owed_after(mailings, events)
+  require account.due_since == due_since_after(mailings, events)
+  claim account.origin() == origin_after(mailings, events)
+
+  open_payments_are_newest(account.payments)
+}
+
+proof fn open_payments_are_newest(payments: [Payment]) {
+  require every later, payment in payments {
+    every earlier in 0..later {
+      payments[earlier].remaining == 0 or payment.remaining == payment.bought
+    }
+  }
+
+  decreases payments.size
+  claim payments.first_where(payment => payment.remaining > 0)?.date == date_of_newest(
+    payments.map(payment => (payment.date, payment.paid, payment.bought)),
+    issues_left(payments),
+  )
+
+  if not payments.is_empty() { open_payments_are_newest(payments[..payments.size - 1]) }
 }

@@ -7,7 +7,9 @@ import ./books {
   totals_are_the_books,
 }
 import ./calendars { Calendar, Gap, Mailing }
-import ./entitlements { all_make_sense, events_through_is_prefix, mailings_through_is_prefix }
+import ./entitlements {
+  account_has_origin, all_make_sense, events_through_is_prefix, mailings_through_is_prefix,
+}
 import ./histories { Event, Subscriber }
 import ./payments { Money }
 import ./periods { Period }
@@ -234,6 +236,11 @@ fn totals_through(edit replay: Replay, day: time.Date) -> Totals {
   proof events_through_is_prefix(replay.events, day, replay.next_event)
   proof mailings_through_is_prefix(replay.mailings, day, replay.next_mailing)
   proof totals_are_the_books(totals, replay.account, replay.mailings, replay.events, day)
+  proof account_has_origin(
+    replay.account,
+    replay.mailings[..replay.next_mailing],
+    replay.events[..replay.next_event],
+  )
   totals
 }
 

@@ -3,7 +3,7 @@
 part of promises
 
 import ./accounts { amounts_are_in_cents }
-import ./books { books_on, copies_due, events_before, is_listed, origin_of_period }
+import ./books { books_on, copies_due, events_before, is_listed, origin_of_period, origin_on }
 import ./entries { Entry, for_period }
 import ./periods { Period }
 
@@ -172,6 +172,133 @@ spec fn covers_period(
   covers(mailings, origin.oldest_paid, last_day) and covers(mailings, origin.due_since, last_day)
 }
 
+proof fn oldest_payment_is_an_event(events: [Event], issues: Int) {
+  decreases events.size
+  claim if date_of_newest(purchases_in(events), issues) is some(paid) {
+    events.any(event => event.date == paid)
+  }
+
+  if events.last() is some(event) {
+    oldest_payment_is_an_event(events[..events.size - 1], issues - issues_bought(event))
+  }
+}
+
+proof fn owed_issues_were_bought(mailings: [Mailing], events: [Event]) {
+  decreases mailings.size + events.size
+  claim if owed_after(mailings, events) > 0 { not purchases_in(events).is_empty() }
+
+  if not mailings.is_empty() {
+    owed_issues_were_bought(mailings[..mailings.size - 1], events)
+  }
+
+  if not events.is_empty() { owed_issues_were_bought(mailings, events[..events.size - 1]) }
+}
+
+// Once `mailed` mailings and `played` events have happened, it takes a payment or a saved issue to
+// become due before `first`.
+proof fn never_becomes_due_early(
+  mailings: [Mailing],
+  events: [Event],
+  mailed: Int,
+  played: Int,
+  first: time.Date,
+) {
+  require histories.are_in_order(events)
+  require 0 <= mailed <= mailings.size and 0 <= played <= events.size
+  require every m in 0..mailed {
+    every e in played..events.size { mailings[m].date < events[e].date }
+  }
+
+  require every m in mailed..mailings.size {
+    every e in 0..played { events[e].date <= mailings[m].date }
+  }
+
+  spec was_owed = owed_after(mailings[..mailed], events[..played]) > 0
+
+  require if due_since_after(mailings[..mailed], events[..played]) is some(due) { first <= due }
+  require every at in played..events.size {
+    if was_owed or events[at].action is :pay(_, _) { first <= events[at].date }
+  }
+
+  decreases mailings.size + events.size
+
+  claim if due_since_after(mailings, events) is some(due) { first <= due }
+  claim if owed_after(mailings, events) > 0 and not was_owed {
+    events.last() is some(event) and first <= event.date
+  }
+
+  if events.last() is some(event) {
+    if mailed < mailings.size and event.date <= mailings[mailings.size - 1].date {
+      never_becomes_due_early(mailings[..mailings.size - 1], events, mailed, played, first)
+    } else if played < events.size {
+      never_becomes_due_early(mailings, events[..events.size - 1], mailed, played, first)
+    }
+  }
+}
+
+proof fn covered_period_has_nothing_early(
+  mailings: [Mailing],
+  events: [Event],
+  eve: time.Date?,
+  last_day: time.Date,
+) {
+  require covers_period(mailings, events, eve, last_day) and histories.are_in_order(events)
+
+  spec was_owed = eve is some(day)
+    and owed_after(mailings_through(mailings, day), events_through(events, day)) > 0
+  claim every event in events {
+    if (was_owed or event.action is :pay(_, _))
+        and event.date <= last_day
+        and (eve is not some(day) or day < event.date) {
+      mailings[0].date <= event.date
+    }
+  }
+
+  if eve is some(day) {
+    mailed = mailings_through(mailings, day)
+    past = events_through(events, day)
+    owed_issues_were_bought(mailed, past)
+    oldest_payment_is_an_event(past, owed_after(mailed, past))
+  }
+}
+
+// That holds at any point in a period that the calendar covers.
+proof fn covered_period_is_never_due_early(
+  mailings: [Mailing],
+  events: [Event],
+  eve: time.Date?,
+  last_day: time.Date,
+  mailed: Int,
+  played: Int,
+) {
+  require calendars.are_in_order(mailings) and histories.are_in_order(events)
+  require covers_period(mailings, events, eve, last_day)
+  require 0 <= mailed <= mailings.size and events_before(events, eve).size <= played <= events.size
+  require if eve is some(day) {
+    every at in mailed..mailings.size { day < mailings[at].date }
+  }
+
+  require every at in 0..played { events[at].date <= last_day }
+  claim if due_since_after(mailings[..mailed], events[..played]) is some(due) {
+    mailings[0].date <= due
+  }
+
+  covered_period_has_nothing_early(mailings, events, eve, last_day)
+  if eve is some(day) {
+    past_events_come_first(events, day)
+    past_mailings_come_first(mailings, day)
+    never_becomes_due_early(
+      mailings[..mailed],
+      events[..played],
+      mailings_through(mailings, day).size,
+      events_through(events, day).size,
+      mailings[0].date,
+    )
+  } else {
+    never_becomes_due_early(mailings[..mailed], events[..played], 0, 0, mailings[0].date)
+  }
+}
+
 // From `eve` on, the mailings that come before the calendar's start change nothing that's owed.
 proof fn covered_issues_agree_on(
   mailings: [Mailing],
@@ -187,11 +314,25 @@ proof fn covered_issues_agree_on(
   require 0 <= start < end <= mailings.size and 0 <= count <= end
   require covers_period(mailings[start..end], events, eve, last_day)
   require day <= last_day and if eve is some(earlier) { earlier <= day }
+  require if eve is some(earlier) {
+    every at in count..end { earlier < mailings[at].date }
+  }
 
   spec past = events_through(events, day)
   claim owed_after(mailings[..count], past) == owed_after(mailings[min(start, count)..count], past)
+  claim due_since_after(mailings[..count], past)
+    == due_since_after(mailings[min(start, count)..count], past)
 
   past_events_come_first(events, day)
+  earlier_events_come_first(events, eve)
+  covered_period_is_never_due_early(
+    mailings[start..end],
+    events,
+    eve,
+    last_day,
+    max(count - start, 0),
+    past.size,
+  )
   earlier_mailings_add_no_issues(mailings[..count], past, min(start, count))
 }
 
@@ -213,6 +354,7 @@ proof fn covered_balances_agree(
   spec actual = books_on(mailings, events, day)
   claim actual.remaining == told.remaining and actual.owed == told.owed
   claim actual.bought == told.bought and actual.paid == told.paid
+  claim origin_on(mailings, events, day) == origin_on(mailings[start..end], events, day)
 
   count = mailings_through(mailings, day).size
   past_mailings_come_first(mailings, day)
@@ -248,6 +390,21 @@ proof fn covered_copies_agree(
     last = high - 1
     covered_copies_agree(mailings, start, end, events, eve, last_day, low, last)
     covered_issues_agree_on(mailings, start, end, events, eve, last_day, mailings[last].date, last)
+    if last < start {
+      // The same is owed after this mailing as before it, so it wasn't sent.
+      covered_issues_agree_on(
+        mailings,
+        start,
+        end,
+        events,
+        eve,
+        last_day,
+        mailings[last].date,
+        high,
+      )
+      past_events_come_first(events, mailings[last].date)
+      one_more_mailing(mailings, events, events_through(events, mailings[last].date).size, last)
+    }
   }
 }
 
@@ -285,6 +442,9 @@ proof fn covered_refunds_agree(
   if count > events_before(events, eve).size {
     last = count - 1
     covered_refunds_agree(mailings, start, end, events, eve, last_day, last)
+    mailed = part.find_where(mailing => mailing.date >= events[last].date) else part.size
+    mailings_before_is_prefix(part, events[last].date, mailed)
+    covered_period_is_never_due_early(part, events, eve, last_day, mailed, last)
     covered_issues_agree(mailings, start, end, events[..last], events[last].date)
   }
 }

@@ -4,11 +4,11 @@ import time
 import ./accounts { Account, issues_left }
 import ./calendars { Calendar, Mailing }
 import ./entitlements {
-  all_make_sense, are_deliveries_due, due_since_after, events_through, events_through_is_prefix,
-  is_first_senseless_line, is_money_recorded, issues_due, last_delivery_is_last_due,
-  mailings_before_is_prefix, mailings_through, mailings_through_is_prefix,
-  nothing_is_due_while_idle, one_more_mailing, owed_after, price_of_newest, purchases_in,
-  remaining_issues_are_newest, standing_after,
+  account_has_origin, all_make_sense, are_deliveries_due, due_since_after, events_through,
+  events_through_is_prefix, is_first_senseless_line, is_money_recorded, issues_due,
+  last_delivery_is_last_due, mailings_before_is_prefix, mailings_through,
+  mailings_through_is_prefix, nothing_is_due_while_idle, one_more_mailing, owed_after,
+  price_of_newest, purchases_in, remaining_issues_are_newest, standing_after,
 }
 import ./histories { Event, Subscriber }
 import ./sheets { Mistake }
@@ -206,6 +206,7 @@ fn Replay.apply_next_event(edit self) {
   event = @events[@next_event]
   proof mailings_before_is_prefix(@mailings, event.date, @next_mailing)
   proof remaining_issues_are_newest(@account.payments)
+  proof account_has_origin(@account, @mailings[..@next_mailing], @events[..@next_event])
   {
     match event.action {
       :pay(price, issues) => @account.pay(event.date, price, issues)
