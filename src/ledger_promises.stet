@@ -110,6 +110,41 @@ pub proof fn nobody_is_left_out(
   }
 }
 
+// A row counts an early payment's issue if it opens with more than were bought since the calendar
+// began, or if the payment is in its period. Either way it has the warning.
+pub proof fn row_with_an_early_issue_warns(
+  calendar: Calendar,
+  subscriber: Subscriber,
+  period: Period,
+) {
+  require not calendar.mailings.is_empty()
+
+  spec first = calendar.mailings[0].date
+  spec earlier = subscriber.events.filter(event => event.date < period.from)
+  spec pays_early = any event in subscriber.events {
+    event.action is :pay(_, _)
+      and event.date < first
+      and period.from <= event.date <= period.through
+  }
+
+  claim if for_period(calendar, subscriber, period) returns entry
+      and (entry.opening_issues > bought_since(earlier, first) or pays_early) {
+    entry.gaps(calendar, period).has(:before(first))
+  }
+
+  if period.eve() is some(eve) {
+    eve_ends_the_earlier_events(subscriber.events, eve, period.from)
+    large_opening_goes_back(calendar.mailings, subscriber.events, eve, first)
+  }
+
+  period_goes_back_to_its_payments(
+    calendar.mailings,
+    subscriber.events,
+    period.eve(),
+    period.through,
+  )
+}
+
 // The rest are lemmas for those proofs.
 
 proof fn longer_calendar_owes_no_more(
@@ -152,6 +187,59 @@ proof fn unlisted_books_stand_still(
   prove events_through(events, day) == events_before(events, eve)
 }
 
+proof fn eve_ends_the_earlier_events(events: [Event], eve: time.Date, day: time.Date) {
+  require day.plus_days(-1) == eve
+  decreases events.size
+  claim events_through(events, eve) == events.filter(event => event.date < day)
+  claim every event in events { (event.date <= eve) == (event.date < day) }
+
+  if events.last() is some(event) {
+    prove (event.date <= eve) == (event.date < day)
+    eve_ends_the_earlier_events(events[..events.size - 1], eve, day)
+  }
+}
+
+proof fn large_opening_goes_back(
+  mailings: [Mailing],
+  events: [Event],
+  eve: time.Date,
+  day: time.Date,
+) {
+  require histories.are_in_order(events)
+
+  spec past = events_through(events, eve)
+  spec owed = books_on(mailings, events, eve).remaining
+  claim if owed > bought_since(past, day) {
+    owed > 0 and origin_on(mailings, events, eve).oldest_paid is some(paid) and paid < day
+  }
+
+  past_events_come_first(events, eve)
+  owed_issues_were_bought(mailings_through(mailings, eve), past)
+  surplus_was_bought_earlier(past, owed, day)
+}
+
+proof fn period_goes_back_to_its_payments(
+  mailings: [Mailing],
+  events: [Event],
+  eve: time.Date?,
+  last_day: time.Date,
+) {
+  require histories.are_in_order(events)
+  claim every event in events {
+    if event.action is :pay(_, _)
+        and event.date <= last_day
+        and (eve is not some(day) or day < event.date) {
+      origin_of_period(mailings, events, eve, last_day).oldest_paid is some(paid)
+        and paid <= event.date
+    }
+  }
+
+  if eve is some(day) {
+    past = events_through(events, day)
+    oldest_payment_is_an_event(past, owed_after(mailings_through(mailings, day), past))
+  }
+}
+
 proof fn earlier_events_come_first(events: [Event], eve: time.Date?) {
   require histories.are_in_order(events)
 
@@ -186,6 +274,7 @@ proof fn oldest_payment_is_an_event(events: [Event], issues: Int) {
 proof fn owed_issues_were_bought(mailings: [Mailing], events: [Event]) {
   decreases mailings.size + events.size
   claim if owed_after(mailings, events) > 0 { not purchases_in(events).is_empty() }
+  claim owed_after(mailings, events) <= events.sum(event => issues_bought(event))
 
   if not mailings.is_empty() {
     owed_issues_were_bought(mailings[..mailings.size - 1], events)

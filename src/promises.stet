@@ -160,6 +160,40 @@ pub proof fn refund_without_gaps_is_final(
   covered_cancellations_agree(longer.mailings, start, end, events_through(subscriber.events, as_of))
 }
 
+spec fn bought_since(events: [Event], day: time.Date) -> Int {
+  events.sum(event => if event.date >= day { issues_bought(event) } else { 0 })
+}
+
+// A refund for more issues than were bought since the calendar began includes an early payment's,
+// so it has the warning. `at` is the position of its cancellation.
+pub proof fn refund_of_an_early_issue_warns(
+  calendar: Calendar,
+  subscriber: Subscriber,
+  as_of: time.Date,
+  at: Size,
+) {
+  require not calendar.mailings.is_empty() and at < subscriber.events.size
+  require subscriber.events[at].action == :cancel and subscriber.events[at].date <= as_of
+
+  spec first = calendar.mailings[0].date
+  spec earlier = subscriber.events[..at]
+  claim if prepare(calendar, subscriber, as_of) returns statement {
+    statement.account.refunds.get(earlier.count(event => event.action == :cancel)) is some(refund)
+      and if refund.issues > bought_since(earlier, first) {
+        calendar.gaps_for(refund).has(:before(first))
+      }
+  }
+
+  past_events_come_first(subscriber.events, as_of)
+  prove events_through(subscriber.events, as_of)[..at] == earlier
+  large_cancellation_goes_back(
+    calendar.mailings,
+    events_through(subscriber.events, as_of),
+    at,
+    first,
+  )
+}
+
 // The rest are lemmas for those proofs.
 
 proof fn account_has_each_issue(account: Account, events: [Event]) {
@@ -282,4 +316,45 @@ proof fn covered_cancellations_agree(mailings: [Mailing], start: Int, end: Int, 
     covered_cancellations_agree(mailings, start, end, events[..events.size - 1])
     covered_issues_agree(mailings, start, end, events[..events.size - 1], event.date)
   }
+}
+
+proof fn surplus_was_bought_earlier(events: [Event], issues: Int, day: time.Date) {
+  require histories.are_in_order(events)
+  decreases events.size
+  claim if bought_since(events, day) < issues <= events.sum(event => issues_bought(event)) {
+    date_of_newest(purchases_in(events), issues) is some(paid) and paid < day
+  }
+
+  oldest_payment_is_an_event(events, issues)
+  if events.last() is some(event) {
+    surplus_was_bought_earlier(events[..events.size - 1], issues - issues_bought(event), day)
+  }
+}
+
+proof fn large_cancellation_goes_back(
+  mailings: [Mailing],
+  events: [Event],
+  at: Int,
+  day: time.Date,
+) {
+  require histories.are_in_order(events) and 0 <= at < events.size and events[at].action == :cancel
+  decreases events.size
+  claim cancellations_in(mailings, events).get(events[..at].count(event => event.action == :cancel))
+      is some(found)
+    and if found.issues > bought_since(events[..at], day) {
+      found.origin.oldest_paid is some(paid) and paid < day
+    }
+
+  if at < events.size - 1 {
+    large_cancellation_goes_back(mailings, events[..events.size - 1], at, day)
+  } else {
+    mailed = mailings.filter(mailing => mailing.date < events[at].date)
+    each_cancellation_is_listed(mailings, events[..at])
+    owed_issues_were_bought(mailed, events[..at])
+    surplus_was_bought_earlier(events[..at], owed_after(mailed, events[..at]), day)
+  }
+}
+
+proof fn each_cancellation_is_listed(mailings: [Mailing], events: [Event]) {
+  claim cancellations_in(mailings, events).size == events.count(event => event.action == :cancel)
 }
