@@ -133,7 +133,6 @@ pub proof fn row_with_an_early_issue_warns(
   }
 
   if period.eve() is some(eve) {
-    eve_ends_the_earlier_events(subscriber.events, eve, period.from)
     large_opening_goes_back(calendar.mailings, subscriber.events, eve, first)
   }
 
@@ -185,18 +184,6 @@ proof fn unlisted_books_stand_still(
 
   earlier_events_come_first(events, eve)
   prove events_through(events, day) == events_before(events, eve)
-}
-
-proof fn eve_ends_the_earlier_events(events: [Event], eve: time.Date, day: time.Date) {
-  require day.plus_days(-1) == eve
-  decreases events.size
-  claim events_through(events, eve) == events.filter(event => event.date < day)
-  claim every event in events { (event.date <= eve) == (event.date < day) }
-
-  if events.last() is some(event) {
-    prove (event.date <= eve) == (event.date < day)
-    eve_ends_the_earlier_events(events[..events.size - 1], eve, day)
-  }
 }
 
 proof fn large_opening_goes_back(
@@ -413,7 +400,6 @@ proof fn covered_issues_agree_on(
     == due_since_after(mailings[min(start, count)..count], past)
 
   past_events_come_first(events, day)
-  earlier_events_come_first(events, eve)
   covered_period_is_never_due_early(
     mailings[start..end],
     events,
@@ -491,8 +477,6 @@ proof fn covered_copies_agree(
         mailings[last].date,
         high,
       )
-      past_events_come_first(events, mailings[last].date)
-      one_more_mailing(mailings, events, events_through(events, mailings[last].date).size, last)
     }
   }
 }

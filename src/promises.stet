@@ -7,9 +7,9 @@ import ./accounts { Account, issues_left }
 import ./calendars { Calendar, Mailing }
 import ./entitlements {
   all_make_sense, cancellations_in, date_of_newest, due_since_after, events_through,
-  mailings_before_is_prefix, issues_due, mailings_through, mailings_through_is_prefix,
-  one_more_mailing, owed_after, past_events_come_first, past_mailings_come_first, purchases_in,
-  remaining_issues_are_newest, standing_after,
+  mailings_before_is_prefix, issues_due, mailings_through, mailings_through_is_prefix, owed_after,
+  past_events_come_first, past_mailings_come_first, purchases_in, remaining_issues_are_newest,
+  standing_after,
 }
 import ./histories { Event, Subscriber }
 import ./statements { prepare }
