@@ -2,10 +2,10 @@
 
 ## Open questions for the owner
 **Should a renewal that overlaps an early payment lose the warning too?** The ticket "Stop warning
-about payments that are used up" says so, but that breaks rules 8 and 13, which it doesn't name. With
-examples/calendar.csv, Ann pays 10.00 for 3 issues on 2027-01-02, renews for 6 at 20.00 on 03-01 and
-cancels on 05-20. Her early payment ran out on 03-10, and her refund is 13.33. But if the calendar
-lacks a mailing on 01-05, March came out of her renewal, and the refund should be 10.00.
+about payments that are used up" says so, but that breaks rules 8 and 13, which it doesn't name.
+With examples/calendar.csv, Ann pays 10.00 for 3 issues on 2027-01-02, renews for 6 at 20.00 on
+03-01 and cancels on 05-20. Her early payment ran out on 03-10, and her refund is 13.33. But if the
+calendar lacks a mailing on 01-05, March came out of her renewal, and the refund should be 10.00.
 
 So rule 15 keeps the warning just where dropping it would break one of those rules. The cost is that
 someone who always renews ahead still carries it for years, and so do the totals. Adding the last
@@ -38,7 +38,8 @@ drop it regardless, rules 8 and 13 would have to give up mailings before the cal
 13. A ledger row that assumes nothing keeps its counts and amounts when mailings are added before
     the calendar's start or after its end.
 14. A refund that includes an issue of an early payment, one dated before the calendar's first date,
-    always has a warning. So does a ledger row that counts one, even if it's free or saved by a pause.
+    always has a warning. So does a ledger row that counts one, even if it's free or saved by a
+    pause.
 15. Once my early payments have no issues left, my refunds and later rows don't assume that "nothing
     was mailed before", unless such a mailing would change their figures and they assume nothing
     else.

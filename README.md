@@ -67,11 +67,16 @@ ignored. `‘` and `’` count as `'`. Two people with the same name need to be 
 - **A subscriber with one issue left gets the whole double issue.** The second half is free, and
   isn't taken from a later renewal.
 - A cancellation refunds every remaining issue, at the price of the payment that bought it.
-- **A refund that the calendar can't vouch for says so,** on the lines under it. It `assumes nothing
-  was mailed before` the calendar's first date if the first payment since any earlier cancellation
-  is before that date, and `after` its last date if the cancellation is after that one. With an
-  empty calendar it just `assumes nothing was mailed`. A refund for 0 issues assumes nothing, and
-  pauses make no difference.
+- **A refund that the calendar can't vouch for says so,** on the lines under it. A payment is *early*
+  if it's dated before the calendar's first date. A refund `assumes nothing was mailed before` that
+  date if an early payment still had issues left, even free ones or ones that a pause was saving,
+  and `after` the last date if the cancellation is after that one. With an empty calendar it just
+  `assumes nothing was mailed`. A refund for 0 issues assumes nothing.
+- **A used-up early payment is warned of only if a figure that it could change would otherwise have
+  no warning.** For someone who renewed before it ran out, a mailing before the calendar would have
+  started the renewal sooner. So their warning lasts until they have no issues left, unless they
+  were paused until the calendar began, or the figure has the `after` warning. To end it sooner,
+  take the calendar back to the last mailing on or before the day of that payment.
 - **Leftover cents stay with the publisher.** A payment's refund, or its value still owed, is
   `paid × undelivered ÷ issues`, rounded down once to a cent. The rest is earned.
 - A day's events happen in the file's order, even a cancellation and a payment, and before that
@@ -104,9 +109,10 @@ report's day. DATE can't be after that day, and a mistake anywhere in the files 
 - `final_mailing` is the date of the final issue, if the statement names one. Booked events affect
   nothing else.
 - **`assumes` says what the calendar can't vouch for.** That's `nothing was mailed before` its first
-  date if the subscriber's first payment since their last cancellation before the period is earlier,
-  and `after` its last date if the period ends later. It may be both, and with an empty calendar
-  it's just `nothing was mailed`. The total assumes all that its rows do.
+  date if an early payment has issues left as the period opens, or is made in it, and `after` its
+  last date if the period ends later. It may be both, and with an empty calendar it's just `nothing
+  was mailed`. A used-up early payment counts as it does for a refund. The total assumes all that
+  its rows do.
 - A name that begins with `=`, `+`, `-` or `@` gets `'` before it, so that a spreadsheet doesn't run
   it as a formula. A name is quoted only if it has a comma or a double quote.
 
@@ -148,6 +154,8 @@ These are proved for every calendar, every subscriber's events and every report 
 - A refund prices its issues as the last ones bought, each by its own payment. If it's found to
   assume nothing, it has the same amount and issues when mailings are added before the calendar's
   start or after its end.
+- A refund that includes an early payment's issue is found to assume that nothing was mailed before
+  the calendar's start.
 - If a report names a final issue, that's the last one delivered in every report on the same files
   from that issue's day on. If it says there's none, nothing is ever delivered. It gives neither
   answer only when issues are left after the last mailing and event, or a cancellation is booked
@@ -170,6 +178,8 @@ These are proved of a ledger, for every period too:
   parts add up to the whole, to the cent.
 - If a subscriber's row is found to assume nothing, it has the same counts and amounts when mailings
   are added before the calendar's start or after its end.
+- A subscriber's row that counts an early payment's issue is found to assume that nothing was mailed
+  before the calendar's start.
 
 src/entitlements.stet defines what's due, and the claims on `prepare` in src/statements.stet hold
 the replay to that. src/books.stet and the claims in src/entries.stet do the same for a ledger.
@@ -180,7 +190,8 @@ only tested:
 - Turning cells into dates, amounts and names, keeping every row, noticing stray quotes and commas,
   grouping rows by subscriber, and the line number that each row is given.
 - Finding repeated payments and repeated issues, and counting curly apostrophes as straight.
-- Printing the "assumes" lines, which of them a refund gets, and that it gets none it doesn't need.
+- Printing the "assumes" lines, which of them a refund gets in other cases, and that a refund or a
+  row loses the warning about a used-up payment.
 - Printing the whole report, with its wording and layout, each subscriber's status, the totals and
   ranges under "Delivered", and the warnings about a short calendar.
 - Dividing a period into months, and adding the subscribers' figures into a ledger's total or its

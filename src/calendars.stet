@@ -23,7 +23,7 @@ pub spec fn are_in_order(mailings: [Mailing]) -> Bool {
 // Days that the calendar says nothing about.
 pub type Gap = before(time.Date) | after(time.Date) | every_day
 
-// The gaps in which a mailing could have used some of the issues that were refunded.
+// The gaps that a refund warns of.
 pub fn Calendar.gaps_for(self, refund: Refund) -> List<Gap> {
   if refund.issues == 0 { [] } else { @gaps_between(refund.origin, refund.date) }
 }

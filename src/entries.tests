@@ -63,7 +63,7 @@ test "a payment is in play until the period after its cancellation" {
   expect entry("2027-02-02", "2027-03-31", rows).origin.oldest_paid == day("2027-03-01")
 }
 
-test "or until the period after its last issue, though a renewal carries on its first day" {
+test "or until the period after its last issue, though a renewal keeps the day it was due" {
   rows = ["2027-01-01,pay,2,9", "2027-02-01,pay,9,9"]
   expect entry("2027-02-10", "2027-03-31", rows).origin.oldest_paid == day("2027-01-01")
   expect entry("2027-02-11", "2027-03-31", rows).origin
