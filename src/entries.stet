@@ -151,6 +151,7 @@ pub fn for_parts(
   claim if succeeds { are_parts(result, calendar, subscriber, eve, last_days) }
 
   var replay = Replay(calendar, subscriber), found = List<Entry>()
+  found.reserve(last_days.size)
   var totals = if eve is some(day) { totals_through(edit replay, day) } else { Totals {} }
   for at, last_day in last_days {
     // The replay stands on the eve of this part,
