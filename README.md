@@ -131,6 +131,10 @@ These slips can't be told from a correct file, so they give a wrong figure with 
 - A mailing that's left out between the calendar's first and last dates counts as never sent.
 
 ## What's proved, and what's tested
+**The proofs start after the rows are read, and stop before the figures and warnings are printed.**
+So they can't tell if a row was lost or misread, and REVIEWS.md has a case in which one is lost. A
+*longer calendar* below is one with mailings added before its start or after its end.
+
 These are proved for every payment and every account:
 - Earned, refunded and owed add up to exactly what was paid, and none is negative.
 - A payment's refund is never more than the exact price of its undelivered issues, and is less than
@@ -151,17 +155,16 @@ These are proved for every calendar, every subscriber's events and every report 
 - The account has one payment for each `pay` up to that day, and one refund for each `cancel`, of
   all the issues that were owed then. The issues paid for equal those delivered, remaining and
   refunded. Later events are kept as booked.
-- A refund prices its issues as the last ones bought, each by its own payment. If it's found to
-  assume nothing, it has the same amount and issues when mailings are added before the calendar's
-  start or after its end.
-- A refund that includes an early payment's issue is found to assume that nothing was mailed before
-  the calendar's start.
+- A refund prices its issues as the last ones bought, each by its own payment.
+- A refund with no "assumes" warning has the same amount and issues with a longer calendar. One that
+  warns only of the calendar's end may still change with a mailing before its start.
+- A refund that includes an early payment's issue has the warning "nothing was mailed before".
 - If a report names a final issue, that's the last one delivered in every report on the same files
   from that issue's day on. If it says there's none, nothing is ever delivered. It gives neither
   answer only when issues are left after the last mailing and event, or a cancellation is booked
   past the calendar's end.
-- A subscriber's events are refused if and only if one makes no sense, and the first such line is
-  the one that's named.
+- A subscriber's events are refused if and only if one makes no sense, such as a pause while paused.
+  Their statement is refused at the earliest such event.
 - The command writes statements or a ledger only if no header or row was refused, the CSV wasn't
   broken and every subscriber's events made sense. For the statements, it replays each subscriber
   against the calendar that it read, and for the day that `--as-of` gives.
@@ -171,36 +174,36 @@ These are proved of a ledger, for every period too:
   includes the total and each month.
 - A subscriber's figures are just what the calendar and their events give for those days. They close
   with the issues remaining and the value owed in their statement for the last day.
-- A subscriber is found to have a row just when they're owed an issue as the period opens, or have
-  an event in it. Anyone else's figures are all 0, even with mailings added before the calendar's
-  start or after its end.
+- A subscriber has a row just when they're owed an issue as the period opens, or have an event in
+  it. Anyone else's figures are all 0, even with a longer calendar.
 - Wherever a period is cut in two, a subscriber's second part opens as their first closed, and the
   parts add up to the whole, to the cent.
-- If a subscriber's row is found to assume nothing, it has the same counts and amounts when mailings
-  are added before the calendar's start or after its end.
-- A subscriber's row that counts an early payment's issue is found to assume that nothing was mailed
-  before the calendar's start.
+- A subscriber's row that assumes nothing has the same counts and amounts with a longer calendar.
+  Its `final_mailing` may change.
+- A subscriber's row that counts an early payment's issue has the warning "nothing was mailed
+  before".
 
 src/entitlements.stet defines what's due, and the claims on `prepare` in src/statements.stet hold
 the replay to that. src/books.stet and the claims in src/entries.stet do the same for a ledger.
 src/promises.stet and src/ledger_promises.stet state the harms separately.
 
-**The proofs start after the rows are parsed, and stop before the figures become text.** These are
-only tested:
-- Turning cells into dates, amounts and names, keeping every row, noticing stray quotes and commas,
-  grouping rows by subscriber, and the line number that each row is given.
+These are only tested:
+- Accepting a correct file, turning cells into dates, amounts and names, keeping every row, noticing
+  stray quotes and commas, and grouping rows by subscriber.
 - Finding repeated payments and repeated issues, and counting curly apostrophes as straight.
-- Printing the "assumes" lines, which of them a refund gets in other cases, and that a refund or a
-  row loses the warning about a used-up payment.
+- That a warning is left off where it doesn't apply, as for a used-up payment, and that the right
+  one is given for a calendar that has ended or is empty.
 - Printing the whole report, with its wording and layout, each subscriber's status, the totals and
-  ranges under "Delivered", and the warnings about a short calendar.
+  ranges under "Delivered", and all its warnings.
 - Dividing a period into months, and adding the subscribers' figures into a ledger's total or its
   months. So for those rows, it's only tested that they close as the statements do, add up across a
-  split and stay the same with a longer calendar.
-- Printing a ledger: that each subscriber's figures reach their row, and its order, names, quoting,
-  status, `final_mailing` and `assumes`.
-- The messages, the exit codes, and finding today's date.
-- That a final issue which is named within the calendar's dates stays when the calendar is extended.
+  split, carry their subscribers' warnings, and stay the same with a longer calendar if they assume
+  nothing.
+- Printing a ledger: that it's for the days that you asked for, that each subscriber's figures reach
+  their row, and its order, names, quoting, status, `final_mailing` and `assumes`.
+- The messages and the lines that they name, the exit codes, and finding today's date.
+- That a named final issue stays the same when later mailings are added, unless the report's day was
+  past the calendar's end. A mailing added before the calendar's start can move it.
 
 The tests have examples, compare whole reports and ledgers with a day-by-day model, each day's final
 issue with a later report, and each month with its own ledger. Their generated histories run from
