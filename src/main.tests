@@ -509,6 +509,50 @@ test "an issue's name may come back after another mailing" with scenarios {
   })
 }
 
+fn refusal(message: Str) -> CommandResult {
+  CommandResult { exit_code: 1, stderr: "entitlements: {message}\n" }
+}
+
+const joined_rows = "a quote here isn't closed until a later line, which looks like another row"
+
+test "ditto marks under an address don't hide a cancellation" with scenarios {
+  with_tool(() => {
+    rows = """
+      2027-01-10,Ann,pay,6,20.00,12 Elm St,Salem,01970
+      2027-01-10,Bo,pay,6,20.00,",","
+      2027-04-20,Ann,cancel,,,",","
+      """
+    write_file("history.csv", "{header.trim()},street,town,zip\n{rows}\n")
+    expect run_in_july() == refusal("history.csv:3: {joined_rows}")
+  })
+}
+
+test "ditto marks don't hide a row that lacks a comma from a ledger" with scenarios {
+  with_tool(() => {
+    rows = """
+      2027-01-10,Ann,pay,6,20.00,by phone
+      2027-01-10,Bo,pay,6,20.00,"
+      2027-04-20,Ann, Cancel ,,"
+      """
+    write_file("history.csv", "{header.trim()},note\n{rows}\n")
+    expect run_with("--as-of 2027-07-31 --ledger-from 2027-01-01")
+      == refusal("history.csv:3: {joined_rows}")
+  })
+}
+
+test "ditto marks don't hide a mailing whose date is mistyped" with scenarios {
+  with_tool(() => {
+    rows = """
+      2027-01-10,January,single,
+      2027-02-10,February,single,"
+      2027-3-10,March,single,"
+      2027-04-10,April,single,
+      """
+    write_file("calendar.csv", "date,issue,kind,note\n{rows}\n")
+    expect run_in_july() == refusal("calendar.csv:3: {joined_rows}")
+  })
+}
+
 const ledger_header = "subscriber,status,mailings,opening_issues,bought,delivered,canceled,"
   + "closing_issues,opening_owed,paid,earned,refunded,closing_owed,final_mailing,assumes\n"
 
