@@ -58,6 +58,18 @@ pub fn Sample.history_file(self) -> Text {
   text
 }
 
+// What an editor or a clipboard may turn a line break into.
+pub table LineBreak   | typed: Str {
+  lf                  | "\n"
+  crlf                | "\r\n"
+  cr                  | "\r"
+  vertical_tab        | "\u{b}"
+  form_feed           | "\u{c}"
+  next_line           | "\u{85}"
+  line_separator      | "\u{2028}"
+  paragraph_separator | "\u{2029}"
+}
+
 // Where a small sample's two weeks begin.
 table Start | date: Str {
   one_month | "2027-01-01"
@@ -128,6 +140,6 @@ pub fn long_sample(seed: u64) -> Sample {
   Sample { dates, slots, lines }
 }
 
-fn pick<T: Copy + Owned>(edit rng: random.Rng, choices: [T]) -> T {
+pub fn pick<T: Copy + Owned>(edit rng: random.Rng, choices: [T]) -> T {
   choices[rng.below(choices.size)]
 }

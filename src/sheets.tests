@@ -1,3 +1,8 @@
+import random
+import ./calendars
+import ./histories
+import ./samples { LineBreak, pick }
+
 // What a clerk may type in a column of notes. A stray quote is a mistake, and the rest aren't.
 table Note | typed: Str                             | is_stray: Bool {
   blank    | ""                                     | false
@@ -43,4 +48,68 @@ test "every row that was typed is read, unless a stray quote gets the file refus
 
   expect is_refused or names == typed
   expect is_refused == (heading.is_stray or notes.any(note => note.is_stray))
+}
+
+// In both files, the third column has the word that says what a row is.
+table File | header: Str                           | words: Str {
+  calendar | "date,issue,kind"                     | "single double"
+  history  | "date,subscriber,event,issues,amount" | "pay pause resume cancel"
+}
+
+fn File.cells(self, day: Int, word: Str) -> List<Text> {
+  cells: List<Text> = ["2027-01-{day.zero_pad(2)}", "No.{day}", word]
+  if self == :calendar { return cells }
+  if word == "pay" { cells + ["6", "20.00"] } else { cells + ["", ""] }
+}
+
+fn File.rows_read(self, text: Str) -> Int {
+  match self {
+    :calendar => calendars.parse(text).mailings.size
+    :history => histories.parse(text).sum(subscriber => subscriber.events.size)
+  }
+}
+
+fn maybe_quoted(edit rng: random.Rng, cell: Str) -> Text {
+  if rng.below(8) > 0 { return cell }
+  pick(edit rng, ["\"{cell}\"", "\"{cell}", "{cell}\""])
+}
+
+// Any cell may have a stray quote, and a row may have a bad date or lack a cell. But each row's
+// word is spelled correctly.
+fn File.typed_carelessly(self, edit rng: random.Rng, rows: Int) -> Text {
+  notes = rng.below(4)
+  notes_at = pick(edit rng, [0, 2, @header.count(",") + 1])
+  var text = ""
+  for day in 0..=rows {
+    word = pick(edit rng, @words.words().map(each => "{each}"))
+    spelled = pick(edit rng, [word, word.upper_ascii(), " {word}\u{a0}"])
+    var cells = @cells(day, word)
+    cells[2] = spelled
+    if rng.below(6) == 0 { cells[0] = "1/{day}/27" }
+    if day == 0 { cells = @header.split(',').map(name => "{name}") }
+    for at in 0..notes {
+      cells.insert(notes_at, pick(edit rng, ["note {at}", "", `"`]))
+    }
+
+    lost = rng.below(cells.size)
+    if rng.below(4) == 0 and cells[lost] != spelled { _ = cells.remove(lost) }
+    text.add(cells.map(cell => maybe_quoted(edit rng, cell)).join(","))
+    text.add(if rng.below(4) == 0 { pick(edit rng, LineBreak.all).typed } else { "\n" })
+  }
+
+  text
+}
+
+test "whatever its quotes and other slips, a file is refused or has all its rows read" (
+  file: File,
+  seed: u64,
+) {
+  var rng = random.new(seed)
+  for _ in 0..200 {  // Most careless files are broken CSV, so it takes many to find one that isn't.
+    rows = 1 + rng.below(3)
+    text = file.typed_carelessly(edit rng, rows)
+    found = file.rows_read(text) catch _ { continue }
+    if found != rows { Log.line("{text}") }
+    expect found == rows
+  }
 }
