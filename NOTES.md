@@ -43,6 +43,8 @@ drop it regardless, rules 8 and 13 would have to give up mailings before the cal
 15. Once my early payments have no issues left, my refunds and later rows don't assume that "nothing
     was mailed before", unless such a mailing would change their figures and they assume nothing
     else.
+16. Stray quotes never join two rows whose events, or kinds of mailing, are spelled correctly,
+    without a refusal.
 
 ## Other rules that a user would notice
 - Subscribers are listed in the order that the history first names them, with that spelling.
@@ -50,8 +52,8 @@ drop it regardless, rules 8 and 13 would have to give up mailings before the cal
   are ignored. An accent, or different punctuation apart from `‘` or `’` for `'`, makes another
   name.
 - A header may not name a column twice, even one that's ignored. Columns with no name may repeat.
-- A quoted cell may run over several lines. But if it also holds a whole row's commas, and a date
-  by itself between commas or line ends, it's refused, as rows that two stray quotes have joined.
+- In the rule for stray quotes, a word with a quote on just one side counts as quoted, and every
+  kind of line break ends a line. But the line that a message names is counted by line feeds.
 - A subscriber is `active`, `paused`, `canceled`, `expired` (no issues left) or `not started` (the
   first payment is after the report's day).
 - A payment after a cancellation or an expiry starts with the next mailing. No back issues are sent.

@@ -33,6 +33,13 @@ row needs a cell for each column. Rows may be in any order too, except that a su
 one day have to be in the order that they happened. Cents are optional, since spreadsheets drop
 them, and the last line needs no line break.
 
+A quoted cell may run over several lines, but two stray quotes, such as ditto marks, join rows in
+the same way. So a row of several lines is a mistake, at its first line, if two of its lines each
+have an event word alone between commas or line ends, whatever its case and the quotes and spaces
+around it. In the calendar the words are `single` and `double`, and in a header one such line after
+the first is enough. It's also a mistake if a cell of several lines has a whole row's commas, and a
+date alone between commas or line ends.
+
 The **calendar** has one line for each mailing, past or planned, and at most one for a day. It has
 to go back as far as the history does, or refunds will include issues that were sent. The program
 can't tell whether there were earlier mailings, so the heading gives both dates if the history
@@ -129,11 +136,19 @@ These slips can't be told from a correct file, so they give a wrong figure with 
 - A payment that's entered again with different text, such as `20` for `20.00`, counts twice.
 - So does an issue that's listed twice under different names, or with another mailing in between.
 - A mailing that's left out between the calendar's first and last dates counts as never sent.
+- Stray quotes can still join two rows if one's event or kind is misspelled, is missing, or has run
+  into the cell beside it, as in `Ann cancel`. Quotes that pair up within a line aren't noticed
+  either, if the row still has the right number of cells.
+
+These correct files are refused:
+- One with a note of several lines that looks like another row, as when its second line is just
+  `cancel`, or `single` in the calendar. Put the note on one line, or add a word beside that word or
+  date, as in `will cancel`.
 
 ## What's proved, and what's tested
 **The proofs start after the rows are read, and stop before the figures and warnings are printed.**
-So they can't tell if a row was lost or misread, and REVIEWS.md has a case in which one is lost. A
-*longer calendar* below is one with mailings added before its start or after its end.
+So they can't tell if a row was lost or misread. A *longer calendar* below is one with mailings
+added before its start or after its end.
 
 These are proved for every payment and every account:
 - Earned, refunded and owed add up to exactly what was paid, and none is negative.

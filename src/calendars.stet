@@ -44,7 +44,7 @@ pub fn Calendar.gaps_between(self, origin: Origin, last_day: time.Date) -> List<
 
 pub fn parse(text: Str) -> Calendar {
   var lines = Map<time.Date, Int>(), mailings = List<Mailing>()
-  sheets.each_row(text, ["date", "issue", "kind"], row => {
+  sheets.each_row(text, ["date", "issue", "kind"], Kind.all.map(kind => kind.name), row => {
     invariant every each in mailings { lines.has(each.date) }
     invariant every later in 0..mailings.size {
       every earlier in 0..later { mailings[earlier].date != mailings[later].date }

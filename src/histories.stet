@@ -13,6 +13,8 @@ pub table Action.word(self) -> Str {
   :cancel    => "cancel"
 }
 
+const event_words: [Str] = ["pay", "pause", "resume", "cancel"]
+
 pub data Event { line: Int, date: time.Date, action: Action }
 
 pub type Subscriber { pub readonly name: Text, pub readonly events: List<Event> }
@@ -42,7 +44,7 @@ data Group { name: Text, events: List<Event> }
 // Returns the subscribers in the order in which the file first names them.
 pub fn parse(text: Str) -> List<Subscriber> {
   var totals = Totals {}, groups = Map<Text, Group>(), payment_lines = Map<List<u8>, Int>()
-  sheets.each_row(text, ["date", "subscriber", "event", "issues", "amount"], row => {
+  sheets.each_row(text, ["date", "subscriber", "event", "issues", "amount"], event_words, row => {
     event = Event { line: row.line(), date: row.date("date"), action: parse_action(row) }
     name = row.name("subscriber")
     if event.action is :pay(price, issues) {

@@ -82,20 +82,22 @@ fn as_it_reads(text: Str) -> Text {
 //
 // A row needs a cell for every column. If short rows were allowed, an unquoted 1,200.00 could be
 // read as an amount of 1 and a note.
-pub fn each_row(text: Str, columns: [Str], parse: fn(Row) fails BadRow) {
+//
+// Every correct row has one of `row_words` as a cell.
+pub fn each_row(text: Str, columns: [Str], row_words: [Str], parse: fn(Row) fails BadRow) {
   // A bad header, a bad row or broken CSV is never just left out.
   claim if succeeds { open returned _ }
   claim if succeeds { parse_row never failed and csv.Reader.next never failed }
 
   var mistakes = List<Mistake>()
   {
-    var reader = open(text, columns)
+    var reader = open(text, columns, row_words)
     while reader.next() {
       invariant csv.Reader.next never failed
       invariant if mistakes.is_empty() { parse_row never failed }
 
       if reader.row.all(cell => cell.is_blank()) { continue }
-      parse_row(Row { reader }, parse) catch bad {
+      parse_row(Row { reader }, row_words, parse) catch bad {
         mistakes.push(Mistake { line: reader.line, message: bad.message })
       }
     }
@@ -107,19 +109,50 @@ pub fn each_row(text: Str, columns: [Str], parse: fn(Row) fails BadRow) {
 }
 
 // A claim can't name the calls of a parameter, so they go through here.
-fn parse_row(row: Row, parse: fn(Row) fails BadRow) {
-  if hides_a_row(row.reader.row) { fail BadRow { message: hidden_row_message } }
+fn parse_row(row: Row, row_words: [Str], parse: fn(Row) fails BadRow) {
+  if hides_a_row(row.reader.row, row_words) { fail BadRow { message: hidden_row_message } }
   parse(row)
 }
 
 const hidden_row_message =
   "a quote here isn't closed until a later line, which looks like another row"
 
+// Two stray quotes, such as ditto marks, are valid CSV: all that's between them is one cell, so two
+// rows become one.
+fn hides_a_row(cells: [Text], row_words: [Str]) -> Bool {
+  if not cells.any(cell => has_line_break(cell)) { return false }
+  lines_of(cells).count(line => has_row_word(line, row_words)) >= 2 or has_row_in_a_cell(cells)
+}
+
+fn header_hides_a_row(names: [Text], row_words: [Str]) -> Bool {
+  lines_of(names)[1..].any(line => has_row_word(line, row_words)) or has_row_in_a_cell(names)
+}
+
+fn is_line_break(char: Char) -> Bool {
+  char is '\n' | '\r' | '\u{b}' | '\u{c}' | '\u{85}' | '\u{2028}' | '\u{2029}'
+}
+
+fn has_line_break(text: Str) -> Bool { text.chars.any(char => is_line_break(char)) }
+
+// A row's lines, without the quotes that CSV took. There's always at least one.
+fn lines_of(cells: [Text]) -> List<Text> {
+  unicode.split_where(cells.join(","), is_line_break).map(line => "{line}")
+}
+
+// A quote on just one side of the word counts too, since it may be a ditto mark that lacks its
+// comma.
+fn has_row_word(line: Str, row_words: [Str]) -> Bool {
+  line.split(',').any(part => {
+    word = unicode.trim_where(part, char => char == '"' or char.is_space())
+    row_words.any(row_word => word.equals_no_case_ascii(row_word))
+  })
+}
+
 const separators = ascii_set(",\n")
 
-// Two stray quotes in one column, such as ditto marks, are valid CSV: all that's between them is
-// one cell. Unlike an address of several lines, that cell has a whole row's commas and a date.
-fn hides_a_row(cells: [Text]) -> Bool {
+// This finds a hidden row even if its word is misspelled. Unlike an address of several lines, the
+// cell has a whole row's commas and a date.
+fn has_row_in_a_cell(cells: [Text]) -> Bool {
   cells.any(cell => {
     cell.has('\n')
       and cell.count(",") >= cells.size - 1
@@ -127,9 +160,9 @@ fn hides_a_row(cells: [Text]) -> Bool {
   })
 }
 
-fn open(text: Str, columns: [Str]) -> csv.Reader {
+fn open(text: Str, columns: [Str], row_words: [Str]) -> csv.Reader {
   var reader = csv.named_reader(text, ',')
-  if hides_a_row(reader.names) {
+  if header_hides_a_row(reader.names, row_words) {
     fail Mistakes { all: [Mistake { line: reader.line, message: hidden_row_message }] }
   }
 

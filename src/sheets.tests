@@ -39,7 +39,7 @@ test "every row that was typed is read, unless a stray quote gets the file refus
 
   var names = List<Text>(), is_refused = false
   text = lines.join(if is_from_windows { "\r\n" } else { "\n" })
-  each_row(text, ["date", "name"], row => {
+  each_row(text, ["date", "name"], [], row => {
     _ = row.date("date")
     names.push(row.name("name"))
   }) catch _ {
@@ -112,4 +112,56 @@ test "whatever its quotes and other slips, a file is refused or has all its rows
     if found != rows { Log.line("{text}") }
     expect found == rows
   }
+}
+
+fn File.refused_lines(self, text: Str) -> List<Int> {
+  _ = @rows_read(text) catch found { return found.all.map(mistake => mistake.line) }
+
+  []
+}
+
+// The lines of a correctly quoted note, where * stands for one of the file's words.
+table NoteLine   | typed: Str     | has_word_alone: Bool {
+  blank          | ""             | false
+  address        | "Flat 2, York" | false
+  in_a_phrase    | "will * soon"  | false
+  ends_a_phrase  | "asked to *,"  | false
+  in_a_word      | "*s"           | false
+  bare           | "*"            | true
+  spaced         | "\u{a0}*\t"    | true
+  between_commas | "a, * ,b"      | true
+  twice          | "*,*"          | true
+  quoted         | ` "" *"" `     | true
+}
+
+type NoteLines = List<NoteLine> where 1 <= it.size <= 4
+
+fn note_with(lines: [NoteLine], word: Str, line_break: LineBreak) -> Text {
+  "\"{lines.map(line => line.typed.replace("*", word)).join(line_break.typed)}\""
+}
+
+test "a note of several lines is read unless it puts one of the file's words on a second line" (
+  file: File,
+  lines: NoteLines,
+  line_break: LineBreak,
+  is_upper: Bool,
+) {
+  row = file.cells(1, file.words.cut(' ').0).join(",")
+  for word in ["pay", "pause", "resume", "cancel", "single", "double"] {
+    note = note_with(lines, if is_upper { word.upper_ascii() } else { "{word}" }, line_break)
+    marks = lines.map(line => line.has_word_alone and file.words.contains(word))
+    for (text, is_refused, line) in [
+      ("{file.header},note\n{row},{note}\n", marks[1..].has(true), 2),
+      ("note,{file.header}\n{note},{row}\n", marks[..marks.size - 1].has(true), 2),
+      ("{file.header},{note}\n{row},\n", marks[1..].has(true), 1),
+    ] {
+      expect file.refused_lines(text) == List.filled(if is_refused { 1 } else { 0 }, line)
+    }
+  }
+}
+
+test "a hidden row is noticed if its word touches the ditto mark, or is all that's mistyped" {
+  row = each(`2027-03-10,March,single"`, `2027-03-10,March,singel,"`)
+  expect File.calendar.refused_lines("date,issue,kind,note\n2027-02-10,February,single,\"\n{row}\n")
+    == [2]
 }
