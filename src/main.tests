@@ -553,6 +553,15 @@ test "ditto marks don't hide a mailing whose date is mistyped" with scenarios {
   })
 }
 
+test "a renewal with a ditto mark for its name isn't given to someone else" with scenarios {
+  with_tool(() => {
+    rows = ["2027-01-10,Ann,pay,6,20.00", `2027-04-01,"""",pay,12,45.00`, "2027-04-20,Ann,cancel,,"]
+    write_file("history.csv", header + rows.join("\n"))
+    expect run_in_july()
+      == refusal(`history.csv:3: subscriber must be a name with a letter or a digit, but is """`)
+  })
+}
+
 const ledger_header = "subscriber,status,mailings,opening_issues,bought,delivered,canceled,"
   + "closing_issues,opening_owed,paid,earned,refunded,closing_owed,final_mailing,assumes\n"
 
