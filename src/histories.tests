@@ -214,6 +214,36 @@ test "a name that shows nothing is blank" (parts: List<(Unseen, Gap)>) {
   expect mistakes_in("2027-01-01,{name},pay,3,5") == ["2: subscriber must be a name, but is blank"]
 }
 
+table Glyph        | typed: Str | can_name: Bool {
+  latin            | "é"        | true
+  cyrillic         | "Ж"        | true
+  chinese          | "李"       | true
+  arabic           | "ع"        | true
+  digit            | "0"        | true
+  hindi_digit      | "७"        | true
+  quote            | `""`       | false
+  curly_quote      | "”"        | false
+  apostrophe       | "'"        | false
+  ditto            | "\u{3003}" | false
+  dash             | "-"        | false
+  underscore       | "_"        | false
+  arrow            | "↑"        | false
+  lone_accent      | "\u{301}"  | false
+  space            | " "        | false
+  invisible_letter | "\u{3164}" | false
+}
+
+type Glyphs = List<Glyph> where it.size <= 3
+
+test "any event is accepted just when its subscriber shows a letter or a digit" (glyphs: Glyphs) {
+  name = glyphs.map(glyph => glyph.typed).join("")
+  for event in ["pay,3,5", "pause,,", "resume,,", "cancel,,"] {
+    mistakes = mistakes_in("2027-01-01,\"{name}\",{event}")
+    expect mistakes.is_empty() == glyphs.any(glyph => glyph.can_name)
+    expect mistakes.all(mistake => mistake.starts_with("2: subscriber must be a name"))
+  }
+}
+
 test "1,200.00 isn't read as 1.00 and a note when the note is left out" {
   expect parse("{header.trim()},note\n2027-01-02,Library,pay,12,1,200.00\n") fails Mistakes {
     all: [
