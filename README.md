@@ -66,7 +66,8 @@ earlier row, apart from spaces around it. A real second payment needs something 
 such as a note or a check number.
 
 `subscriber` is a name or an account number, and case, extra spaces and invisible characters are
-ignored. `‘` and `’` count as `'`. Two people with the same name need to be told apart there.
+ignored. `‘` and `’` count as `'`. Two people with the same name need to be told apart there. It needs
+a letter or a digit, of any script, so a ditto mark or a dash is a mistake.
 
 ## The rules
 - Each mailing is charged to the oldest payment that has issues left. A double issue uses two, which
@@ -130,7 +131,9 @@ period. Each has the figures and `assumes` of the total in a ledger for just tho
 ## Limits
 These slips can't be told from a correct file, so they give a wrong figure with no warning:
 - Near spellings, such as `O'Neil` and `ONeil`, `Işık` and `IŞIK`, or `00123` and `123`, are
-  separate subscribers, and a cancellation refunds only one of them.
+  separate subscribers, and a cancellation refunds only one of them. The word `ditto` is one too.
+- `Weiß` and `Weiss` are one subscriber, since they're the same in capitals, so a cancellation by
+  either ends both. Add an account number to tell them apart.
 - An unquoted `1,200` or `36,50`, in a row that also lacks a cell, is read as 1.00 or 36.00.
 - A file that's cut off inside its last amount is read as it stands, so `20.00` may become `2`.
 - A payment that's entered again with different text, such as `20` for `20.00`, counts twice.

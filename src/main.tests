@@ -562,6 +562,40 @@ test "a renewal with a ditto mark for its name isn't given to someone else" with
   })
 }
 
+test "names in any script, addresses of several lines and a spreadsheet's dittos are read"
+    with scenarios {
+  with_tool(() => {
+    rows = [
+      "{header.trim()},street,town,zip",
+      "2027-01-10,李明,pay,6,20.00,\"Flat 2\n12 Elm St, will pay by check\",Salem,01970",
+      `2027-01-10,1042,pay,6,20.00,"""","""",""""`,
+      `2027-04-20,李明,cancel,,,"""","""",""""`,
+    ]
+    write_file("history.csv", rows.join("\n"))
+    expect printed("--as-of 2027-07-31") == """
+      As of 2027-07-31
+
+      李明: canceled
+        Delivered    4 issues in 4 mailings
+                     January (2027-01-10) to April (2027-04-10)
+        Remaining    0 issues
+        Final issue  April (2027-04-10)
+        Refund       6.66 for 2 issues, canceled on 2027-04-20
+        Payment     Issues  Delivered  Remaining   Paid  Earned  Refunded  Owed
+        2027-01-10       6          4          0  20.00   13.34      6.66  0.00
+
+      1042: expired
+        Delivered    6 issues in 6 mailings
+                     January (2027-01-10) to June (2027-06-10)
+        Remaining    0 issues
+        Final issue  June (2027-06-10)
+        Payment     Issues  Delivered  Remaining   Paid  Earned  Refunded  Owed
+        2027-01-10       6          6          0  20.00   20.00      0.00  0.00
+
+      """
+  })
+}
+
 const ledger_header = "subscriber,status,mailings,opening_issues,bought,delivered,canceled,"
   + "closing_issues,opening_owed,paid,earned,refunded,closing_owed,final_mailing,assumes\n"
 
