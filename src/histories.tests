@@ -383,3 +383,9 @@ test "a pasted row is a repeat even if the editor changed the line breaks in its
   expect mistakes_in_file("{header.trim()},note\n{row}{row.replace("\n", "\r\n")}")
     == [repeat_mistake(4, 2)]
 }
+
+test "so is one whose line feed became a lone carriage return" {
+  row = "2027-01-10,Ann,pay,6,20.00,\"12 Elm St\nLeeds\""
+  rows = "{row}\n{row.replace("\n", "\r")}\n2027-04-20,Ann,cancel,,,\n"
+  expect mistakes_in_file("{header.trim()},note\n{rows}") == [repeat_mistake(4, 2)]
+}
