@@ -1,5 +1,5 @@
 import unicode
-import ./samples
+import ./samples { LineBreak }
 import ./sheets { Mistakes }
 
 const header = "date,subscriber,event,issues,amount\n"
@@ -388,4 +388,40 @@ test "so is one whose line feed became a lone carriage return" {
   row = "2027-01-10,Ann,pay,6,20.00,\"12 Elm St\nLeeds\""
   rows = "{row}\n{row.replace("\n", "\r")}\n2027-04-20,Ann,cancel,,,\n"
   expect mistakes_in_file("{header.trim()},note\n{rows}") == [repeat_mistake(4, 2)]
+}
+
+// Payments that differ only in where their lines break, which is at each slash.
+table Wrapping | cells: Str {
+  unbroken     | `Ann Lee,pay,3,5,ElmSt`
+  spaced       | `Ann Lee,pay,3,5,Elm St`
+  in_note      | `Ann Lee,pay,3,5,"Elm/St"`
+  moved        | `Ann Lee,pay,3,5,"El/mSt"`
+  blank_line   | `Ann Lee,pay,3,5,"Elm//St"`
+  everywhere   | `"Ann/Lee",pay,3,5,"/Å/Elm/St/"`
+}
+
+test "where a payment's lines break tells it from another, but the kind of break never does" {
+  first = each(Wrapping.all)
+  second = each(Wrapping.all)
+  for one in LineBreak.all {
+    for other in LineBreak.all {
+      above = "{header.trim()},note\n2027-01-02,{first.cells.replace("/", one.typed)}\n"
+      found = mistakes_in_file("{above}2027-01-02,{second.cells.replace("/", other.typed)}\n")
+      if first == second {
+        expect found == [repeat_mistake(above.count("\n") + 1, 2)]
+      } else {
+        expect found.is_empty()
+      }
+    }
+  }
+}
+
+test "a payment's row can't be pasted at any line, whatever the line breaks become" {
+  rows = ["2027-01-02,Ann,pay,3,5,\"Flat 2\nYork\"", "2027-01-02,Bo,pay,3,5,"]
+  line_break = each(LineBreak.all).typed
+  pasted = "{each(rows)}\n".replace("\n", line_break)
+  lines = "{header.trim()},note\n{rows.join("\n")}".lines().map(line => "{line}\n")
+  for at in 0..=lines.size {
+    expect parse(lines[..at].join("") + pasted + lines[at..].join("")) fails Mistakes { .. }
+  }
 }
