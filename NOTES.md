@@ -28,7 +28,8 @@ drop it regardless, rules 8 and 13 would have to give up mailings before the cal
    "Limits" has the slips that can't be told from a correct file.
 8. A refund with no "assumes" line stays the same when mailings are added before the calendar's
    start or after its end.
-9. Pasting a payment's row again, anywhere in the history, never gives a report.
+9. Pasting a payment's row again, anywhere in the history, never gives a report, whatever kind its
+   line breaks become.
 10. Whether a name's apostrophes are straight or curly never changes whose account a row goes to.
 11. Every ledger row balances exactly, with nothing negative. Opening plus bought, less delivered
     and canceled, is closing, and opening plus paid, less earned and refunded, is closing. Its
@@ -58,8 +59,8 @@ drop it regardless, rules 8 and 13 would have to give up mailings before the cal
   first payment is after the report's day).
 - A payment after a cancellation or an expiry starts with the next mailing. No back issues are sent.
 - Repeated payments are found by their text, so `20` and `20.00`, or `Ann` and `ANN`, tell two rows
-  apart. The kind of line break inside a cell doesn't, since pasting may change it. A copy of a
-  malformed row is reported for that row's mistake, and as a repeat once that's mended.
+  apart. A copy of a malformed row is reported for that row's mistake, and as a repeat once that's
+  mended.
 - A payment may be 0, for a complimentary subscription.
 - An amount is digits with at most two decimal places, and no sign, symbol or thousands mark. It
   needs its cents if it and the next cell would otherwise read as one, as `1` and `200.00` do.

@@ -62,7 +62,8 @@ The **history** has one line for each event. Only `pay` has `issues` and an `amo
     2027-08-01,Cy Okafor,cancel,,
 
 A `pay` row is a mistake if every cell, even in an ignored column, has the same text as in an
-earlier row, apart from spaces around it. A real second payment needs something to tell it apart,
+earlier row, apart from spaces around it. LF, CRLF, CR, vertical tab, form feed, U+0085, U+2028 and
+U+2029 all count as the same line break. A real second payment needs something to tell it apart,
 such as a note or a check number.
 
 `subscriber` is a name or an account number, and case, extra spaces and invisible characters are

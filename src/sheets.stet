@@ -31,11 +31,12 @@ pub fn Row.key(self) -> List<u8> {
   var key = List<u8>()
   key.reserve(@reader.row.sum(cell => cell.size + 1))
   for cell in @reader.row {
-    key.extend(unicode.trim(cell))
+    text = unicode.trim(cell)
+    if has_line_break(text) { key.extend(lines_in(text).join("\n")) } else { key.extend(text) }
     key.push(0xff)  // UTF-8 text never has this byte.
   }
 
-  if key.has('\r') { key.replace("\r\n", "\n") } else { key }
+  key
 }
 
 // The cell to the right of that column's, unless it's the last.
@@ -121,11 +122,13 @@ const hidden_row_message =
 // rows become one.
 fn hides_a_row(cells: [Text], row_words: [Str]) -> Bool {
   if not cells.any(cell => has_line_break(cell)) { return false }
-  lines_of(cells).count(line => has_row_word(line, row_words)) >= 2 or has_row_in_a_cell(cells)
+  lines_in(cells.join(",")).count(line => has_row_word(line, row_words)) >= 2
+    or has_row_in_a_cell(cells)
 }
 
 fn header_hides_a_row(names: [Text], row_words: [Str]) -> Bool {
-  lines_of(names)[1..].any(line => has_row_word(line, row_words)) or has_row_in_a_cell(names)
+  lines_in(names.join(","))[1..].any(line => has_row_word(line, row_words))
+    or has_row_in_a_cell(names)
 }
 
 fn is_line_break(char: Char) -> Bool {
@@ -134,9 +137,9 @@ fn is_line_break(char: Char) -> Bool {
 
 fn has_line_break(text: Str) -> Bool { text.chars.any(char => is_line_break(char)) }
 
-// A row's lines, without the quotes that CSV took. There's always at least one.
-fn lines_of(cells: [Text]) -> List<Text> {
-  unicode.split_where(cells.join(","), is_line_break).map(line => "{line}")
+// There's always at least one.
+fn lines_in(text: Str) -> List<Text> {
+  unicode.split_where(text.replace("\r\n", "\n"), is_line_break).map(line => "{line}")
 }
 
 // A quote on just one side of the word counts too, since it may be a ditto mark that lacks its
