@@ -255,6 +255,12 @@ test "1,200.00 isn't read as 1.00 and a note when the note is left out" {
   }
 }
 
+test "nor is 1,200.5" {
+  rows = "2027-01-10,Ann,pay,6,1,200.5\n2027-04-20,Ann,cancel,,,\n"
+  expect mistakes_in_file("{header.trim()},note\n{rows}")
+    == ["2: amount and the next cell look like 1,200.5, so write 1200.5 or 1.00"]
+}
+
 type Cents = Int where 0 <= it <= 99_999_999
 type CellCount = Int where 0 <= it <= 2
 
