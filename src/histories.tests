@@ -271,8 +271,10 @@ test "an amount with cents is refused or read in full, whatever cells follow it"
   more_columns: CellCount,
   more_cells: CellCount,
 ) {
-  amount = Money.read(samples.money(cents)) else panic("it has two decimal places")
-  typed = amount.text().with_commas()
+  in_full = samples.money(cents)
+  plain = in_full[..in_full.size - each(0, 1)]  // It has two decimal places, or one.
+  amount = Money.read(plain) else panic("it has at most two decimal places")
+  typed = plain.with_commas()
   text = "{header.trim()}{",".repeat(more_columns)}\n"
     + "2027-01-02,Ann,pay,3,{typed}{",".repeat(more_cells)}\n"
   actions = actions_in(text) catch _ {
@@ -292,6 +294,7 @@ test "a check number may follow any amount, and any number may follow one with c
     (whole, "{next % 10_000}"),
     (samples.money(cents), "{next % 10_000}"),
     (samples.money(cents), samples.money(next % 100_000)),
+    (samples.money(cents), "{next % 1000}.{next % 7}"),
   )
   amount = Money.read(typed) else panic("it has at most two decimal places")
   expect actions_in("{header.trim()},other\n2027-01-02,Ann,pay,3,{typed},{next_cell}\n")
