@@ -62,8 +62,7 @@ drop it regardless, rules 8 and 13 would have to give up mailings before the cal
   apart. A copy of a malformed row is reported for that row's mistake, and as a repeat once that's
   mended.
 - A payment may be 0, for a complimentary subscription.
-- An amount is digits with at most two decimal places, and no sign, symbol or thousands mark. It
-  needs its cents if it and the next cell would otherwise read as one, as `1` and `200.00` do.
+- An amount is digits with at most two decimal places, and no sign, symbol or thousands mark.
 - A whole number may follow an amount, since it may be a check number.
 - These are mistakes, even when they're dated after the report: any event before the first payment,
   a pause while paused, a resumption while not paused, and anything but a payment while canceled.

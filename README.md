@@ -148,6 +148,8 @@ These correct files are refused:
 - One with a note of several lines that looks like another row, as when its second line is just
   `cancel`, or `single` in the calendar. Put the note on one line, or add a word beside that word or
   date, as in `will cancel`.
+- One with a whole amount of up to three digits just before a cell such as `120.5` or `120.25`,
+  since `20,120.5` may be one amount. Give the amount its cents, as in `20.00`.
 
 ## What's proved, and what's tested
 **The proofs start after the rows are read, and stop before the figures and warnings are printed.**

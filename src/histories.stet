@@ -142,11 +142,7 @@ fn parse_price(row: Row) -> Price {
 // An unquoted 1,200.00 is two cells, and the row's count of cells is still right if a later one was
 // left out. Without cents it can't be told from an amount and a check number.
 fn is_split_amount(thousands: Str, rest: Str) -> Bool {
-  (units, some(cents)) = rest.cut('.') else return false
-  [thousands, units, cents].all(part => is_digits(part))
-    and thousands.size <= 3
-    and units.size == 3
-    and cents.size == 2
+  is_digits(thousands) and thousands.size <= 3 and rest.find('.') == 3 and is_plain_amount(rest)
 }
 
 // Money.read alone would take 1e3, and would read 1.000 as one where a clerk may mean a thousand.

@@ -261,6 +261,15 @@ test "nor is 1,200.5" {
     == ["2: amount and the next cell look like 1,200.5, so write 1200.5 or 1.00"]
 }
 
+test "a correct 20 before a cell of 120.5 needs its cents" {
+  start = "{header.trim()},balance\n2027-01-10,Ann,pay,6"
+  expect mistakes_in_file("{start},20,120.5")
+    == ["2: amount and the next cell look like 20,120.5, so write 20120.5 or 20.00"]
+  expect actions_in("{start},20.00,120.5") == [:pay(20, 6)]
+  next = each("12.5", "1200.5", "120.", "120.555", "120.x")
+  expect actions_in("{start},20,{next}") == [:pay(20, 6)]
+}
+
 type Cents = Int where 0 <= it <= 99_999_999
 type CellCount = Int where 0 <= it <= 2
 
