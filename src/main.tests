@@ -596,6 +596,63 @@ test "names in any script, addresses of several lines and a spreadsheet's dittos
   })
 }
 
+test "the final issue waits for the calendar to reach a pause or a cancellation" with scenarios {
+  with_tool(() => {
+    rows = """
+      2027-11-02,Ann,pay,3,10.00
+      2028-06-02,Ann,pause,,
+      2027-11-02,Bo,pay,12,36.00
+      2028-09-02,Bo,cancel,,
+      2028-10-02,Bo,pay,3,10.00
+      2027-11-02,Cy,pay,3,10.00
+      2027-12-10,Cy,pause,,
+      2027-11-02,Di,pay,12,36.00
+      2027-12-10,Di,cancel,,
+      2028-10-02,Di,pay,3,10.00
+      """
+    expect statements_on("2027-12-01", rows) == """
+      Ann: active
+        Delivered    1 issue in 1 mailing
+                     November (2027-11-10)
+        Remaining    2 issues
+        Final issue  unknown until the calendar reaches the pause
+        Booked       pause on 2028-06-02
+        Payment     Issues  Delivered  Remaining   Paid  Earned  Refunded  Owed
+        2027-11-02       3          1          2  10.00    3.34      0.00  6.66
+
+      Bo: active
+        Delivered    1 issue in 1 mailing
+                     November (2027-11-10)
+        Remaining    11 issues
+        Final issue  unknown until the calendar reaches the cancellation
+        Booked       cancel on 2028-09-02
+        Booked       pay on 2028-10-02
+        Payment     Issues  Delivered  Remaining   Paid  Earned  Refunded   Owed
+        2027-11-02      12          1         11  36.00    3.00      0.00  33.00
+
+      Cy: active
+        Delivered    1 issue in 1 mailing
+                     November (2027-11-10)
+        Remaining    2 issues
+        Final issue  unknown until the pause ends
+        Booked       pause on 2027-12-10
+        Payment     Issues  Delivered  Remaining   Paid  Earned  Refunded  Owed
+        2027-11-02       3          1          2  10.00    3.34      0.00  6.66
+
+      Di: active
+        Delivered    1 issue in 1 mailing
+                     November (2027-11-10)
+        Remaining    11 issues
+        Final issue  3 issues past the end of the calendar
+        Booked       cancel on 2027-12-10
+        Booked       pay on 2028-10-02
+        Payment     Issues  Delivered  Remaining   Paid  Earned  Refunded   Owed
+        2027-11-02      12          1         11  36.00    3.00      0.00  33.00
+
+      """
+  })
+}
+
 const ledger_header = "subscriber,status,mailings,opening_issues,bought,delivered,canceled,"
   + "closing_issues,opening_owed,paid,earned,refunded,closing_owed,final_mailing,assumes\n"
 
