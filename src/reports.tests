@@ -175,24 +175,37 @@ test "each day's final issue is the last one delivered, over several years" (see
   expect_forecasts_come_true(without_senseless_lines(samples.long_sample(seed)))
 }
 
-// A final issue that's named isn't a guess, so it doesn't move when more mailings are planned.
+// The number that begins a text such as "3 issues in 2 mailings".
+fn issues_in(text: Str) -> Int {
+  text.cut(' ').0.replace(",", "").to_int() else panic("it begins with a number")
+}
+
+// Unless a final issue says that it waits for the calendar, it isn't a guess. So it's still true
+// when more mailings are planned.
 fn expect_forecasts_outlast_calendar(sample: Sample) {
   endings = statements_in(real_report(sample, sample.last_day()))
   for calendar_end in sample.mailing_days() {
     shorter = Sample { ..sample, slots: sample.slots[..calendar_end] }
     for at, statement in statements_in(real_report(shorter, calendar_end)) {
+      final = row(statement, "Final issue")
       if names_final_issue(statement) {
-        expect last_delivered(endings[at]) == row(statement, "Final issue")
+        expect last_delivered(endings[at]) == final
+      } else if final == "unknown until the pause ends" {
+        expect row(endings[at], "Final issue") == final
+      } else if not final.starts_with("unknown until the calendar reaches ") {
+        sent_since =
+          issues_in(row(endings[at], "Delivered")) - issues_in(row(statement, "Delivered"))
+        expect sent_since + issues_in(row(endings[at], "Remaining")) == issues_in(final)
       }
     }
   }
 }
 
-test "a longer calendar keeps a named final issue, over two weeks" (drawn: SmallSample) {
+test "a longer calendar bears out the final issue, over two weeks" (drawn: SmallSample) {
   expect_forecasts_outlast_calendar(without_senseless_lines(drawn.sample()))
 }
 
-test "a longer calendar keeps a named final issue, over several years" (seed: u64) {
+test "a longer calendar bears out the final issue, over several years" (seed: u64) {
   expect_forecasts_outlast_calendar(without_senseless_lines(samples.long_sample(seed)))
 }
 
