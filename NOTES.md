@@ -23,7 +23,9 @@ drop it regardless, rules 8 and 13 would have to give up mailings before the cal
    my issues.
 5. While I'm active and owed an issue, I get every mailing. A single issue uses one of mine, and a
    double uses two, or my last one.
-6. The final issue that I'm told to expect is the last one that I get, unless the files change.
+6. The final issue that I'm told to expect is the last one that I get, unless the files change. If
+   I'm told a count past the calendar's end, or to wait for my pause to end, that stays true when
+   mailings are added after both the calendar's end and the report's day.
 7. A mistake in a file is reported with its line, and never turned into a figure. README.md's
    "Limits" has the slips that can't be told from a correct file.
 8. A refund with no "assumes" line stays the same when mailings are added before the calendar's

@@ -93,6 +93,10 @@ a letter or a digit, of any script, so a ditto mark or a dash is a mistake.
 - A renewal doesn't end a pause. Only a resumption or a cancellation does.
 - Events after the report's day are listed as booked. They count toward the expected final issue,
   and nothing else.
+- An event is *out of reach* if it's after both the report's day and every mailing. For someone with
+  issues left after all the mailings and events, the final issue is `unknown until the calendar
+  reaches the pause` if they end up paused by a pause that's out of reach. It's `unknown until the
+  calendar reaches the cancellation` if they end up active, and have a cancellation out of reach.
 - One bad line stops the whole report, since it may belong to any subscriber.
 
 ## Closing the books

@@ -21,6 +21,7 @@ pub data Model {
   free: Int = 0,
   payouts: List<Payout> = [],
   last_day_waiting: Int = 0,  // the last day on which they were active with a ticket
+  last_day_paused: Int = 0,   // the day on which their latest pause began
 }
 
 fn Model.allows(self, deed: Deed) -> Bool {
@@ -45,7 +46,10 @@ fn Model.record(edit self, line: Line, sample: Sample) {
       @purchases.push(Purchase { date, cents, issues })
       if @state == "canceled" { @state = "active" }
     }
-    :pause => @state = "paused"
+    :pause => {
+      @state = "paused"
+      @last_day_paused = line.day
+    }
     :resume => @state = "active"
     :cancel => {
       var cents = 0
@@ -96,8 +100,16 @@ pub fn live(sample: Sample, person: Person, last_day: Int) -> (Model, List<Int>)
 }
 
 pub fn Model.final_issue(self, sample: Sample, last_known_day: Int) -> Text {
-  if @tickets.size > 0 and @state == "paused" { return "unknown until the pause ends" }
+  if @tickets.size > 0 and @state == "paused" {
+    if @last_day_paused > last_known_day { return "unknown until the calendar reaches the pause" }
+    return "unknown until the pause ends"
+  }
+
   if @tickets.size > 0 {
+    if @payouts.any(payout => payout.day > last_known_day) {
+      return "unknown until the calendar reaches the cancellation"
+    }
+
     return "{@tickets.size.with_noun("issue")} past the end of the calendar"
   }
 

@@ -135,6 +135,7 @@ fn final_issue_text(calendar: Calendar, final_issue: FinalIssue) -> Text {
     :no_issue => "none"
     :paused => "unknown until the pause ends"
     :after_calendar(issues) => "{issues.with_noun("issue")} past the end of the calendar"
+    :paused_after_calendar => "unknown until the calendar reaches the pause"
     :canceled_after_calendar => "unknown until the calendar reaches the cancellation"
   }
 }

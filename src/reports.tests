@@ -158,8 +158,12 @@ fn expect_forecasts_come_true(sample: Sample) {
         expect last_delivered(endings[at]) == final and remaining == "0 issues"
       } else if final == "unknown until the pause ends" {
         expect status == "paused" and remaining != "0 issues"
+      } else if final == "unknown until the calendar reaches the pause" {
+        expect status == "paused" and remaining != "0 issues"
+        expect row(statement, "Booked").contains("pause")
       } else if final == "unknown until the calendar reaches the cancellation" {
-        expect remaining == "0 issues" and row(endings[at], "Refund") != ""
+        expect (remaining == "0 issues" or status == "active") and row(endings[at], "Refund") != ""
+        expect row(statement, "Booked").contains("cancel")
       } else {
         expect status == "active" and final == "{remaining} past the end of the calendar"
       }

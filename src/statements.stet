@@ -10,7 +10,7 @@ import ./entitlements {
   mailings_through_is_prefix, nothing_is_due_while_idle, one_more_mailing, owed_after,
   price_of_newest, purchases_in, remaining_issues_are_newest, standing_after,
 }
-import ./histories { Event, Subscriber }
+import ./histories { Action, Event, Subscriber }
 import ./sheets { Mistake }
 
 pub type FinalIssue =
@@ -18,7 +18,9 @@ pub type FinalIssue =
   | no_issue              // canceled before any mailing
   | paused                // issues are saved, and no resumption is booked
   | after_calendar(issues_left: Int)
-  | canceled_after_calendar  // it depends on mailings that the calendar doesn't have yet
+  // These two depend on mailings that the calendar doesn't have yet.
+  | paused_after_calendar
+  | canceled_after_calendar
 
 // `account` is as it stood at the end of the day. `booked` has the events dated after that, which
 // count only toward `final_issue`.
@@ -64,7 +66,7 @@ pub fn prepare(calendar: Calendar, subscriber: Subscriber, as_of: time.Date) -> 
   Statement { name: subscriber.name, account, booked, final_issue: replay.forecast() }
 }
 
-// Only the last case depends on the report's day.
+// Only the events that are out of reach depend on the report's day.
 spec fn is_final_issue(
   final_issue: FinalIssue,
   mailings: [Mailing],
@@ -72,17 +74,27 @@ spec fn is_final_issue(
   booked: [Event],
 ) -> Bool {
   owed = owed_after(mailings, events)
+  ends_paused = owed > 0 and standing_after(events) == :paused
   match final_issue {
     :known(last) => owed == 0
       and issues_due(mailings, events, last) > 0
       and every at in last + 1..mailings.size { issues_due(mailings, events, at) == 0 }
     :no_issue => owed == 0
       and every at in 0..mailings.size { issues_due(mailings, events, at) == 0 }
-    :paused => owed > 0 and standing_after(events) == :paused
-    :after_calendar(issues) => owed > 0 and issues == owed and standing_after(events) == :active
-    :canceled_after_calendar => owed == 0 and any event in booked {
-      event.action == :cancel and every mailing in mailings { mailing.date < event.date }
-    }
+    :paused => ends_paused and not has_out_of_reach(:pause, mailings, booked)
+    :after_calendar(issues) => owed > 0
+      and issues == owed
+      and standing_after(events) == :active
+      and not has_out_of_reach(:cancel, mailings, booked)
+    :paused_after_calendar => ends_paused and has_out_of_reach(:pause, mailings, booked)
+    :canceled_after_calendar => not ends_paused and has_out_of_reach(:cancel, mailings, booked)
+  }
+}
+
+// An event is out of reach if it's after the report's day and after every mailing.
+spec fn has_out_of_reach(action: Action, mailings: [Mailing], booked: [Event]) -> Bool {
+  any event in booked {
+    event.action == action and every mailing in mailings { mailing.date < event.date }
   }
 }
 
@@ -240,7 +252,8 @@ pub fn Replay.forecast(edit self) -> FinalIssue {
 
   if @mailings.last() is some(last) { @advance_through(last.date) }
 
-  spec first_unplayed = @next_event
+  // The events that are left come after the report's day and after every mailing.
+  first_unplayed = @next_event
   var outlasts_calendar = @account.is_receiving()
   while @next_event < @events.size {
     invariant @has_same_files(old self) and @next_mailing == @mailings.size
@@ -256,7 +269,14 @@ pub fn Replay.forecast(edit self) -> FinalIssue {
 
   remaining = @account.remaining()
   if remaining > 0 {
-    return if @account.standing == :paused { :paused } else { :after_calendar(remaining) }
+    out_of_reach = @events[first_unplayed..]
+    if @account.standing == :paused {
+      pauses_later = out_of_reach.any(event => event.action == :pause)
+      return if pauses_later { :paused_after_calendar } else { :paused }
+    }
+
+    cancels_later = out_of_reach.any(event => event.action == :cancel)
+    return if cancels_later { :canceled_after_calendar } else { :after_calendar(remaining) }
   }
 
   if outlasts_calendar { return :canceled_after_calendar }

@@ -53,6 +53,35 @@ expect final_issue(["2027-01-01,pay,3,9", "2027-01-01,cancel,,"]) == :no_issue
 expect final_issue(["2027-01-01,pay,8,9", "2027-09-01,cancel,,"]) == :canceled_after_calendar
 expect final_issue(["9999-12-31,pay,8,9"]) == :after_calendar(8)
 
+test "an event is out of reach only after both the last mailing and the report's day" {
+  (as_of, day, is_out_of_reach) = each(
+    ("2027-01-31", "2027-06-10", false),
+    ("2027-01-31", "2027-06-11", true),
+    ("2027-08-01", "2027-08-01", false),
+    ("2027-08-01", "2027-08-02", true),
+  )
+  expect statement(as_of, ["2027-01-01,pay,8,9", "{day},pause,,"]).final_issue
+    == if is_out_of_reach { :paused_after_calendar } else { :paused }
+
+  rows = ["2027-01-01,pay,8,9", "{day},cancel,,", "2027-09-01,pay,3,9"]
+  expect statement(as_of, rows).final_issue
+    == if is_out_of_reach { :canceled_after_calendar } else { :after_calendar(3) }
+}
+
+test "of several events that are out of reach, the one that counts depends on how they end up" {
+  paused = ["2027-01-01,pay,3,9", "2027-01-20,pause,,"]
+  expect final_issue(paused + ["2028-01-01,pay,3,9"]) == :paused
+  expect final_issue(paused + ["2028-01-01,resume,,", "2028-02-01,pause,,"])
+    == :paused_after_calendar
+
+  paid = ["2027-01-01,pay,8,9"]
+  expect final_issue(paid + ["2028-01-01,pause,,", "2028-02-01,resume,,"]) == :after_calendar(2)
+  expect final_issue(paid + ["2028-01-01,cancel,,", "2028-02-01,pay,3,9", "2028-03-01,pause,,"])
+    == :paused_after_calendar
+}
+
+expect final_issue(["2027-01-01,pay,1,9", "2028-01-01,pause,,"]) == :known(0)
+
 test "an event that makes no sense is a mistake, even after the report's day" {
   expect final_issue(["2027-01-01,pay,3,9", "2028-01-01,resume,,"]) fails Mistake {
     line: 3,
