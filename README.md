@@ -188,6 +188,11 @@ These are proved for every calendar, every subscriber's events and every report 
   from that issue's day on. If it says there's none, nothing is ever delivered. It gives neither
   answer only when issues are left after the last mailing and event, or a cancellation is booked
   past the calendar's end.
+- For someone with issues left then, the final issue waits for the calendar just when they end up
+  paused and have a pause out of reach, or end up active and have a cancellation out of reach.
+  Otherwise it's a count past the calendar's end, or waits for the pause to end. Either stays true
+  when mailings are added after both the calendar's end and the report's day: the count is all the
+  issues that they'll get or be owed beyond the calendar's, and the paused still have issues saved.
 - A subscriber's events are refused if and only if one makes no sense, such as a pause while paused.
   Their statement is refused at the earliest such event.
 - The command writes statements or a ledger only if no header or row was refused, the CSV wasn't

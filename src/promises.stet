@@ -7,11 +7,11 @@ import ./accounts { Account, issues_left }
 import ./calendars { Calendar, Mailing }
 import ./entitlements {
   all_make_sense, cancellations_in, date_of_newest, due_since_after, events_through,
-  mailings_before_is_prefix, issues_due, mailings_through, mailings_through_is_prefix, owed_after,
-  past_events_come_first, past_mailings_come_first, purchases_in, remaining_issues_are_newest,
-  standing_after,
+  events_through_is_prefix, mailings_before_is_prefix, issues_due, mailings_through,
+  mailings_through_is_prefix, owed_after, past_events_come_first, past_mailings_come_first,
+  purchases_in, remaining_issues_are_newest, standing_after,
 }
-import ./histories { Event, Subscriber }
+import ./histories { Action, Event, Subscriber }
 import ./statements { prepare }
 
 pub proof fn no_mailing_comes_twice_or_early(
@@ -139,6 +139,73 @@ pub proof fn final_issue_is_the_last_delivered(
   past_mailings_come_first(calendar.mailings, other_day)
 }
 
+spec fn issues_kept(account: Account) -> Int {
+  account.deliveries.sum(delivery => delivery.used) + issues_left(account.payments)
+}
+
+// Mailings that are added after the calendar's end and the report's day can't belie the report.
+// Whoever was told to wait for their pause to end still has to. Whoever was given a count has just
+// that many issues more than the calendar held, on any `last_day` when everything has happened.
+pub proof fn forecast_outlasts_the_calendar(
+  calendar: Calendar,
+  longer: Calendar,
+  subscriber: Subscriber,
+  as_of: time.Date,
+  last_day: time.Date,
+) {
+  spec end = calendar.mailings.size
+
+  require end <= longer.mailings.size and longer.mailings[..end] == calendar.mailings
+  require every at in end..longer.mailings.size { as_of < longer.mailings[at].date }
+  require longer.mailings.all(mailing => mailing.date <= last_day)
+  require subscriber.events.all(event => event.date <= last_day)
+
+  claim if prepare(calendar, subscriber, as_of) returns told
+      and prepare(calendar, subscriber, last_day) returns planned
+      and prepare(longer, subscriber, last_day) returns actual {
+    match told.final_issue {
+      :paused => actual.final_issue == :paused
+      :after_calendar(issues) => issues_kept(actual.account)
+        == planned.account.deliveries.sum(delivery => delivery.used) + issues
+      else => true
+    }
+  }
+
+  events = subscriber.events
+  past_events_come_first(events, as_of)
+  events_through_is_prefix(events, last_day, events.size)
+  mailings_through_is_prefix(calendar.mailings, last_day, end)
+  mailings_through_is_prefix(longer.mailings, last_day, longer.mailings.size)
+  mailings_in_a_pause_use_nothing(longer.mailings, end, events)
+  later_mailings_change_no_refund(longer.mailings, end, events)
+  if prepare(calendar, subscriber, as_of) returns told {
+    past = events_through(events, as_of).size
+    prove told.booked == events[past..]
+    prove every at in past..events.size { events[at] == told.booked[at - past] }
+    prove if told.final_issue is :after_calendar(_) {
+      every at in past..events.size {
+        if events[at].action == :cancel {
+          any mailing in calendar.mailings { events[at].date <= mailing.date }
+        }
+      }
+    }
+
+    prove if told.final_issue is :after_calendar(_) {
+      come_after_each(:cancel, longer.mailings, end, events)
+    }
+  }
+
+  if prepare(calendar, subscriber, last_day) returns planned
+      and prepare(longer, subscriber, last_day) returns actual {
+    account_has_each_issue(planned.account, events)
+    account_has_each_issue(actual.account, events)
+    prove planned.account.refunds.sum(refund => refund.issues)
+      == cancellations_in(calendar.mailings, events).sum(each => each.issues)
+    prove actual.account.refunds.sum(refund => refund.issues)
+      == cancellations_in(longer.mailings, events).sum(each => each.issues)
+  }
+}
+
 // A refund that assumes nothing stays the same when mailings are added before the calendar's start,
 // after its end or both.
 pub proof fn refund_without_gaps_is_final(
@@ -262,6 +329,43 @@ proof fn earlier_mailings_add_no_issues(mailings: [Mailing], events: [Event], st
     } else {
       earlier_mailings_add_no_issues(mailings, events[..events.size - 1], start)
     }
+  }
+}
+
+// The mailings from `end` on come no sooner than any event of that kind.
+spec fn come_after_each(action: Action, mailings: [Mailing], end: Int, events: [Event]) -> Bool {
+  0 <= end and every at in end..mailings.size {
+    every event in events {
+      if event.action == action { event.date <= mailings[at].date }
+    }
+  }
+}
+
+proof fn mailings_in_a_pause_use_nothing(mailings: [Mailing], end: Int, events: [Event]) {
+  require calendars.are_in_order(mailings) and 0 <= end <= mailings.size
+  decreases mailings.size + events.size
+  claim if standing_after(events) == :paused and come_after_each(:pause, mailings, end, events) {
+    owed_after(mailings, events) == owed_after(mailings[..end], events)
+  }
+
+  if end < mailings.size and not events.is_empty() {
+    mailings_in_a_pause_use_nothing(mailings[..mailings.size - 1], end, events)
+    mailings_in_a_pause_use_nothing(mailings, end, events[..events.size - 1])
+  }
+}
+
+proof fn later_mailings_change_no_refund(mailings: [Mailing], end: Int, events: [Event]) {
+  require calendars.are_in_order(mailings) and 0 <= end <= mailings.size
+  decreases events.size
+  claim if come_after_each(:cancel, mailings, end, events) {
+    cancellations_in(mailings, events) == cancellations_in(mailings[..end], events)
+  }
+
+  if events.last() is some(event) {
+    later_mailings_change_no_refund(mailings, end, events[..events.size - 1])
+    count = mailings.find_where(mailing => mailing.date >= event.date) else mailings.size
+    mailings_before_is_prefix(mailings, event.date, count)
+    mailings_before_is_prefix(mailings[..end], event.date, min(count, end))
   }
 }
 
