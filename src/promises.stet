@@ -180,8 +180,6 @@ pub proof fn forecast_outlasts_the_calendar(
   later_mailings_change_no_refund(longer.mailings, end, events)
   if prepare(calendar, subscriber, as_of) returns told {
     past = events_through(events, as_of).size
-    prove told.booked == events[past..]
-    prove every at in past..events.size { events[at] == told.booked[at - past] }
     prove if told.final_issue is :after_calendar(_) {
       every at in past..events.size {
         if events[at].action == :cancel {
