@@ -1,16 +1,7 @@
 # Notes
 
 ## Open questions for the owner
-**Should a renewal that overlaps an early payment lose the warning too?** The ticket "Stop warning
-about payments that are used up" says so, but that breaks rules 8 and 13, which it doesn't name.
-With examples/calendar.csv, Ann pays 10.00 for 3 issues on 2027-01-02, renews for 6 at 20.00 on
-03-01 and cancels on 05-20. Her early payment ran out on 03-10, and her refund is 13.33. But if the
-calendar lacks a mailing on 01-05, March came out of her renewal, and the refund should be 10.00.
-
-So rule 15 keeps the warning just where dropping it would break one of those rules. The cost is that
-someone who always renews ahead still carries it for years, and so do the totals. Adding the last
-real mailing before the earliest payment, and any since, to the calendar ends it for everyone. To
-drop it regardless, rules 8 and 13 would have to give up mailings before the calendar's start.
+None.
 
 ## Rules that must always hold
 1. For every payment, what's earned, what's refunded and what's still owed add up to exactly what
