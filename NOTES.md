@@ -45,6 +45,8 @@ None.
 - Spaces around a name, the kind and number of spaces between its words, and invisible characters
   are ignored. An accent, or different punctuation apart from `‘` or `’` for `'`, makes another
   name.
+- A subscriber's letter or digit has to be visible, and one that Unicode calls a letter or a decimal
+  digit. So `①` or `Ⅷ` alone isn't a name.
 - A header may not name a column twice, even one that's ignored. Columns with no name may repeat.
 - In the rule for stray quotes, a word with a quote on just one side counts as quoted, and every
   kind of line break ends a line. But the line that a message names is counted by line feeds.

@@ -143,6 +143,8 @@ These slips can't be told from a correct file, so they give a wrong figure with 
 - A file that's cut off inside its last amount is read as it stands, so `20.00` may become `2`.
 - A payment that's entered again with different text, such as `20` for `20.00`, counts twice.
 - So does an issue that's listed twice under different names, or with another mailing in between.
+- A `cancel` that's pasted again after a payment of the same day cancels that payment too.
+- A mistyped year is taken as written, so a cancellation dated 2072 for 2027 is only booked.
 - A mailing that's left out between the calendar's first and last dates counts as never sent.
 - Stray quotes can still join two rows if one's event or kind is misspelled, is missing, or has run
   into the cell beside it, as in `Ann cancel`. Quotes that pair up within a line aren't noticed
