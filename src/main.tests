@@ -5,7 +5,9 @@ const calendar_file: [u8] = embed "../examples/calendar.csv"
 const history_file: [u8] = embed "../examples/history.csv"
 const example_report: [u8] = embed "../examples/report.txt"
 const header = "date,subscriber,event,issues,amount\n"
+const in_july = "--as-of 2027-07-31"
 
+// The scene begins with the files in examples/.
 fn with_tool(scene: fn()) {
   scenarios.run(main, autostart: false, () => {
     write_file("calendar.csv", calendar_file)
@@ -14,50 +16,60 @@ fn with_tool(scene: fn()) {
   })
 }
 
-fn run_in_july() -> CommandResult { run_command("calendar.csv history.csv --as-of 2027-07-31") }
+fn write_history(rows: Str) { write_file("history.csv", header + rows) }
+
+fn run_with(options: Str) -> CommandResult { run_command("calendar.csv history.csv {options}") }
+
+// The output of a run that has to succeed.
+fn printed(options: Str) -> Text {
+  ran = run_with(options)
+  expect ran.exit_code == 0 and ran.stderr == ""
+  ran.stdout
+}
+
+// That day's report without its heading.
+fn statements_on(day: Str) -> Text {
+  printed("--as-of {day}").cut_text("\n\n").1 else panic("a blank line follows the heading")
+}
+
+// How a run ends if it prints those messages, one to a line, in place of a report.
+fn refusal(messages: Str, exit_code: u8 = 1) -> CommandResult {
+  stderr = messages.lines().map(message => "entitlements: {message}\n").join("")
+  CommandResult { exit_code, stderr }
+}
 
 test "the example" with scenarios {
-  with_tool(() => {
-    expect run_in_july() == CommandResult { stdout: example_report.utf8_lossy() }
-  })
+  with_tool(() => { expect printed(in_july) == example_report.utf8_lossy() })
 }
 
 test "mistakes are listed by file and line, and there's no report" with scenarios {
   with_tool(() => {
-    write_file(
-      "history.csv",
-      header + """
-        2027-01-01,Ann,pay,3,9
-        2027-01-01,Bo,pay,3,9
-        2027-02-01,Anne,cancel,,
-        2027-02-01,Ann,resume,,
-        """,
-    )
-    expect run_in_july() == CommandResult {
-      exit_code: 1,
-      stderr: """
-        entitlements: history.csv:4: can't cancel on 2027-02-01: Anne has made no payment by then
-        entitlements: history.csv:5: can't resume on 2027-02-01: Ann isn't paused
-
-        """,
-    }
+    rows = """
+      2027-01-01,Ann,pay,3,9
+      2027-01-01,Bo,pay,3,9
+      2027-02-01,Anne,cancel,,
+      2027-02-01,Ann,resume,,
+      """
+    write_history(rows)
+    messages = """
+      history.csv:4: can't cancel on 2027-02-01: Anne has made no payment by then
+      history.csv:5: can't resume on 2027-02-01: Ann isn't paused
+      """
+    expect run_with(in_july) == refusal(messages)
 
     write_file("calendar.csv", "date,issue\n")
-    expect run_in_july() == CommandResult {
-      exit_code: 1,
-      stderr: "entitlements: calendar.csv:1: the header has no column for kind\n",
-    }
+    expect run_with(in_july) == refusal("calendar.csv:1: the header has no column for kind")
   })
 }
 
 test "a long list of mistakes isn't cut short" with scenarios {
   with_tool(() => {
-    write_file("history.csv", header + "2027-01-01,,pay,3,9\n".repeat(300))
+    write_history("2027-01-01,,pay,3,9\n".repeat(300))
     messages = List.filled_by(300, at => {
-      "entitlements: history.csv:{at + 2}: subscriber must be a name, but is blank\n"
+      "history.csv:{at + 2}: subscriber must be a name, but is blank"
     })
 
-    expect run_in_july() == CommandResult { exit_code: 1, stderr: messages.join("") }
+    expect run_with(in_july) == refusal(messages.join("\n"))
   })
 }
 
@@ -65,68 +77,61 @@ test "a header with the same column twice is a mistake, however it's spelled" wi
   with_tool(() => {
     for repeat in ["amount", " Amount "] {
       write_file("history.csv", "{header.trim()},{repeat}\n2027-01-01,Ann,pay,3,9,12\n")
-      expect run_in_july() == CommandResult {
-        exit_code: 1,
-        stderr: "entitlements: history.csv:1: two columns have the same name\n",
-      }
+      expect run_with(in_july) == refusal("history.csv:1: two columns have the same name")
     }
 
     write_file("calendar.csv", "date,issue,kind,DATE\n2027-01-10,January,single,2027-02-10\n")
-    expect run_in_july() == CommandResult {
-      exit_code: 1,
-      stderr: "entitlements: calendar.csv:1: two columns have the same name\n",
-    }
+    expect run_with(in_july) == refusal("calendar.csv:1: two columns have the same name")
   })
 }
 
 test "a calendar that has run out gets a warning" with scenarios {
   with_tool(() => {
-    write_file("history.csv", header)
-    expect run_command("calendar.csv history.csv --as-of 2027-12-10").stdout == "As of 2027-12-10\n"
-    expect run_command("calendar.csv history.csv --as-of 2027-12-11").stdout
+    write_history("")
+    expect printed("--as-of 2027-12-10") == "As of 2027-12-10\n"
+    expect printed("--as-of 2027-12-11")
       == "As of 2027-12-11\nThe calendar ends on 2027-12-10, so nothing counts as mailed since.\n"
     write_file("calendar.csv", "date,issue,kind\n")
-    expect run_in_july().stdout
+    expect printed(in_july)
       == "As of 2027-07-31\nThe calendar is empty, so nothing counts as mailed.\n"
   })
 }
 
 test "a name can't add a line to the report" with scenarios {
   with_tool(() => {
-    write_file("history.csv", header + "2027-01-01,\"Ann\nBo\",pay,3,9\n")
-    expect run_in_july().stdout.lines()[3] == "Ann\u{fffd}Bo: expired"
+    write_history("2027-01-01,\"Ann\nBo\",pay,3,9\n")
+    expect printed(in_july).lines()[3] == "Ann\u{fffd}Bo: expired"
   })
 }
 
 test "nor can an issue's name, or a cell that's quoted in a mistake" with scenarios {
   with_tool(() => {
     write_file("calendar.csv", "date,issue,kind\n2027-07-31,\"July\nBo\",single\n")
-    write_file("history.csv", header + "2027-01-01,Ann,pay,1,9\n")
-    expect run_in_july().stdout.lines()[5..8] == [
+    write_history("2027-01-01,Ann,pay,1,9\n")
+    expect printed(in_july).lines()[5..8] == [
       "               July\u{fffd}Bo (2027-07-31)",
       "  Remaining    0 issues",
       "  Final issue  July\u{fffd}Bo (2027-07-31)",
     ]
 
-    write_file("history.csv", header + "2027-01-01,Ann,\"pay\nBo\",1,9\n")
-    expect run_in_july().stderr.lines().size == 1
+    write_history("2027-01-01,Ann,\"pay\nBo\",1,9\n")
+    expect run_with(in_july).stderr.lines().size == 1
   })
 }
 
 test "large counts have commas, and amounts are written as the history has them" with scenarios {
   with_tool(() => {
-    write_file("history.csv", header + "2027-07-11,Ann,pay,1200,3600.50\n")
-    expect run_in_july().stdout.lines().last()
+    write_history("2027-07-11,Ann,pay,1200,3600.50\n")
+    expect printed(in_july).lines().last()
       == "  2027-07-11   1,200          0      1,200  3600.50    0.00      0.00  3600.50"
   })
 }
 
 test "a missing file or a bad option exits with 2" with scenarios {
   with_tool(() => {
-    expect run_command("calendar.csv x")
-      == CommandResult { exit_code: 2, stderr: "entitlements: \"x\": no such file or folder\n" }
+    expect run_command("calendar.csv x") == refusal("\"x\": no such file or folder", exit_code: 2)
     expect run_command("calendar.csv").exit_code == 2
-    expect run_command("calendar.csv history.csv --as-of 2027-02-30").exit_code == 2
+    expect run_with("--as-of 2027-02-30").exit_code == 2
   })
 }
 
@@ -135,17 +140,11 @@ test "a file that isn't UTF-8 can't be read, and its first such line is named" w
     // Zoë in Latin-1, and then a last character that's cut off.
     for ending in [concat([[0xeb], ",pay,3,9\n2027-01-03,Zo", [0xeb], ",pause,,\n"]), [0xc3]] {
       write_file("history.csv", concat([header, "2027-01-01,Éa,pay,3,9\r\n2027-01-02,Zo", ending]))
-      expect run_in_july() == CommandResult {
-        exit_code: 2,
-        stderr: "entitlements: history.csv:3: it isn't UTF-8 text\n",
-      }
+      expect run_with(in_july) == refusal("history.csv:3: it isn't UTF-8 text", exit_code: 2)
     }
 
     write_file("calendar.csv", [0xff, 0xfe, 'd', 0, 'a', 0, 't', 0, 'e', 0])  // UTF-16
-    expect run_in_july() == CommandResult {
-      exit_code: 2,
-      stderr: "entitlements: calendar.csv:1: it isn't UTF-8 text\n",
-    }
+    expect run_with(in_july) == refusal("calendar.csv:1: it isn't UTF-8 text", exit_code: 2)
   })
 }
 
@@ -159,19 +158,11 @@ test "a reader that goes away ends the tool with 141" with scenarios {
 
 test "a calendar that doesn't go back as far as the history gets a warning" with scenarios {
   with_tool(() => {
-    write_file("history.csv", header + "2027-01-05,Ann,cancel,,\n2025-01-02,Ann,pay,12,36\n")
-    expect run_in_july().stdout.lines()[1]
+    write_history("2027-01-05,Ann,cancel,,\n2025-01-02,Ann,pay,12,36\n")
+    expect printed(in_july).lines()[1]
       == "The history begins on 2025-01-02 and the calendar on 2027-01-10, "
         + "so nothing counts as mailed in between."
   })
-}
-
-// The report from its first statement on.
-fn statements_on(day: Str, rows: Str) -> Text {
-  write_file("history.csv", header + rows)
-  ran = run_command("calendar.csv history.csv --as-of {day}")
-  expect ran.exit_code == 0 and ran.stderr == ""
-  ran.stdout.cut_text("\n\n").1 else panic("a blank line follows the heading")
 }
 
 test "a refund for issues that outlast the calendar says what it assumes" with scenarios {
@@ -184,7 +175,8 @@ test "a refund for issues that outlast the calendar says what it assumes" with s
       2027-11-02,Cy,pay,2,7.00
       2028-01-05,Cy,cancel,,
       """
-    expect statements_on("2028-09-30", rows) == """
+    write_history(rows)
+    expect statements_on("2028-09-30") == """
       Ann: canceled
         Delivered    2 issues in 2 mailings
                      November (2027-11-10) to December (2027-12-10)
@@ -227,7 +219,8 @@ test "so does one for a subscription that began before the calendar" with scenar
       2027-01-02,Ed,pay,24,70.00
       2027-12-11,Ed,cancel,,
       """
-    expect statements_on("2027-12-31", rows) == """
+    write_history(rows)
+    expect statements_on("2027-12-31") == """
       Di: canceled
         Delivered    4 issues in 4 mailings
                      January (2027-01-10) to April (2027-04-10)
@@ -262,7 +255,8 @@ test "a refund doesn't warn of an early payment that was used up" with scenarios
       2027-04-01,Ann,pay,6,20.00
       2027-05-20,Ann,cancel,,
       """
-    expect statements_on("2027-05-31", rows) == """
+    write_history(rows)
+    expect statements_on("2027-05-31") == """
       Ann: canceled
         Delivered    5 issues in 5 mailings
                      January (2027-01-10) to May (2027-05-10)
@@ -288,7 +282,8 @@ test "a free early payment that a pause saved is warned of, and one on the first
       2027-01-10,Di,pay,6,20.00
       2027-04-20,Di,cancel,,
       """
-    expect statements_on("2027-05-31", rows) == """
+    write_history(rows)
+    expect statements_on("2027-05-31") == """
       Cy: canceled
         Delivered    1 issue in 1 mailing
                      January (2027-01-10)
@@ -320,7 +315,8 @@ test "a refund that loses the warning about the start keeps the one about the en
       2027-03-20,Bo,pay,12,45.00
       2028-01-15,Bo,cancel,,
       """
-    expect statements_on("2028-01-31", rows) == """
+    write_history(rows)
+    expect statements_on("2028-01-31") == """
       Bo: canceled
         Delivered    11 issues in 10 mailings
                      January (2027-01-10) to February (2027-02-10)
@@ -339,7 +335,8 @@ test "a refund that loses the warning about the start keeps the one about the en
 
 // The lines for one refund, without their indents or its label.
 fn refund_after(rows: [Str]) -> List<Text> {
-  text = statements_on("2028-12-31", rows.join("\n"))
+  write_history(rows.join("\n"))
+  text = statements_on("2028-12-31")
   refund = text.cut_text("  Refund  ").1 else panic("the test has a cancellation")
   refund.cut_text("\n  Payment").0.lines().map(line => "{line.trim()}")
 }
@@ -386,7 +383,8 @@ test "with an empty calendar, a refund assumes that nothing was mailed" with sce
   with_tool(() => {
     write_file("calendar.csv", "date,issue,kind\n")
     rows = "2027-01-02,Ann,pay,6,20.00\n2027-04-20,Ann,cancel,,\n"
-    expect statements_on("2027-07-31", rows) == """
+    write_history(rows)
+    expect statements_on("2027-07-31") == """
       Ann: canceled
         Delivered    0 issues in 0 mailings
         Remaining    0 issues
@@ -408,12 +406,11 @@ test "a payment that was pasted twice is a mistake, and isn't refunded twice" wi
       2027-01-10,Ann,pay,6,20.00
       2027-04-20,Ann,cancel,,
       """
-    write_file("history.csv", header + rows)
-    expect run_in_july() == CommandResult {
-      exit_code: 1,
-      stderr: "entitlements: history.csv:4: this payment repeats line 2, and a real second payment "
-        + "needs something to tell it apart, such as a note or a check number\n",
-    }
+    write_history(rows)
+    expect run_with(in_july) == refusal(
+      "history.csv:4: this payment repeats line 2, and a real second payment "
+        + "needs something to tell it apart, such as a note or a check number"
+    )
   })
 }
 
@@ -440,7 +437,7 @@ test "two payments that differ only in their check numbers are both refunded" wi
         2027-01-10       6          0          0  20.00    0.00     20.00  0.00
 
       """
-    expect run_in_july() == CommandResult { stdout: report }
+    expect printed(in_july) == report
   })
 }
 
@@ -451,7 +448,8 @@ test "a renewal with a curly apostrophe is refunded along with the first payment
       2027-04-01,Pat O’Neil,pay,12,45.00
       2027-04-20,Pat O'Neil,cancel,,
       """
-    expect statements_on("2027-07-31", rows) == """
+    write_history(rows)
+    expect statements_on("2027-07-31") == """
       Pat O'Neil: canceled
         Delivered    4 issues in 4 mailings
                      January (2027-01-10) to April (2027-04-10)
@@ -477,12 +475,10 @@ test "a postponed issue whose old line was kept is a mistake, and isn't charged 
       2027-02-10,February,single
       """
     write_file("calendar.csv", calendar)
-    write_file("history.csv", header + "2027-01-10,Ann,pay,3,9.00\n")
-    expect run_command("calendar.csv history.csv --as-of 2027-03-10") == CommandResult {
-      exit_code: 1,
-      stderr: "entitlements: calendar.csv:3: the mailing just before this one, on line 5, has the "
-        + "same name\n",
-    }
+    write_history("2027-01-10,Ann,pay,3,9.00\n")
+    expect run_with("--as-of 2027-03-10") == refusal(
+      "calendar.csv:3: the mailing just before this one, on line 5, has the " + "same name"
+    )
   })
 }
 
@@ -496,7 +492,8 @@ test "an issue's name may come back after another mailing" with scenarios {
       2028-09-10,Fall,single
       """
     write_file("calendar.csv", calendar)
-    expect statements_on("2027-12-31", "2027-03-10,Ann,pay,3,10.00\n") == """
+    write_history("2027-03-10,Ann,pay,3,10.00\n")
+    expect statements_on("2027-12-31") == """
       Ann: active
         Delivered    2 issues in 2 mailings
                      Spring (2027-03-10) to Fall (2027-09-10)
@@ -509,10 +506,6 @@ test "an issue's name may come back after another mailing" with scenarios {
   })
 }
 
-fn refusal(message: Str) -> CommandResult {
-  CommandResult { exit_code: 1, stderr: "entitlements: {message}\n" }
-}
-
 const joined_rows = "a quote here isn't closed until a later line, which looks like another row"
 
 test "ditto marks under an address don't hide a cancellation" with scenarios {
@@ -523,7 +516,7 @@ test "ditto marks under an address don't hide a cancellation" with scenarios {
       2027-04-20,Ann,cancel,,,",","
       """
     write_file("history.csv", "{header.trim()},street,town,zip\n{rows}\n")
-    expect run_in_july() == refusal("history.csv:3: {joined_rows}")
+    expect run_with(in_july) == refusal("history.csv:3: {joined_rows}")
   })
 }
 
@@ -549,15 +542,15 @@ test "ditto marks don't hide a mailing whose date is mistyped" with scenarios {
       2027-04-10,April,single,
       """
     write_file("calendar.csv", "date,issue,kind,note\n{rows}\n")
-    expect run_in_july() == refusal("calendar.csv:3: {joined_rows}")
+    expect run_with(in_july) == refusal("calendar.csv:3: {joined_rows}")
   })
 }
 
 test "a renewal with a ditto mark for its name isn't given to someone else" with scenarios {
   with_tool(() => {
     rows = ["2027-01-10,Ann,pay,6,20.00", `2027-04-01,"""",pay,12,45.00`, "2027-04-20,Ann,cancel,,"]
-    write_file("history.csv", header + rows.join("\n"))
-    expect run_in_july()
+    write_history(rows.join("\n"))
+    expect run_with(in_july)
       == refusal(`history.csv:3: subscriber must be a name with a letter or a digit, but is """`)
   })
 }
@@ -572,7 +565,7 @@ test "names in any script, addresses of several lines and a spreadsheet's dittos
       `2027-04-20,李明,cancel,,,"""","""",""""`,
     ]
     write_file("history.csv", rows.join("\n"))
-    expect printed("--as-of 2027-07-31") == """
+    expect printed(in_july) == """
       As of 2027-07-31
 
       李明: canceled
@@ -610,7 +603,8 @@ test "the final issue waits for the calendar to reach a pause or a cancellation"
       2027-12-10,Di,cancel,,
       2028-10-02,Di,pay,3,10.00
       """
-    expect statements_on("2027-12-01", rows) == """
+    write_history(rows)
+    expect statements_on("2027-12-01") == """
       Ann: active
         Delivered    1 issue in 1 mailing
                      November (2027-11-10)
@@ -656,14 +650,6 @@ test "the final issue waits for the calendar to reach a pause or a cancellation"
 const ledger_header = "subscriber,status,mailings,opening_issues,bought,delivered,canceled,"
   + "closing_issues,opening_owed,paid,earned,refunded,closing_owed,final_mailing,assumes\n"
 
-fn run_with(options: Str) -> CommandResult { run_command("calendar.csv history.csv {options}") }
-
-fn printed(options: Str) -> Text {
-  ran = run_with(options)
-  expect ran.exit_code == 0 and ran.stderr == ""
-  ran.stdout
-}
-
 test "the example's ledger for April" with scenarios {
   with_tool(() => {
     expect printed("--ledger-from 2027-04-01 --as-of 2027-04-30") == ledger_header + """
@@ -692,7 +678,7 @@ test "a one-day ledger shows who gets that day's mailing" with scenarios {
       2027-02-01,Ed,pay,6,20.00
       2027-07-10,Ed,cancel,,
       """
-    write_file("history.csv", header + rows)
+    write_history(rows)
     expect printed("--ledger-from 2027-07-10 --as-of 2027-07-10") == ledger_header + """
       Ann,active,1,1,12,2,0,11,3.00,45.00,6.75,0.00,41.25,,
       "Diaz, Bo ""BD""",expired,1,1,0,1,0,0,3.00,0.00,3.00,0.00,0.00,2027-07-10,
@@ -719,7 +705,7 @@ test "a ledger says what the calendar can't vouch for" with scenarios {
       2027-03-01,Cy,pay,2,7.00
       2027-11-05,Cy,cancel,,
       """
-    write_file("history.csv", header + rows)
+    write_history(rows)
     expect printed("--ledger-from 2027-11-01 --as-of 2028-01-31") == ledger_header + """
       Ann,active,2,5,0,2,0,3,20.00,0.00,8.00,0.00,12.00,,nothing was mailed after 2027-12-10
       Bo,canceled,2,2,3,2,3,0,6.00,10.00,6.34,9.66,0.00,2027-12-10,nothing was mailed before 2027-01-10 or after 2027-12-10
@@ -748,7 +734,7 @@ test "a row warns of an early payment only if it has issues left as the period o
       2027-01-10,Di,pay,6,20.00
       2027-04-20,Di,cancel,,
       """
-    write_file("history.csv", header + rows)
+    write_history(rows)
     expect printed("--ledger-from 2027-04-01 --as-of 2027-04-30") == ledger_header + """
       Ann,active,1,0,6,1,0,5,0.00,20.00,3.34,0.00,16.66,2027-05-10,
       Ed,canceled,0,0,0,0,0,0,0.00,0.00,0.00,0.00,0.00,2027-01-10,
@@ -772,7 +758,7 @@ test "so it still warns in the period of that payment's last issue" with scenari
       2027-01-10,Di,pay,6,20.00
       2027-04-20,Di,cancel,,
       """
-    write_file("history.csv", header + rows)
+    write_history(rows)
     expect printed("--ledger-from 2027-03-01 --as-of 2027-03-31") == ledger_header + """
       Ann,expired,1,1,0,1,0,0,3.33,0.00,3.33,0.00,0.00,2027-05-10,nothing was mailed before 2027-01-10
       Bo,active,0,0,12,0,0,12,0.00,45.00,0.00,0.00,45.00,,
@@ -790,7 +776,7 @@ test "a row that loses the warning about the start keeps the one about the end" 
       2027-03-20,Bo,pay,12,45.00
       2027-01-06,Flo,pay,24,72.00
       """
-    write_file("history.csv", header + rows)
+    write_history(rows)
     expect printed("--ledger-from 2027-12-01 --as-of 2027-12-31") == ledger_header + """
       Bo,active,1,4,0,1,0,3,15.00,0.00,3.75,0.00,11.25,,nothing was mailed after 2027-12-10
       Flo,active,1,13,0,1,0,12,39.00,0.00,3.00,0.00,36.00,,nothing was mailed before 2027-01-10 or after 2027-12-10
@@ -802,7 +788,7 @@ test "a row that loses the warning about the start keeps the one about the end" 
 
 test "a row keeps the warning while an overlapping renewal's figures could change" with scenarios {
   with_tool(() => {
-    write_file("history.csv", header + "{early_payment}\n2027-03-10,Ann,pay,6,20.00\n")
+    write_history("{early_payment}\n2027-03-10,Ann,pay,6,20.00\n")
     april = "--ledger-from 2027-04-01 --as-of 2027-04-30"
     expect printed(april).lines()[1]
       == "Ann,active,1,6,0,1,0,5,20.00,0.00,3.34,0.00,16.66,2027-09-10,"
@@ -819,7 +805,7 @@ test "a ledger with no other rows still has its total" with scenarios {
       2027-01-02,Ann,pay,2,7.00
       2028-03-01,Bo,pay,6,20.00
       """
-    write_file("history.csv", header + rows)
+    write_history(rows)
     expect printed("--ledger-from 2028-01-01 --as-of 2028-01-31") == ledger_header + """
       ,total,0,0,0,0,0,0,0.00,0.00,0.00,0.00,0.00,,
 
@@ -829,10 +815,8 @@ test "a ledger with no other rows still has its total" with scenarios {
 
 test "a ledger can't begin on a malformed day, or after the report's" with scenarios {
   with_tool(() => {
-    expect run_with("--ledger-from 2027-05-01 --as-of 2027-04-30") == CommandResult {
-      exit_code: 2,
-      stderr: "entitlements: --ledger-from is after the report's day, 2027-04-30\n",
-    }
+    expect run_with("--ledger-from 2027-05-01 --as-of 2027-04-30")
+      == refusal("--ledger-from is after the report's day, 2027-04-30", exit_code: 2)
 
     // That's before the files are read, and the report's day may be today.
     write_file("history.csv", "")
@@ -846,12 +830,10 @@ test "a ledger can't begin on a malformed day, or after the report's" with scena
 test "a mistake outside the period stops a ledger" with scenarios {
   with_tool(() => {
     rows = "2027-01-10,Ann,pay,6,20.00\n2027-10-01,Bo,pay,6,20.00\n2027-11-01,Bo,resume,,\n"
-    write_file("history.csv", header + rows)
+    write_history(rows)
     kind = each("", " --monthly")
-    expect run_with("--ledger-from 2027-04-01 --as-of 2027-04-30{kind}") == CommandResult {
-      exit_code: 1,
-      stderr: "entitlements: history.csv:4: can't resume on 2027-11-01: Bo isn't paused\n",
-    }
+    expect run_with("--ledger-from 2027-04-01 --as-of 2027-04-30{kind}")
+      == refusal("history.csv:4: can't resume on 2027-11-01: Bo isn't paused")
   })
 }
 
@@ -866,7 +848,7 @@ test "month by month, the first and last months are cut to the period" with scen
       2027-06-15,Cy,pay,12,45.00
       2027-09-15,Cy,cancel,,
       """
-    write_file("history.csv", header + rows)
+    write_history(rows)
     expect printed("--ledger-from 2027-01-11 --as-of 2027-09-15 --monthly") == monthly_header + """
       2027-01-11,2027-01-31,0,7,0,0,0,7,23.32,0.00,0.00,0.00,23.32,nothing was mailed before 2027-01-10
       2027-02-01,2027-02-28,2,7,0,2,0,5,23.32,0.00,6.66,0.00,16.66,nothing was mailed before 2027-01-10
@@ -891,7 +873,7 @@ test "the months stop warning once the early payments are used up" with scenario
       2027-01-04,Bo,pay,2,6.00
       2027-03-20,Bo,pay,12,45.00
       """
-    write_file("history.csv", header + rows)
+    write_history(rows)
     expect printed("--ledger-from 2026-12-01 --as-of 2027-05-31 --monthly") == monthly_header + """
       2026-12-01,2026-12-31,0,0,0,0,0,0,0.00,0.00,0.00,0.00,0.00,
       2027-01-01,2027-01-31,2,0,5,2,0,3,0.00,16.00,6.34,0.00,9.66,nothing was mailed before 2027-01-10
@@ -911,7 +893,7 @@ test "every month has a row, even a quiet one" with scenarios {
       2028-02-29,Ann,pay,6,20.00
       2028-03-01,Ann,cancel,,
       """
-    write_file("history.csv", header + rows)
+    write_history(rows)
     expect printed("--ledger-from 2028-01-31 --as-of 2028-04-01 --monthly") == monthly_header + """
       2028-01-31,2028-01-31,0,0,0,0,0,0,0.00,0.00,0.00,0.00,0.00,
       2028-02-01,2028-02-29,0,0,6,0,0,6,0.00,20.00,0.00,0.00,20.00,nothing was mailed
