@@ -26,7 +26,7 @@ expect mailings_in("date,issue,kind\n").is_empty()
 expect mistakes_in("") == ["1: the header has no column for date, issue, kind"]
 expect mistakes_in("date,issue\n") == ["1: the header has no column for kind"]
 
-test "every bad line is reported" {
+test "every bad line of a calendar is reported" {
   text = """
     date,issue,kind
     2027-01-01,January,single

@@ -57,13 +57,13 @@ test "there's a row for someone who is owed an issue as the period opens, or has
     == Entry.empty()
 }
 
-test "a payment is in play until the period after its cancellation" {
+test "an entry goes back to a canceled payment until the period after the cancellation" {
   rows = ["2027-01-01,pay,9,9", "2027-02-01,cancel,,", "2027-03-01,pay,9,9"]
   expect entry("2027-02-01", "2027-03-31", rows).origin.oldest_paid == day("2027-01-01")
   expect entry("2027-02-02", "2027-03-31", rows).origin.oldest_paid == day("2027-03-01")
 }
 
-test "or until the period after its last issue, though a renewal keeps the day it was due" {
+test "an entry stops going back to a used-up payment, but keeps the day that it was due" {
   rows = ["2027-01-01,pay,2,9", "2027-02-01,pay,9,9"]
   expect entry("2027-02-10", "2027-03-31", rows).origin.oldest_paid == day("2027-01-01")
   expect entry("2027-02-11", "2027-03-31", rows).origin

@@ -46,7 +46,7 @@ test "a payment buys a whole number of issues" {
     == ["2: issues must be a whole number, 1 or more, but is \"{issues}\""]
 }
 
-test "every bad line is reported" {
+test "every bad line of a history is reported" {
   rows = """
     1/2/27,Ann,pay,3,5
     2027-01-01,,pay,3,5
@@ -255,7 +255,7 @@ test "1,200.00 isn't read as 1.00 and a note when the note is left out" {
   }
 }
 
-test "nor is 1,200.5" {
+test "1,200.5 isn't read as 1.00 and a note when the note is left out" {
   rows = "2027-01-10,Ann,pay,6,1,200.5\n2027-04-20,Ann,cancel,,,\n"
   expect mistakes_in_file("{header.trim()},note\n{rows}")
     == ["2: amount and the next cell look like 1,200.5, so write 1200.5 or 1.00"]
@@ -402,7 +402,7 @@ test "a pasted row is a repeat even if the editor changed the line breaks in its
     == [repeat_mistake(4, 2)]
 }
 
-test "so is one whose line feed became a lone carriage return" {
+test "a pasted row is a repeat even if its line feed became a lone carriage return" {
   row = "2027-01-10,Ann,pay,6,20.00,\"12 Elm St\nLeeds\""
   rows = "{row}\n{row.replace("\n", "\r")}\n2027-04-20,Ann,cancel,,,\n"
   expect mistakes_in_file("{header.trim()},note\n{rows}") == [repeat_mistake(4, 2)]

@@ -38,7 +38,7 @@ fn refusal(messages: Str, exit_code: u8 = 1) -> CommandResult {
   CommandResult { exit_code, stderr }
 }
 
-test "the example" with scenarios {
+test "the example's statements are as in examples/report.txt" with scenarios {
   with_tool(() => { expect printed(in_july) == example_report.utf8_lossy() })
 }
 
@@ -97,14 +97,15 @@ test "a calendar that has run out gets a warning" with scenarios {
   })
 }
 
-test "a name can't add a line to the report" with scenarios {
+test "a subscriber's name can't add a line to the report" with scenarios {
   with_tool(() => {
     write_history("2027-01-01,\"Ann\nBo\",pay,3,9\n")
     expect printed(in_july).lines()[3] == "Ann\u{fffd}Bo: expired"
   })
 }
 
-test "nor can an issue's name, or a cell that's quoted in a mistake" with scenarios {
+test "an issue's name can't add a line to the report, nor a quoted cell to a message"
+    with scenarios {
   with_tool(() => {
     write_file("calendar.csv", "date,issue,kind\n2027-07-31,\"July\nBo\",single\n")
     write_history("2027-01-01,Ann,pay,1,9\n")
@@ -209,7 +210,7 @@ test "a refund for issues that outlast the calendar says what it assumes" with s
   })
 }
 
-test "so does one for a subscription that began before the calendar" with scenarios {
+test "a refund of a payment from before the calendar says what it assumes" with scenarios {
   with_tool(() => {
     rows = """
       2026-06-02,Di,pay,12,36.00
@@ -358,7 +359,8 @@ test "a renewal that overlaps an early payment keeps the warning, as its refund 
   })
 }
 
-test "it loses the warning if it has the one about the calendar's end" with scenarios {
+test "a refund that warns of the calendar's end doesn't warn of a used-up early payment"
+    with scenarios {
   with_tool(() => {
     expect refund_after([early_payment, "2027-03-10,Ann,pay,12,36", "2027-12-11,Ann,cancel,,"]) == [
       "9.00 for 3 issues, canceled on 2027-12-11",
@@ -367,7 +369,8 @@ test "it loses the warning if it has the one about the calendar's end" with scen
   })
 }
 
-test "it also loses it if a pause covered every day before the calendar" with scenarios {
+test "a used-up early payment isn't warned of if it was paused until the calendar began"
+    with scenarios {
   with_tool(() => {
     rows = "{early_payment}\n2027-03-10,Ann,pay,6,20.00\n2027-05-20,Ann,cancel,,"
     refund = "13.33 for 4 issues, canceled on 2027-05-20"
@@ -650,7 +653,7 @@ test "the final issue waits for the calendar to reach a pause or a cancellation"
 const ledger_header = "subscriber,status,mailings,opening_issues,bought,delivered,canceled,"
   + "closing_issues,opening_owed,paid,earned,refunded,closing_owed,final_mailing,assumes\n"
 
-test "the example's ledger for April" with scenarios {
+test "the example's ledger for April is as README.md shows" with scenarios {
   with_tool(() => {
     expect printed("--ledger-from 2027-04-01 --as-of 2027-04-30") == ledger_header + """
       Ann Lee,canceled,1,3,12,1,14,0,10.00,45.00,3.34,51.66,0.00,2027-04-10,nothing was mailed before 2027-01-10
@@ -747,7 +750,7 @@ test "a row warns of an early payment only if it has issues left as the period o
   })
 }
 
-test "so it still warns in the period of that payment's last issue" with scenarios {
+test "a row warns of an early payment in the period of its last issue" with scenarios {
   with_tool(() => {
     rows = """
       2027-01-02,Ann,pay,3,10.00

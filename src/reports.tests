@@ -232,7 +232,7 @@ fn expect_short_calendar_is_noticed(sample: Sample, first: Int, last: Int, as_of
   expect has_warning == not is_covered
 }
 
-test "a calendar that's cut at either end changes no figure without a warning" (
+test "a calendar that's cut short changes no figure without a warning, over two weeks" (
   drawn: SmallSample,
   first: samples.SmallDay,
   last: samples.SmallDay,
@@ -241,7 +241,7 @@ test "a calendar that's cut at either end changes no figure without a warning" (
   expect_short_calendar_is_noticed(without_senseless_lines(drawn.sample()), first, last, as_of)
 }
 
-test "nor does one that's cut somewhere in several years" (
+test "a calendar that's cut short changes no figure without a warning, over several years" (
   seed: u64,
   first: samples.LongDay,
   last: samples.LongDay,
