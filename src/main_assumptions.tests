@@ -241,6 +241,47 @@ test "a renewal that overlaps an early payment keeps the warning, as its refund 
   })
 }
 
+test "a renewal overlaps an early payment on the day of its last issue, but not the day after"
+    with scenarios {
+  with_tool(() => {
+    rows = """
+      2027-01-02,Ann,pay,3,10.00
+      2027-03-10,Ann,pay,6,20.00
+      2027-05-20,Ann,cancel,,
+      2027-01-02,Bo,pay,3,10.00
+      2027-03-11,Bo,pay,6,20.00
+      2027-05-20,Bo,cancel,,
+      """
+    write_history(rows)
+    expect printed("--as-of 2027-05-31") == """
+      As of 2027-05-31
+      The history begins on 2027-01-02 and the calendar on 2027-01-10, so nothing counts as mailed in between.
+
+      Ann: canceled
+        Delivered    5 issues in 5 mailings
+                     January (2027-01-10) to May (2027-05-10)
+        Remaining    0 issues
+        Final issue  May (2027-05-10)
+        Refund       13.33 for 4 issues, canceled on 2027-05-20
+                     assumes nothing was mailed before 2027-01-10
+        Payment     Issues  Delivered  Remaining   Paid  Earned  Refunded  Owed
+        2027-01-02       3          3          0  10.00   10.00      0.00  0.00
+        2027-03-10       6          2          0  20.00    6.67     13.33  0.00
+
+      Bo: canceled
+        Delivered    5 issues in 5 mailings
+                     January (2027-01-10) to May (2027-05-10)
+        Remaining    0 issues
+        Final issue  May (2027-05-10)
+        Refund       13.33 for 4 issues, canceled on 2027-05-20
+        Payment     Issues  Delivered  Remaining   Paid  Earned  Refunded  Owed
+        2027-01-02       3          3          0  10.00   10.00      0.00  0.00
+        2027-03-11       6          2          0  20.00    6.67     13.33  0.00
+
+      """
+  })
+}
+
 test "a refund that warns of the calendar's end doesn't warn of a used-up early payment"
     with scenarios {
   with_tool(() => {

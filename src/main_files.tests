@@ -3,6 +3,7 @@ import server/scenarios { write_file }
 import ./main {
   header, in_july, printed, refusal, run_with, statements_on, with_tool, write_history,
 }
+import ./main_ledgers { ledger_header }
 
 test "mistakes are listed by file and line, and there's no report" with scenarios {
   with_tool(() => {
@@ -32,6 +33,32 @@ test "a long list of mistakes isn't cut short" with scenarios {
     })
 
     expect run_with(in_july) == refusal(messages.join("\n"))
+  })
+}
+
+test "an unknown event's message lists the words for events" with scenarios {
+  with_tool(() => {
+    write_history("2027-01-10,Ann,pay,6,20.00\n2027-04-01,Ann,renew,12,45.00\n")
+    expect run_with(in_july)
+      == refusal(`history.csv:3: event must be pay, pause, resume or cancel, but is "renew"`)
+  })
+}
+
+test "an untidy export is read, even with a date and a lone carriage return in a note"
+    with scenarios {
+  with_tool(() => {
+    rows = [
+      "\u{feff}Event, Date ,Note,SUBSCRIBER,Amount,Issues",
+      ",,,,,",
+      "Pay,2027-01-10,\"Moved, 2027-03-01, to\rFlat 2, 12 Elm St, Headingley, Leeds, UK\",Ann Lee,20,6",
+      " CANCEL ,2027-04-20,,ann\u{a0} lee,,",
+    ]
+    write_file("history.csv", rows.join("\r\n"))
+    expect printed("--as-of 2027-04-30 --ledger-from 2027-04-01") == ledger_header + """
+      Ann Lee,canceled,1,3,0,1,2,0,10.00,0.00,3.34,6.66,0.00,2027-04-10,
+      ,total,1,3,0,1,2,0,10.00,0.00,3.34,6.66,0.00,,
+
+      """
   })
 }
 
@@ -254,5 +281,27 @@ test "ditto marks don't hide a mailing whose date is mistyped" with scenarios {
       """
     write_file("calendar.csv", "date,issue,kind,note\n{rows}\n")
     expect run_with(in_july) == refusal("calendar.csv:3: {joined_rows}")
+  })
+}
+
+test "ditto marks don't hide a row whose event is misspelled" with scenarios {
+  with_tool(() => {
+    rows = """
+      2027-01-10,Ann,pay,6,20.00,"
+      2027-04-20,Ann,cancle,,,"
+      """
+    write_file("history.csv", "{header.trim()},note\n{rows}\n")
+    expect run_with(in_july) == refusal("history.csv:2: {joined_rows}")
+  })
+}
+
+test "a ditto mark in the header doesn't hide a row whose date is mistyped" with scenarios {
+  with_tool(() => {
+    rows = """
+      1/10/2027,Ann,pay,6,20.00,"
+      2027-01-10,Bo,pay,6,20.00,
+      """
+    write_file("history.csv", "{header.trim()},\"\n{rows}\n")
+    expect run_with(in_july) == refusal("history.csv:1: {joined_rows}")
   })
 }
