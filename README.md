@@ -37,8 +37,9 @@ A quoted cell may run over several lines, but two stray quotes, such as ditto ma
 the same way. So a row of several lines is a mistake, at its first line, if two of its lines each
 have an event word alone between commas or line ends, whatever its case and the quotes and spaces
 around it. In the calendar the words are `single` and `double`, and in a header one such line after
-the first is enough. It's also a mistake if a cell of several lines has a whole row's commas, and a
-date alone between commas or line ends.
+the first is enough. Every kind of line break ends a line for that rule. It's also a mistake if a
+cell of several lines has a whole row's commas, and a date alone between commas or line ends. For
+this second rule, only LF and CRLF end a line.
 
 The **calendar** has one line for each mailing, past or planned, and at most one for a day. It has
 to go back as far as the history does, or refunds will include issues that were sent. The program

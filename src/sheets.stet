@@ -2,6 +2,8 @@
 import csv
 import time
 import unicode
+import ./line_breaks { has_several_lines, lines_in }
+import ./stray_quotes
 
 pub data Mistake { line: Int, message: Text }
 
@@ -32,7 +34,9 @@ pub fn Row.key(self) -> List<u8> {
   key.reserve(@reader.row.sum(cell => cell.size + 1))
   for cell in @reader.row {
     text = unicode.trim(cell)
-    if has_line_break(text) { key.extend(lines_in(text).join("\n")) } else { key.extend(text) }
+
+    // Splitting and joining would leave a cell of one line as it is, and take longer.
+    if has_several_lines(text) { key.extend(lines_in(text).join("\n")) } else { key.extend(text) }
     key.push(0xff)  // UTF-8 text never has this byte.
   }
 
@@ -84,7 +88,7 @@ fn as_it_reads(text: Str) -> Text {
 // A row needs a cell for every column. If short rows were allowed, an unquoted 1,200.00 could be
 // read as an amount of 1 and a note.
 //
-// Every correct row has one of `row_words` as a cell.
+// Every correct row has one of `row_words` as a cell, which helps to notice stray quotes.
 pub fn each_row(text: Str, columns: [Str], row_words: [Str], parse: fn(Row) fails BadRow) {
   // A bad header, a bad row or broken CSV is never just left out.
   claim if succeeds { open returned _ }
@@ -109,64 +113,20 @@ pub fn each_row(text: Str, columns: [Str], row_words: [Str], parse: fn(Row) fail
   if not mistakes.is_empty() { fail Mistakes { all: mistakes } }
 }
 
-// A claim can't name the calls of a parameter, so they go through here.
+// Refuses a row that hides another, and gives any other to `parse`. So a row can be refused only
+// here, and each_row's claim, which can't name the calls of a parameter, names this.
 fn parse_row(row: Row, row_words: [Str], parse: fn(Row) fails BadRow) {
-  if hides_a_row(row.reader.row, row_words) { fail BadRow { message: hidden_row_message } }
+  if stray_quotes.hide_a_row(row.reader.row, row_words, is_header: false) {
+    fail BadRow { message: stray_quotes.message }
+  }
+
   parse(row)
-}
-
-const hidden_row_message =
-  "a quote here isn't closed until a later line, which looks like another row"
-
-// Two stray quotes, such as ditto marks, are valid CSV: all that's between them is one cell, so two
-// rows become one.
-fn hides_a_row(cells: [Text], row_words: [Str]) -> Bool {
-  if not cells.any(cell => has_line_break(cell)) { return false }
-  lines_in(cells.join(",")).count(line => has_row_word(line, row_words)) >= 2
-    or has_row_in_a_cell(cells)
-}
-
-fn header_hides_a_row(names: [Text], row_words: [Str]) -> Bool {
-  lines_in(names.join(","))[1..].any(line => has_row_word(line, row_words))
-    or has_row_in_a_cell(names)
-}
-
-fn is_line_break(char: Char) -> Bool {
-  char is '\n' | '\r' | '\u{b}' | '\u{c}' | '\u{85}' | '\u{2028}' | '\u{2029}'
-}
-
-fn has_line_break(text: Str) -> Bool { text.chars.any(char => is_line_break(char)) }
-
-// There's always at least one.
-fn lines_in(text: Str) -> List<Text> {
-  unicode.split_where(text.replace("\r\n", "\n"), is_line_break).map(line => "{line}")
-}
-
-// A quote on just one side of the word counts too, since it may be a ditto mark that lacks its
-// comma.
-fn has_row_word(line: Str, row_words: [Str]) -> Bool {
-  line.split(',').any(part => {
-    word = unicode.trim_where(part, char => char == '"' or char.is_space())
-    row_words.any(row_word => word.equals_no_case_ascii(row_word))
-  })
-}
-
-const separators = ascii_set(",\n")
-
-// This finds a hidden row even if its word is misspelled. Unlike an address of several lines, the
-// cell has a whole row's commas and a date.
-fn has_row_in_a_cell(cells: [Text]) -> Bool {
-  cells.any(cell => {
-    cell.has('\n')
-      and cell.count(",") >= cells.size - 1
-      and cell.split_in(separators).any(part => time.Date.parse(unicode.trim(part)) is not none)
-  })
 }
 
 fn open(text: Str, columns: [Str], row_words: [Str]) -> csv.Reader {
   var reader = csv.named_reader(text, ',')
-  if header_hides_a_row(reader.names, row_words) {
-    fail Mistakes { all: [Mistake { line: reader.line, message: hidden_row_message }] }
+  if stray_quotes.hide_a_row(reader.names, row_words, is_header: true) {
+    fail Mistakes { all: [Mistake { line: reader.line, message: stray_quotes.message }] }
   }
 
   reader.rename_columns(name => name.trim().lower_ascii())

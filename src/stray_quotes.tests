@@ -2,6 +2,7 @@ import random
 import ./calendars
 import ./histories
 import ./samples { LineBreak, pick }
+import ./sheets { each_row }
 
 // What a clerk may type in a column of notes. A stray quote is a mistake, and the rest aren't.
 table Note | typed: Str                             | is_stray: Bool {
@@ -164,4 +165,11 @@ test "a hidden row is noticed if its word touches the ditto mark, or is all that
   row = each(`2027-03-10,March,single"`, `2027-03-10,March,singel,"`)
   expect File.calendar.refused_lines("date,issue,kind,note\n2027-02-10,February,single,\"\n{row}\n")
     == [2]
+}
+
+test "a note with a date and a row's commas is refused only if it has a line feed" {
+  line_break = each(LineBreak.all)
+  note = "\"Moved, 2027-03-01, to{line_break.typed}Flat 2, York\""
+  expect File.calendar.refused_lines("date,issue,kind,note\n2027-02-10,February,single,{note}\n")
+    == if line_break is :lf | :crlf { List.filled(1, 2) } else { [] }
 }
