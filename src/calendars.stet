@@ -1,6 +1,7 @@
 // The publication calendar: what is mailed, and when.
 import time
 import ./accounts { MailingSize, Origin, Refund }
+import ./names
 import ./sheets { BadRow, Mistake, Row }
 
 pub table Kind | size: MailingSize {
@@ -69,7 +70,7 @@ pub fn parse(text: Str) -> Calendar {
 // A postponed issue would be charged twice if its old line were kept.
 fn Calendar.check_no_issue_repeats(self, lines: Map<time.Date, Int>) {
   named = @mailings.map(mailing => {
-    (sheets.name_key(mailing.name), lines.get(mailing.date) else panic("each mailing has a line"))
+    (names.key(mailing.name), lines.get(mailing.date) else panic("each mailing has a line"))
   })
 
   var mistakes = List<Mistake>()
@@ -88,7 +89,7 @@ fn Calendar.check_no_issue_repeats(self, lines: Map<time.Date, Int>) {
 fn parse_mailing(row: Row) -> Mailing {
   Mailing {
     date: row.date("date"),
-    name: row.name("issue"),
+    name: row.name("issue", :issue),
     kind: Kind.from_name(row.cell("kind").lower_ascii())
       else row.reject("kind", "single or double"),
   }

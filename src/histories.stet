@@ -1,6 +1,6 @@
 // The history: each subscriber's payments, pauses, resumptions and cancellations.
 import time
-import unicode
+import ./names
 import ./payments { IssuesBought, Money, Price }
 import ./sheets { BadRow, Row }
 
@@ -47,13 +47,13 @@ pub fn parse(text: Str) -> List<Subscriber> {
   var totals = Totals {}, groups = Map<Text, Group>(), payment_lines = Map<List<u8>, Int>()
   sheets.each_row(text, ["date", "subscriber", "event", "issues", "amount"], event_words, row => {
     event = Event { line: row.line(), date: row.date("date"), action: parse_action(row) }
-    name = parse_name(row)
+    name = row.name("subscriber", :subscriber)
     if event.action is :pay(price, issues) {
       check_is_first_copy(row, edit payment_lines)
       totals.add(price, issues)
     }
 
-    key = sheets.name_key(name)
+    key = names.key(name)
     groups.get_or_insert(key, Group { name, events: [] }).events.push(event)
   })
 
@@ -78,20 +78,6 @@ fn Totals.add(edit self, price: Money, issues: Int) {
   (some(paid), some(bought)) = (@paid.checked_add(price), @issues.checked_add(issues))
     else fail BadRow { message: "the payments so far are too large to add up" }
   self = Totals { paid, issues: bought }
-}
-
-// A ditto mark or a dash stands for someone else, and mustn't get an account of its own.
-fn parse_name(row: Row) -> Str {
-  name = row.name("subscriber")
-  if not name.chars.any(char => is_visible_letter_or_digit(char)) {
-    row.reject("subscriber", "a name with a letter or a digit")
-  }
-
-  name
-}
-
-fn is_visible_letter_or_digit(char: Char) -> Bool {
-  (unicode.is_letter(char) or unicode.is_digit(char)) and not unicode.is_default_ignorable(char)
 }
 
 fn parse_action(row: Row) -> Action {

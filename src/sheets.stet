@@ -3,6 +3,7 @@ import csv
 import time
 import unicode
 import ./line_breaks { has_several_lines, lines_in }
+import ./names
 import ./stray_quotes
 
 pub data Mistake { line: Int, message: Text }
@@ -53,7 +54,7 @@ pub fn Row.cell_after(self, column: Str) -> Str? {
 // Fails, saying what the cell should have been and what it was.
 pub fn Row.reject(self, column: Str, expected: Str) -> never {
   cell = @cell(column)
-  found = if as_it_reads(cell).is_empty() { "blank" } else { "\"{cell}\"" }
+  found = if names.looks_blank(cell) { "blank" } else { "\"{cell}\"" }
   fail BadRow { message: "{column} must be {expected}, but is {found}" }
 }
 
@@ -61,25 +62,10 @@ pub fn Row.date(self, column: Str) -> time.Date {
   time.Date.parse(@cell(column)) else @reject(column, "a real date, written as 2027-01-31")
 }
 
-pub fn Row.name(self, column: Str) -> Str {
+pub fn Row.name(self, column: Str, bearer: names.Bearer) -> Str {
   name = @cell(column)
-  if as_it_reads(name).is_empty() { @reject(column, "a name") }
+  if names.fault_in(name, bearer) is some(fault) { @reject(column, fault.expected) }
   name
-}
-
-// Two names count as the same if they have the same key.
-pub fn name_key(name: Str) -> Text { unicode.name_key(as_it_reads(name)) }
-
-// The words that a clerk sees, with straight apostrophes and one plain space between them. Pasted
-// text often has curly apostrophes, no-break spaces and invisible characters.
-fn as_it_reads(text: Str) -> Text {
-  var visible = ""
-  for char in text.chars {
-    if unicode.is_default_ignorable(char) { continue }
-    visible.push_char(if char is '‘' | '’' { '\'' } else { char })
-  }
-
-  unicode.words(visible).join(" ")
 }
 
 // Parses each row that isn't blank. It goes on past a bad one, so that a clerk can mend them all at

@@ -42,7 +42,7 @@ test "every row that was typed is read, unless a stray quote gets the file refus
   text = lines.join(if is_from_windows { "\r\n" } else { "\n" })
   each_row(text, ["date", "name"], [], row => {
     _ = row.date("date")
-    names.push(row.name("name"))
+    names.push(row.name("name", :issue))
   }) catch _ {
     is_refused = true
   }
