@@ -9,6 +9,9 @@ pub table Kind | size: MailingSize {
   double       | 2
 }
 
+const kind_words: List<Str> = Kind.all.map(kind => kind.name)
+const any_kind_word: Text = sheets.one_of(kind_words)
+
 pub data Mailing { date: time.Date, name: Text, kind: Kind }
 
 pub type Calendar { pub readonly mailings: List<Mailing> }
@@ -45,7 +48,7 @@ pub fn Calendar.gaps_between(self, origin: Origin, last_day: time.Date) -> List<
 
 pub fn parse(text: Str) -> Calendar {
   var lines = Map<time.Date, Int>(), mailings = List<Mailing>()
-  sheets.each_row(text, ["date", "issue", "kind"], Kind.all.map(kind => kind.name), row => {
+  sheets.each_row(text, ["date", "issue", "kind"], kind_words, row => {
     invariant every each in mailings { lines.has(each.date) }
     invariant every later in 0..mailings.size {
       every earlier in 0..later { mailings[earlier].date != mailings[later].date }
@@ -90,7 +93,6 @@ fn parse_mailing(row: Row) -> Mailing {
   Mailing {
     date: row.date("date"),
     name: row.name("issue", :issue),
-    kind: Kind.from_name(row.cell("kind").lower_ascii())
-      else row.reject("kind", "single or double"),
+    kind: Kind.from_name(row.cell("kind").lower_ascii()) else row.reject("kind", any_kind_word),
   }
 }

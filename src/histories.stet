@@ -6,15 +6,20 @@ import ./sheets { BadRow, Row }
 
 pub type Action = pay(price: Price, issues: IssuesBought) | pause | resume | cancel
 
-// The word for it in the file.
-pub table Action.word(self) -> Str {
-  :pay(_, _) => "pay"
-  :pause     => "pause"
-  :resume    => "resume"
-  :cancel    => "cancel"
+// The words for events in the file.
+type Verb = pay | pause | resume | cancel
+
+table Action.verb(self) -> Verb {
+  :pay(_, _) => :pay
+  :pause     => :pause
+  :resume    => :resume
+  :cancel    => :cancel
 }
 
-const event_words: [Str] = ["pay", "pause", "resume", "cancel"]
+pub fn Action.word(self) -> Str { @verb().name }
+
+const event_words: List<Str> = Verb.all.map(verb => verb.name)
+const any_event_word: Text = sheets.one_of(event_words)
 
 pub data Event { line: Int, date: time.Date, action: Action }
 
@@ -81,12 +86,12 @@ fn Totals.add(edit self, price: Money, issues: Int) {
 }
 
 fn parse_action(row: Row) -> Action {
-  action: Action = match row.cell("event").lower_ascii() {
-    "pay" => return :pay(parse_price(row), parse_issues(row))
-    "pause" => :pause
-    "resume" => :resume
-    "cancel" => :cancel
-    else => row.reject("event", "pay, pause, resume or cancel")
+  verb = Verb.from_name(row.cell("event").lower_ascii()) else row.reject("event", any_event_word)
+  action: Action = match verb {
+    :pay => return :pay(parse_price(row), parse_issues(row))
+    :pause => :pause
+    :resume => :resume
+    :cancel => :cancel
   }
 
   // A clerk may have meant a pause of two issues, or a refund of a set amount. Ignoring the number

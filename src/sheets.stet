@@ -68,6 +68,13 @@ pub fn Row.name(self, column: Str, bearer: names.Bearer) -> Str {
   name
 }
 
+// Lists the words that a cell may have, as in "a, b or c".
+pub fn one_of(words: [Str]) -> Text {
+  require words.size >= 2
+
+  "{words[..words.size - 1].join(", ")} or {words[words.size - 1]}"
+}
+
 // Parses each row that isn't blank. It goes on past a bad one, so that a clerk can mend them all at
 // once, but has to stop at broken CSV.
 //
