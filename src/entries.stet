@@ -165,7 +165,7 @@ pub fn for_parts(
     )
   }
 
-  _ = replay.forecast()  // It checks the later events.
+  replay.check_later_events()
   found
 }
 

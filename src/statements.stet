@@ -241,8 +241,17 @@ fn Replay.apply_next_event(edit self) {
   @next_event += 1
 }
 
+// Plays the events that are left, and fails at the first that makes no sense.
+pub fn Replay.check_later_events(edit self) {
+  claim @has_same_files(old self)
+  claim if succeeds { @next_event == @events.size }
+  claim if fails Mistake(mistake) { is_first_senseless_line(@events, mistake.line) }
+
+  if @next_event < @events.size { @advance_through(@events[@events.size - 1].date) }
+}
+
 // The forecast is the same replay carried on to the end, so it can't disagree with later reports.
-pub fn Replay.forecast(edit self) -> FinalIssue {
+fn Replay.forecast(edit self) -> FinalIssue {
   claim @has_same_files(old self)
   claim if succeeds { @next_event == @events.size }
   claim if fails Mistake(mistake) { is_first_senseless_line(@events, mistake.line) }
@@ -253,33 +262,49 @@ pub fn Replay.forecast(edit self) -> FinalIssue {
   if @mailings.last() is some(last) { @advance_through(last.date) }
 
   // The events that are left come after the report's day and after every mailing.
-  first_unplayed = @next_event
+  first_out_of_reach = @next_event
+  outlasts_calendar = @play_past_calendar()
+  proof last_delivery_is_last_due(@account.deliveries, @mailings, @events)
+  final_issue_of(@account, @events[first_out_of_reach..], outlasts_calendar)
+}
+
+// Plays the events that follow the last mailing. Returns whether the subscriber outlasts the
+// calendar, which is to be active and owed an issue at any point from here on.
+fn Replay.play_past_calendar(edit self) -> Bool {
+  proved require @next_mailing == @mailings.size
+  claim @has_same_files(old self) and @next_mailing == @mailings.size
+  claim if fails Mistake(mistake) { is_first_senseless_line(@events, mistake.line) }
+  claim if succeeds {
+    @next_event == @events.size and (result or not @account.is_receiving())
+  }
+
   var outlasts_calendar = @account.is_receiving()
   while @next_event < @events.size {
     invariant @has_same_files(old self) and @next_mailing == @mailings.size
-    invariant first_unplayed <= @next_event
-    invariant if outlasts_calendar {
-      issues_left(@account.payments) > 0
-        or any at in first_unplayed..@next_event { @events[at].action == :cancel }
-    }
+    invariant outlasts_calendar or not @account.is_receiving()
 
     @apply_next_event()
     if @account.is_receiving() { outlasts_calendar = true }
   }
 
-  remaining = @account.remaining()
-  if remaining > 0 {
-    out_of_reach = @events[first_unplayed..]
-    if @account.standing == :paused {
-      pauses_later = out_of_reach.any(event => event.action == :pause)
-      return if pauses_later { :paused_after_calendar } else { :paused }
-    }
+  outlasts_calendar
+}
 
-    cancels_later = out_of_reach.any(event => event.action == :cancel)
-    return if cancels_later { :canceled_after_calendar } else { :after_calendar(remaining) }
+// `account` is as it stands after every mailing and event.
+fn final_issue_of(account: Account, out_of_reach: [Event], outlasts_calendar: Bool) -> FinalIssue {
+  remaining = account.remaining()
+  if remaining > 0 and account.standing == :paused {
+    pauses_later = out_of_reach.any(event => event.action == :pause)
+    return if pauses_later { :paused_after_calendar } else { :paused }
   }
 
-  if outlasts_calendar { return :canceled_after_calendar }
-  proof last_delivery_is_last_due(@account.deliveries, @mailings, @events)
-  if @account.deliveries.last() is some(last) { :known(last.mailing) } else { :no_issue }
+  // A mailing that the calendar doesn't have yet could go to someone who outlasts it. If they
+  // cancel out of reach, what they get depends on which side of that it falls, whether or not they
+  // pay again. Someone who is paused or used up until they cancel gets nothing more either way.
+  if outlasts_calendar and out_of_reach.any(event => event.action == :cancel) {
+    return :canceled_after_calendar
+  }
+
+  if remaining > 0 { return :after_calendar(remaining) }
+  if account.deliveries.last() is some(last) { :known(last.mailing) } else { :no_issue }
 }
