@@ -8,7 +8,9 @@ pub type MailingSize = Int where 1 <= it <= 2
 // `mailing` is a position in the calendar. `free` is the part of it that no payment covered.
 pub data Delivery { mailing: Size, used: MailingSize, free: Count }
 
-// How far back the issues that are owed go. Both dates are none if no issues are.
+// How far back the issues that are owed go. Both dates are none if no issues are. No count or
+// amount depends on this. It's kept only for the "assumes" warnings: assumptions.stet compares its
+// dates with the calendar's first, to find whether a figure depends on a `Gap` in the calendar.
 pub data Origin {
   // The date of the oldest payment that has issues left.
   oldest_paid: time.Date? = none,
@@ -49,7 +51,7 @@ pub type Account {
   pub readonly refunds: List<Refund> = [],
   // The position of the oldest payment that has issues left, or the list's size if none has.
   oldest_open: Size = 0,
-  // As in Origin.
+  // As in Origin, and so only for the "assumes" warnings.
   pub readonly due_since: time.Date? = none,
 }
   claim @oldest_open <= @payments.size

@@ -1,6 +1,6 @@
 // The publication calendar: what is mailed, and when.
 import time
-import ./accounts { MailingSize, Origin, Refund }
+import ./accounts { MailingSize }
 import ./names
 import ./sheets { BadRow, Mistake, Row }
 
@@ -22,28 +22,6 @@ pub spec fn are_in_order(mailings: [Mailing]) -> Bool {
   every later in 0..mailings.size {
     every earlier in 0..later { mailings[earlier].date < mailings[later].date }
   }
-}
-
-// Days that the calendar says nothing about.
-pub type Gap = before(time.Date) | after(time.Date) | every_day
-
-// The gaps that a refund warns of.
-pub fn Calendar.gaps_for(self, refund: Refund) -> List<Gap> {
-  if refund.issues == 0 { [] } else { @gaps_between(refund.origin, refund.date) }
-}
-
-// The gaps to warn of, in order, for figures that go back to `origin` and run through `last_day`.
-pub fn Calendar.gaps_between(self, origin: Origin, last_day: time.Date) -> List<Gap> {
-  (some(first), some(last)) = (@mailings.first(), @mailings.last()) else return [:every_day]
-  has_early_payment = origin.oldest_paid is some(paid) and paid < first.date
-  was_due_early = origin.due_since is some(due) and due < first.date
-  ends_late = last_day > last.date
-
-  // A used-up payment gets no warning, unless a figure that it could still change would have none.
-  var gaps = List<Gap>()
-  if has_early_payment or (was_due_early and not ends_late) { gaps.push(:before(first.date)) }
-  if ends_late { gaps.push(:after(last.date)) }
-  gaps
 }
 
 pub fn parse(text: Str) -> Calendar {

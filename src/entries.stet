@@ -2,11 +2,12 @@
 // happened in between.
 import time
 import ./accounts { Origin, Totals }
+import ./assumptions { Gap }
 import ./books {
   Books, books_in, books_on, events_before, is_listed, origin_of_period, origin_on,
   totals_are_the_books,
 }
-import ./calendars { Calendar, Gap, Mailing }
+import ./calendars { Calendar, Mailing }
 import ./entitlements {
   account_has_origin, all_make_sense, events_through_is_prefix, mailings_through_is_prefix,
 }
@@ -28,7 +29,8 @@ pub type Entry {
   pub readonly refunded: Money = 0,
   pub readonly closing_owed: Money = 0,
   pub readonly has_row: Bool = false,
-  // This covers the issues that are owed as the period opens, and the payments made in it.
+  // This decides what the row assumes. It covers the issues that are owed as the period opens, and
+  // the payments made in it.
   pub readonly origin: Origin = Origin {},
 }
   // Every row balances, whether it's a subscriber's, a total or a month's, and none of it is
@@ -75,7 +77,7 @@ pub fn Entry.empty() -> Entry { Entry {} }
 
 // The gaps in the calendar that this entry's row warns of.
 pub fn Entry.gaps(self, calendar: Calendar, period: Period) -> List<Gap> {
-  if @has_row { calendar.gaps_between(@origin, period.through) } else { [] }
+  if @has_row { assumptions.gaps_between(calendar, @origin, period.through) } else { [] }
 }
 
 // A total keeps the earliest dates, so it has every gap that one of its rows has.

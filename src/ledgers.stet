@@ -1,6 +1,7 @@
 // The books for a period, as CSV for a spreadsheet.
 import printf
-import ./calendars { Calendar, Gap }
+import ./assumptions
+import ./calendars { Calendar }
 import ./entitlements { all_make_sense }
 import ./entries { Entry }
 import ./histories { Subscriber }
@@ -32,7 +33,8 @@ pub fn by_subscriber(calendar: Calendar, subscribers: [Subscriber], period: Peri
   }
 
   sheets.fail_if_any(mistakes)
-  text.add(",total,{figure_cells(total)},,{assumes_cell(total.gaps(calendar, period))}\n")
+  assumes = assumptions.wording(total.gaps(calendar, period))
+  text.add(",total,{figure_cells(total)},,{assumes}\n")
   text
 }
 
@@ -66,7 +68,7 @@ pub fn by_month(calendar: Calendar, subscribers: [Subscriber], period: Period) -
   sheets.fail_if_any(mistakes)
   var text = "from,through,{figure_columns},assumes\n"
   for at, month in months {
-    assumes = assumes_cell(totals[at].gaps(calendar, month))
+    assumes = assumptions.wording(totals[at].gaps(calendar, month))
     text.add("{month.from},{month.through},{figure_cells(totals[at])},{assumes}\n")
   }
 
@@ -77,18 +79,14 @@ fn subscriber_row(calendar: Calendar, period: Period, statement: Statement, entr
   name = name_cell(statement.name)
   status = reports.status(statement.account)
   final = if statement.final_issue is :known(at) { calendar.mailings[at].date.text() } else { "" }
-  "{name},{status},{figure_cells(entry)},{final},{assumes_cell(entry.gaps(calendar, period))}\n"
+  assumes = assumptions.wording(entry.gaps(calendar, period))
+  "{name},{status},{figure_cells(entry)},{final},{assumes}\n"
 }
 
 fn figure_cells(entry: Entry) -> Text {
   "{entry.mailings},{entry.opening_issues},{entry.bought},{entry.delivered},{entry.canceled},"
     + "{entry.closing_issues},{entry.opening_owed},{entry.paid},{entry.earned},{entry.refunded},"
     + "{entry.closing_owed}"
-}
-
-fn assumes_cell(gaps: [Gap]) -> Text {
-  if gaps.is_empty() { return "" }
-  "nothing was mailed" + gaps.map(gap => reports.gap_words(gap)).join(" or")
 }
 
 // The csv package's writers escape and quote more cells than the desk wants, so this is by hand. No

@@ -4,6 +4,7 @@ part ledger_promises
 
 import time
 import ./accounts { Account, issues_left }
+import ./assumptions { gaps_for }
 import ./calendars { Calendar, Mailing }
 import ./entitlements {
   all_make_sense, cancellations_in, date_of_newest, due_since_after, events_through,
@@ -218,7 +219,7 @@ pub proof fn refund_without_gaps_is_final(
   claim if prepare(calendar, subscriber, as_of) returns told
       and prepare(longer, subscriber, as_of) returns actual {
     every at, refund in told.account.refunds {
-      if calendar.gaps_for(refund).is_empty() { actual.account.refunds.get(at) == refund }
+      if gaps_for(calendar, refund).is_empty() { actual.account.refunds.get(at) == refund }
     }
   }
 
@@ -245,7 +246,7 @@ pub proof fn refund_of_an_early_issue_warns(
   claim if prepare(calendar, subscriber, as_of) returns statement {
     statement.account.refunds.get(earlier.count(event => event.action == :cancel)) is some(refund)
       and if refund.issues > bought_since(earlier, first) {
-        calendar.gaps_for(refund).has(:before(first))
+        gaps_for(calendar, refund).has(:before(first))
       }
   }
 

@@ -3,7 +3,8 @@ import printf
 import time
 import unicode
 import ./accounts { Account, Delivery }
-import ./calendars { Calendar, Gap, Mailing }
+import ./assumptions
+import ./calendars { Calendar, Mailing }
 import ./entitlements { all_make_sense }
 import ./histories { Event, Subscriber }
 import ./payments { Payment }
@@ -75,7 +76,9 @@ fn statement_text(calendar: Calendar, statement: Statement) -> Text {
       "Refund",
       "{refund.amount} for {refund.issues.with_noun("issue")}, canceled on {refund.date}",
     ])
-    for gap in calendar.gaps_for(refund) { rows.push(["", assumption_text(gap)]) }
+    for gap in assumptions.gaps_for(calendar, refund) {
+      rows.push(["", "assumes {assumptions.wording([gap])}"])
+    }
   }
 
   for event in statement.booked {
@@ -137,17 +140,6 @@ fn final_issue_text(calendar: Calendar, final_issue: FinalIssue) -> Text {
     :after_calendar(issues) => "{issues.with_noun("issue")} past the end of the calendar"
     :paused_after_calendar => "unknown until the calendar reaches the pause"
     :canceled_after_calendar => "unknown until the calendar reaches the cancellation"
-  }
-}
-
-fn assumption_text(gap: Gap) -> Text { "assumes nothing was mailed{gap_words(gap)}" }
-
-// What follows "nothing was mailed", with its space.
-pub fn gap_words(gap: Gap) -> Text {
-  match gap {
-    :before(first) => " before {first}"
-    :after(last) => " after {last}"
-    :every_day => ""
   }
 }
 
