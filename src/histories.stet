@@ -49,13 +49,14 @@ data Group { name: Text, events: List<Event> }
 
 // Returns the subscribers in the order in which the file first names them.
 pub fn parse(text: Str) -> List<Subscriber> {
-  var totals = Totals {}, groups = Map<Text, Group>(), payment_lines = Map<List<u8>, Int>()
+  var overflow_guard = OverflowGuard {}, groups = Map<Text, Group>()
+  var payment_lines = Map<List<u8>, Int>()
   sheets.each_row(text, ["date", "subscriber", "event", "issues", "amount"], event_words, row => {
     event = Event { line: row.line(), date: row.date("date"), action: parse_action(row) }
     name = row.name("subscriber", :subscriber)
     if event.action is :pay(price, issues) {
       check_is_first_copy(row, edit payment_lines)
-      totals.add(price, issues)
+      overflow_guard.add(price, issues)
     }
 
     key = names.key(name)
@@ -76,13 +77,14 @@ fn check_is_first_copy(row: Row, edit lines: Map<List<u8>, Int>) {
   }
 }
 
-// Once the whole file's totals are known to fit, no sum in a report can overflow.
-data Totals { paid: Money = 0, issues: Int = 0 }
+// Adds up the payments so far. Once the whole file's are known to fit, no sum in a report can
+// overflow.
+data OverflowGuard { paid: Money = 0, issues: Int = 0 }
 
-fn Totals.add(edit self, price: Money, issues: Int) {
+fn OverflowGuard.add(edit self, price: Money, issues: Int) {
   (some(paid), some(bought)) = (@paid.checked_add(price), @issues.checked_add(issues))
     else fail BadRow { message: "the payments so far are too large to add up" }
-  self = Totals { paid, issues: bought }
+  self = OverflowGuard { paid, issues: bought }
 }
 
 fn parse_action(row: Row) -> Action {

@@ -132,13 +132,13 @@ test "a renewal whose name was pasted with a no-break space is the same subscrib
 
 expect mistakes_in("2027-01-01,\u{200b},pay,3,5") == ["2: subscriber must be a name, but is blank"]
 
-table Gap  | typed: Str {
-  space    | " "
-  doubled  | "  "
-  tab      | "\t"
-  no_break | "\u{a0}"
-  narrow   | "\u{202f}"
-  wide     | "\u{3000}"
+table Space | typed: Str {
+  plain     | " "
+  doubled   | "  "
+  tab       | "\t"
+  no_break  | "\u{a0}"
+  narrow    | "\u{202f}"
+  wide      | "\u{3000}"
 }
 
 table Unseen      | typed: Str {
@@ -174,7 +174,7 @@ type Place = Int where 0 <= it <= 12
 
 data Spelling {
   who: Someone,
-  gap: Gap,
+  space: Space,
   unseen: Unseen,
   place: Place,
   is_upper: Bool,
@@ -183,7 +183,7 @@ data Spelling {
 
 fn Spelling.typed(self) -> Text {
   var name = ""
-  for at, part in " {@who.first}{@gap.typed}{@who.last} ".split('\'').list() {
+  for at, part in " {@who.first}{@space.typed}{@who.last} ".split('\'').list() {
     if at > 0 { name.add(@apostrophes[at - 1].typed) }
     name.add(part)
   }
@@ -209,8 +209,8 @@ test "rows belong to one subscriber just when their names read the same" (
   }
 }
 
-test "a name that shows nothing is blank" (parts: List<(Unseen, Gap)>) {
-  name = parts.map(((unseen, gap)) => "{unseen.typed}{gap.typed}").join("")
+test "a name that shows nothing is blank" (parts: List<(Unseen, Space)>) {
+  name = parts.map(((unseen, space)) => "{unseen.typed}{space.typed}").join("")
   expect mistakes_in("2027-01-01,{name},pay,3,5") == ["2: subscriber must be a name, but is blank"]
 }
 
@@ -311,7 +311,7 @@ test "a check number may follow any amount, and any number may follow one with c
 }
 
 // Rows that each differ from the first in some cell's text, even where they mean the same.
-table Entry    | cells: Str                        | is_payment: Bool {
+table NearCopy | cells: Str                        | is_payment: Bool {
   usual        | "2027-01-02;Ann;pay;3;5;a,b;c"    | true
   other_date   | "2027-01-03;Ann;pay;3;5;a,b;c"    | true
   other_name   | "2027-01-02;ANN;pay;3;5;a,b;c"    | true
@@ -327,7 +327,7 @@ table Entry    | cells: Str                        | is_payment: Bool {
   cancel       | "2027-01-02;Ann;cancel;;;a,b;c"   | false
 }
 
-fn Entry.typed(self, padding: Gap?, quotes_all: Bool) -> Text {
+fn NearCopy.typed(self, padding: Space?, quotes_all: Bool) -> Text {
   spaces = padding?.typed else ""
   cells = @cells.split(';').map(cell => {
     quote = if quotes_all or cell.has(',') { `"` } else { "" }
@@ -338,12 +338,12 @@ fn Entry.typed(self, padding: Gap?, quotes_all: Bool) -> Text {
 }
 
 test "a row is a repeat just when it's a payment with an earlier row's text in every cell" (
-  rows: List<(Entry, Gap?, Bool)>,
+  rows: List<(NearCopy, Space?, Bool)>,
 ) {
   var text = "{header.trim()},note,\n", expected = List<Text>()
-  for at, (entry, padding, quotes_all) in rows {
-    text.add(entry.typed(padding, quotes_all) + "\n")
-    if entry.is_payment and rows[..at].find_where(row => row.0 == entry) is some(first) {
+  for at, (near_copy, padding, quotes_all) in rows {
+    text.add(near_copy.typed(padding, quotes_all) + "\n")
+    if near_copy.is_payment and rows[..at].find_where(row => row.0 == near_copy) is some(first) {
       expected.push(repeat_mistake(at + 2, first + 2))
     }
   }
