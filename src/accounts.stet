@@ -1,4 +1,6 @@
 // One subscriber's payments, and the rules for what each event and each mailing does to them.
+part lemmas/payment_sums
+
 import time
 import ./payments { Count, IssuesBought, Money, Payment, Price }
 
@@ -287,25 +289,6 @@ fn use_oldest_issue(edit payments: List<Payment>, edit oldest_open: Size) {
 
   payments[oldest_open].deliver_one()
   if payments[oldest_open].remaining == 0 { oldest_open += 1 }
-}
-
-pub proof fn amounts_are_in_cents(all: [Payment]) {
-  claim all.sum(payment => payment.earned()).units == all.sum(payment => cents_earned(payment))
-  claim all.sum(payment => payment.refunded()).units
-    == all.sum(payment => cents_for(payment, payment.canceled))
-  claim all.sum(payment => payment.owed()).units
-    == all.sum(payment => cents_for(payment, payment.remaining))
-}
-
-proof fn payments_add_up(all: [Payment]) {
-  spec earned = all.sum(payment => cents_earned(payment))
-  spec refunded = all.sum(payment => cents_for(payment, payment.canceled))
-  spec owed = all.sum(payment => cents_for(payment, payment.remaining))
-  claim earned + refunded + owed == all.sum(payment => payment.paid.units) and owed >= 0
-  claim all.sum(payment => payment.delivered)
-      + all.sum(payment => payment.canceled)
-      + issues_left(all)
-    == all.sum(payment => payment.bought)
 }
 
 // However often a subscriber pays and cancels, the publisher never hands back more than it took.

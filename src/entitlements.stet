@@ -1,5 +1,7 @@
 // What a subscriber is entitled to, worked out from the calendar and their events alone. Only
 // claims use this. It shares no code with the replay or the account, so that it can judge them.
+part lemmas/deliveries, lemmas/newest_issues, lemmas/prefixes
+
 import time
 import ./accounts { Account, Delivery, Origin, Standing, cents_for, issues_left }
 import ./calendars { Mailing }
@@ -184,150 +186,4 @@ pub spec fn is_money_recorded(account: Account, mailings: [Mailing], events: [Ev
       issues: refund.issues,
       cents: refund.amount.units,
     }) == cancellations_in(mailings, events)
-}
-
-// The rest are lemmas for the proofs in statements.stet and promises.stet.
-
-pub proof fn events_through_is_prefix(events: [Event], day: time.Date, count: Int) {
-  require 0 <= count <= events.size
-  require every at, event in events { (at < count) == (event.date <= day) }
-  claim events_through(events, day) == events[..count]
-}
-
-pub proof fn mailings_through_is_prefix(mailings: [Mailing], day: time.Date, count: Int) {
-  require 0 <= count <= mailings.size
-  require every at, mailing in mailings { (at < count) == (mailing.date <= day) }
-  claim mailings_through(mailings, day) == mailings[..count]
-}
-
-pub proof fn mailings_before_is_prefix(mailings: [Mailing], day: time.Date, count: Int) {
-  require 0 <= count <= mailings.size
-  require every at, mailing in mailings { (at < count) == (mailing.date < day) }
-  claim mailings.filter(mailing => mailing.date < day) == mailings[..count]
-}
-
-// `played` is the number of events that come before the mailing.
-pub proof fn one_more_mailing(mailings: [Mailing], events: [Event], played: Int, at: Int) {
-  require 0 <= played <= events.size and 0 <= at < mailings.size
-  require every e, event in events { (e < played) == (event.date <= mailings[at].date) }
-
-  spec owed = owed_after(mailings[..at], events[..played])
-  spec due = if standing_after(events[..played]) == :active {
-    min(issues_in(mailings[at]), owed)
-  } else {
-    0
-  }
-
-  claim issues_due(mailings, events, at) == due
-  claim owed_after(mailings[..at + 1], events[..played]) == owed - due
-  claim due_since_after(mailings[..at + 1], events[..played])
-    == if owed == due { none } else { due_since_after(mailings[..at], events[..played]) }
-
-  events_through_is_prefix(events, mailings[at].date, played)
-}
-
-// This is why the replay can skip to the next event.
-pub proof fn nothing_is_due_while_idle(
-  mailings: [Mailing],
-  events: [Event],
-  played: Int,
-  start: Int,
-  end: Int,
-) {
-  require 0 <= played <= events.size and 0 <= start <= end <= mailings.size
-  require every at in start..end {
-    every e, event in events { (e < played) == (event.date <= mailings[at].date) }
-  }
-
-  require standing_after(events[..played]) != :active
-    or owed_after(mailings[..start], events[..played]) == 0
-  decreases end - start
-  claim every at in start..end { issues_due(mailings, events, at) == 0 }
-  claim owed_after(mailings[..end], events[..played])
-    == owed_after(mailings[..start], events[..played])
-  claim due_since_after(mailings[..end], events[..played])
-    == due_since_after(mailings[..start], events[..played])
-
-  if start < end {
-    one_more_mailing(mailings, events, played, start)
-    nothing_is_due_while_idle(mailings, events, played, start + 1, end)
-  }
-}
-
-pub proof fn last_delivery_is_last_due(
-  deliveries: [Delivery],
-  mailings: [Mailing],
-  events: [Event],
-) {
-  require are_deliveries_due(deliveries, mailings, events, mailings.size)
-
-  spec next = if deliveries.last() is some(last) { last.mailing + 1 } else { 0 }
-  claim next == 0 or issues_due(mailings, events, next - 1) > 0
-  claim every at in next..mailings.size { issues_due(mailings, events, at) == 0 }
-}
-
-// In a list that's in order, what comes up to a day is at the front.
-pub proof fn past_events_come_first(events: [Event], day: time.Date) {
-  require histories.are_in_order(events)
-
-  spec past = events_through(events, day)
-  claim past.size <= events.size and past == events[..past.size]
-  claim every at, event in events { (at < past.size) == (event.date <= day) }
-
-  events_through_is_prefix(
-    events,
-    day,
-    events.find_where(event => event.date > day) else events.size,
-  )
-}
-
-pub proof fn past_mailings_come_first(mailings: [Mailing], day: time.Date) {
-  require calendars.are_in_order(mailings)
-
-  spec past = mailings_through(mailings, day)
-  claim past.size <= mailings.size and past == mailings[..past.size]
-  claim every at, mailing in mailings { (at < past.size) == (mailing.date <= day) }
-}
-
-// The oldest issues are used first, so those that remain are the newest.
-pub proof fn remaining_issues_are_newest(payments: [Payment]) {
-  require every later, payment in payments {
-    every earlier in 0..later {
-      payments[earlier].remaining == 0 or payment.remaining == payment.bought
-    }
-  }
-
-  decreases payments.size
-  claim payments.sum(payment => cents_for(payment, payment.remaining)) == price_of_newest(
-    payments.map(payment => (payment.date, payment.paid, payment.bought)),
-    issues_left(payments),
-  )
-
-  if not payments.is_empty() { remaining_issues_are_newest(payments[..payments.size - 1]) }
-}
-
-pub proof fn account_has_origin(account: Account, mailings: [Mailing], events: [Event]) {
-  require account.payments.map(payment => (payment.date, payment.paid, payment.bought))
-    == purchases_in(events)
-  require issues_left(account.payments) == owed_after(mailings, events)
-  require account.due_since == due_since_after(mailings, events)
-  claim account.origin() == origin_after(mailings, events)
-
-  open_payments_are_newest(account.payments)
-}
-
-proof fn open_payments_are_newest(payments: [Payment]) {
-  require every later, payment in payments {
-    every earlier in 0..later {
-      payments[earlier].remaining == 0 or payment.remaining == payment.bought
-    }
-  }
-
-  decreases payments.size
-  claim payments.first_where(payment => payment.remaining > 0)?.date == date_of_newest(
-    payments.map(payment => (payment.date, payment.paid, payment.bought)),
-    issues_left(payments),
-  )
-
-  if not payments.is_empty() { open_payments_are_newest(payments[..payments.size - 1]) }
 }
