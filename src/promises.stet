@@ -1,6 +1,8 @@
 // The harms that a statement must never do. Their claims are worded from the subscriber's side,
-// without the definitions in entitlements.stet, so that they check those too.
+// without the definitions in entitlements.stet, so that they check those too. The lemmas
+// that prove them, and the promises about a ledger, are in this module's parts.
 part ledger_promises
+part lemmas/covered_periods, lemmas/early_payments, lemmas/events, lemmas/longer_calendars
 
 import time
 import ./accounts { Account, issues_left }
@@ -258,206 +260,4 @@ pub proof fn refund_of_an_early_issue_warns(
     at,
     first,
   )
-}
-
-// The rest are lemmas for those proofs.
-
-proof fn account_has_each_issue(account: Account, events: [Event]) {
-  require account.payments.map(payment => (payment.date, payment.paid, payment.bought))
-    == purchases_in(events)
-  claim account.deliveries.sum(delivery => delivery.used)
-      + issues_left(account.payments)
-      + account.refunds.sum(refund => refund.issues)
-    == events.sum(event => issues_bought(event))
-
-  purchases_have_each_issue(events)
-  prove account.payments.sum(payment => payment.bought)
-    == purchases_in(events).sum(purchase => purchase.2)
-}
-
-proof fn purchases_have_each_issue(events: [Event]) {
-  claim purchases_in(events).sum(purchase => purchase.2)
-    == events.sum(event => issues_bought(event))
-}
-
-proof fn stops_have_ended(events: [Event], count: Int) {
-  require 0 <= count <= events.size and all_make_sense(events, count)
-  decreases count
-  claim every at in 0..count {
-    if events[at].action == :pause and standing_after(events[..count]) != :paused {
-      any next in at + 1..count { events[next].action is :resume | :cancel }
-    }
-  }
-
-  claim every at in 0..count {
-    if events[at].action == :cancel and standing_after(events[..count]) != :canceled {
-      any next in at + 1..count { events[next].action is :pay(_, _) }
-    }
-  }
-
-  if count > 0 { stops_have_ended(events, count - 1) }
-}
-
-proof fn mailings_add_no_issues(mailings: [Mailing], events: [Event], start: Int, end: Int) {
-  require calendars.are_in_order(mailings) and 0 <= start <= end <= mailings.size
-  decreases end + events.size
-  claim owed_after(mailings[..end], events) <= owed_after(mailings[..start], events)
-
-  if start < end and not events.is_empty() {
-    mailings_add_no_issues(mailings, events, start, end - 1)
-    mailings_add_no_issues(mailings, events[..events.size - 1], start, end)
-  }
-}
-
-// Nor do earlier mailings, and those before the subscriber was due one change nothing.
-proof fn earlier_mailings_add_no_issues(mailings: [Mailing], events: [Event], start: Int) {
-  require calendars.are_in_order(mailings) and histories.are_in_order(events)
-  require 0 <= start <= mailings.size
-  decreases mailings.size + events.size
-  claim owed_after(mailings, events) <= owed_after(mailings[start..], events)
-  claim if due_since_after(mailings[start..], events) is not some(began)
-      or every at in 0..start { mailings[at].date < began } {
-    owed_after(mailings, events) == owed_after(mailings[start..], events)
-      and due_since_after(mailings, events) == due_since_after(mailings[start..], events)
-  }
-
-  if events.last() is some(event) {
-    if mailings.last() is some(mailing) and event.date <= mailing.date {
-      last = mailings.size - 1
-      earlier_mailings_add_no_issues(mailings[..last], events, min(start, last))
-    } else {
-      earlier_mailings_add_no_issues(mailings, events[..events.size - 1], start)
-    }
-  }
-}
-
-// The mailings from `end` on come no sooner than any event of that kind.
-spec fn come_after_each(action: Action, mailings: [Mailing], end: Int, events: [Event]) -> Bool {
-  0 <= end and every at in end..mailings.size {
-    every event in events {
-      if event.action == action { event.date <= mailings[at].date }
-    }
-  }
-}
-
-proof fn mailings_in_a_pause_use_nothing(mailings: [Mailing], end: Int, events: [Event]) {
-  require calendars.are_in_order(mailings) and 0 <= end <= mailings.size
-  decreases mailings.size + events.size
-  claim if standing_after(events) == :paused and come_after_each(:pause, mailings, end, events) {
-    owed_after(mailings, events) == owed_after(mailings[..end], events)
-  }
-
-  if end < mailings.size and not events.is_empty() {
-    mailings_in_a_pause_use_nothing(mailings[..mailings.size - 1], end, events)
-    mailings_in_a_pause_use_nothing(mailings, end, events[..events.size - 1])
-  }
-}
-
-proof fn later_mailings_change_no_refund(mailings: [Mailing], end: Int, events: [Event]) {
-  require calendars.are_in_order(mailings) and 0 <= end <= mailings.size
-  decreases events.size
-  claim if come_after_each(:cancel, mailings, end, events) {
-    cancellations_in(mailings, events) == cancellations_in(mailings[..end], events)
-  }
-
-  if events.last() is some(event) {
-    later_mailings_change_no_refund(mailings, end, events[..events.size - 1])
-    count = mailings.find_where(mailing => mailing.date >= event.date) else mailings.size
-    mailings_before_is_prefix(mailings, event.date, count)
-    mailings_before_is_prefix(mailings[..end], event.date, min(count, end))
-  }
-}
-
-spec fn covers(mailings: [Mailing], since: time.Date?, day: time.Date) -> Bool {
-  not mailings.is_empty()
-    and day <= mailings[mailings.size - 1].date
-    and if since is some(began) { mailings[0].date <= began }
-}
-
-proof fn covered_issues_agree(
-  mailings: [Mailing],
-  start: Int,
-  end: Int,
-  events: [Event],
-  day: time.Date,
-) {
-  require calendars.are_in_order(mailings) and histories.are_in_order(events)
-  require 0 <= start <= end <= mailings.size
-
-  spec part = mailings[start..end]
-  spec told = part.filter(mailing => mailing.date < day)
-  spec actual = mailings.filter(mailing => mailing.date < day)
-  claim if owed_after(told, events) == 0 or covers(part, due_since_after(told, events), day) {
-    owed_after(actual, events) == owed_after(told, events)
-      and due_since_after(actual, events) == due_since_after(told, events)
-  }
-
-  // The first `count` mailings come before the day, and of those the part has `low..high`.
-  count = mailings.find_where(mailing => mailing.date >= day) else mailings.size
-  low = min(start, count)
-  high = min(end, count)
-  mailings_before_is_prefix(mailings, day, count)
-  mailings_before_is_prefix(part, day, high - low)
-  mailings_add_no_issues(mailings, events, high, count)
-  earlier_mailings_add_no_issues(mailings[..high], events, low)
-}
-
-proof fn covered_cancellations_agree(mailings: [Mailing], start: Int, end: Int, events: [Event]) {
-  require calendars.are_in_order(mailings) and histories.are_in_order(events)
-  require 0 <= start <= end <= mailings.size
-  decreases events.size
-
-  spec told = cancellations_in(mailings[start..end], events)
-  spec actual = cancellations_in(mailings, events)
-  claim told.size == actual.size and every at, each in told {
-    if each.issues == 0 or covers(mailings[start..end], each.origin.due_since, each.date) {
-      actual[at] == each
-    }
-  }
-
-  if events.last() is some(event) {
-    covered_cancellations_agree(mailings, start, end, events[..events.size - 1])
-    covered_issues_agree(mailings, start, end, events[..events.size - 1], event.date)
-  }
-}
-
-proof fn surplus_was_bought_earlier(events: [Event], issues: Int, day: time.Date) {
-  require histories.are_in_order(events)
-  decreases events.size
-  claim if bought_since(events, day) < issues <= events.sum(event => issues_bought(event)) {
-    date_of_newest(purchases_in(events), issues) is some(paid) and paid < day
-  }
-
-  oldest_payment_is_an_event(events, issues)
-  if events.last() is some(event) {
-    surplus_was_bought_earlier(events[..events.size - 1], issues - issues_bought(event), day)
-  }
-}
-
-proof fn large_cancellation_goes_back(
-  mailings: [Mailing],
-  events: [Event],
-  at: Int,
-  day: time.Date,
-) {
-  require histories.are_in_order(events) and 0 <= at < events.size and events[at].action == :cancel
-  decreases events.size
-  claim cancellations_in(mailings, events).get(events[..at].count(event => event.action == :cancel))
-      is some(found)
-    and if found.issues > bought_since(events[..at], day) {
-      found.origin.oldest_paid is some(paid) and paid < day
-    }
-
-  if at < events.size - 1 {
-    large_cancellation_goes_back(mailings, events[..events.size - 1], at, day)
-  } else {
-    mailed = mailings.filter(mailing => mailing.date < events[at].date)
-    each_cancellation_is_listed(mailings, events[..at])
-    owed_issues_were_bought(mailed, events[..at])
-    surplus_was_bought_earlier(events[..at], owed_after(mailed, events[..at]), day)
-  }
-}
-
-proof fn each_cancellation_is_listed(mailings: [Mailing], events: [Event]) {
-  claim cancellations_in(mailings, events).size == events.count(event => event.action == :cancel)
 }
