@@ -124,7 +124,7 @@ proof fn covered_period_is_never_due_early(
 
 // At any point in a covered period, the mailings that come before the calendar's start change
 // nothing that's owed.
-proof fn covered_issues_agree_on(
+proof fn earlier_mailings_leave_period_alone(
   mailings: [Mailing],
   start: Int,
   end: Int,
@@ -184,7 +184,7 @@ proof fn covered_balances_agree(
   count = mailings_through(mailings, day).size
   past_mailings_come_first(mailings, day)
   mailings_through_is_prefix(mailings[start..end], day, count - min(start, count))
-  covered_issues_agree_on(mailings, start, end, events, eve, last_day, day, count)
+  earlier_mailings_leave_period_alone(mailings, start, end, events, eve, last_day, day, count)
 }
 
 // Of the mailings in `low..high`, which are in a covered period, as many are sent with a longer
@@ -216,10 +216,19 @@ proof fn covered_copies_agree(
   if low < high {
     last = high - 1
     covered_copies_agree(mailings, start, end, events, eve, last_day, low, last)
-    covered_issues_agree_on(mailings, start, end, events, eve, last_day, mailings[last].date, last)
+    earlier_mailings_leave_period_alone(
+      mailings,
+      start,
+      end,
+      events,
+      eve,
+      last_day,
+      mailings[last].date,
+      last,
+    )
     if last < start {
       // The same is owed after this mailing as before it, so it wasn't sent.
-      covered_issues_agree_on(
+      earlier_mailings_leave_period_alone(
         mailings,
         start,
         end,
@@ -272,7 +281,7 @@ proof fn covered_refunds_agree(
     mailed = part.find_where(mailing => mailing.date >= events[last].date) else part.size
     mailings_before_is_prefix(part, events[last].date, mailed)
     covered_period_is_never_due_early(part, events, eve, last_day, mailed, last)
-    covered_issues_agree(mailings, start, end, events[..last], events[last].date)
+    longer_calendar_owes_the_same(mailings, start, end, events[..last], events[last].date)
   }
 }
 

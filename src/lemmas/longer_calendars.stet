@@ -109,7 +109,7 @@ spec fn covers(mailings: [Mailing], since: time.Date?, day: time.Date) -> Bool {
 
 // Just before the mailing of `day`, a longer calendar leaves the same issues owed, if there are
 // none or the calendar covers all the days that they were due.
-proof fn covered_issues_agree(
+proof fn longer_calendar_owes_the_same(
   mailings: [Mailing],
   start: Int,
   end: Int,
@@ -154,6 +154,6 @@ proof fn covered_cancellations_agree(mailings: [Mailing], start: Int, end: Int, 
 
   if events.last() is some(event) {
     covered_cancellations_agree(mailings, start, end, events[..events.size - 1])
-    covered_issues_agree(mailings, start, end, events[..events.size - 1], event.date)
+    longer_calendar_owes_the_same(mailings, start, end, events[..events.size - 1], event.date)
   }
 }
