@@ -1,15 +1,7 @@
-import ./sheets { Mistakes }
+import ./fixtures { calendar_mistakes }
 
 fn mailings_in(text: Str) -> List<Text> {
   parse(text).mailings.map(mailing => "{mailing.date} {mailing.name} {mailing.kind.size}")
-}
-
-fn mistakes_in(text: Str) -> List<Text> {
-  _ = parse(text) catch Mistakes(found) {
-    return found.all.map(each => "{each.line}: {each.message}")
-  }
-
-  []
 }
 
 test "mailings are put in order of date" {
@@ -23,8 +15,8 @@ test "a spreadsheet's export is read" {
 }
 
 expect mailings_in("date,issue,kind\n").is_empty()
-expect mistakes_in("") == ["1: the header has no column for date, issue, kind"]
-expect mistakes_in("date,issue\n") == ["1: the header has no column for kind"]
+expect calendar_mistakes("") == ["1: the header has no column for date, issue, kind"]
+expect calendar_mistakes("date,issue\n") == ["1: the header has no column for kind"]
 
 test "every bad line of a calendar is reported" {
   text = """
@@ -36,7 +28,7 @@ test "every bad line of a calendar is reported" {
     2027-01-01,January,single
     2027-05-01,May
     """
-  expect mistakes_in(text) == [
+  expect calendar_mistakes(text) == [
     `3: date must be a real date, written as 2027-01-31, but is "2027-02-30"`,
     "4: issue must be a name, but is blank",
     `5: kind must be single or double, but is "triple"`,
@@ -81,7 +73,7 @@ test "a calendar is refused just where an issue is listed twice with nothing mai
     }
   }
 
-  expect mistakes_in(text) == expected
+  expect calendar_mistakes(text) == expected
 }
 
 fn repeat_mistake(line: Int, other: Int) -> Text {
@@ -95,9 +87,9 @@ test "repeated names are listed by line, once the calendar has no other mistakes
     2027-02-17,February,double
     2027-02-10,February,single
     """
-  expect mistakes_in(text) == [repeat_mistake(2, 3), repeat_mistake(3, 4)]
-  expect mistakes_in("{text}\n2027-02-12,Extra,triple")
+  expect calendar_mistakes(text) == [repeat_mistake(2, 3), repeat_mistake(3, 4)]
+  expect calendar_mistakes("{text}\n2027-02-12,Extra,triple")
     == [`5: kind must be single or double, but is "triple"`]
-  expect mistakes_in("{text}\n2027-02-10,February,single")
+  expect calendar_mistakes("{text}\n2027-02-10,February,single")
     == ["5: line 4 already has a mailing on 2027-02-10"]
 }

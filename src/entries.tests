@@ -1,5 +1,5 @@
 import ./calendars
-import ./histories
+import ./fixtures { ann, day }
 import ./sheets { Mistake }
 
 const calendar_file = """
@@ -9,13 +9,6 @@ const calendar_file = """
   2027-03-10,Spring,double
   2027-05-10,May,single
   """
-
-fn day(text: Str) -> time.Date { time.Date.parse(text) else panic("the test's date is valid") }
-
-fn ann(rows: [Str]) -> Subscriber {
-  history = "date,event,issues,amount,subscriber\n" + rows.map(row => "{row},Ann\n").join("")
-  histories.parse(history)[0]
-}
 
 fn entry(from: Str, through: Str, rows: [Str]) -> Entry {
   period = Period { from: day(from), through: day(through) }

@@ -1,18 +1,7 @@
 import unicode
+import ./fixtures { header, history_mistakes, row_mistakes }
 import ./samples { LineBreak }
 import ./sheets { Mistakes }
-
-const header = "date,subscriber,event,issues,amount\n"
-
-fn mistakes_in(rows: Str) -> List<Text> { mistakes_in_file(header + rows) }
-
-fn mistakes_in_file(text: Str) -> List<Text> {
-  _ = parse(text) catch Mistakes(found) {
-    return found.all.map(each => "{each.line}: {each.message}")
-  }
-
-  []
-}
 
 test "events are grouped by subscriber, and ordered by date and then by line" {
   subscribers = parse(
@@ -31,18 +20,18 @@ test "events are grouped by subscriber, and ordered by date and then by line" {
 }
 
 expect parse(header).is_empty()
-expect mistakes_in("2027-01-01,Ann,pay,3,0").is_empty()
+expect row_mistakes("2027-01-01,Ann,pay,3,0").is_empty()
 
 test "an amount that could be misread is refused" {
   amount =
     each("-1", "+1", "1.000", "1.005", "1e3", "$5", ".5", "5.", "1,200", "92233720368547758.08")
-  expect mistakes_in("2027-01-01,Ann,pay,3,\"{amount}\"")
+  expect row_mistakes("2027-01-01,Ann,pay,3,\"{amount}\"")
     == ["2: amount must be an amount such as 36 or 36.50, but is \"{amount}\""]
 }
 
 test "a payment buys a whole number of issues" {
   issues = each("0", "-1", "1.5", "six", "9223372036854775808")
-  expect mistakes_in("2027-01-01,Ann,pay,{issues},5")
+  expect row_mistakes("2027-01-01,Ann,pay,{issues},5")
     == ["2: issues must be a whole number, 1 or more, but is \"{issues}\""]
 }
 
@@ -56,7 +45,7 @@ test "every bad line of a history is reported" {
     2027-01-01,Ann,cancel,,5.00
     2027-01-01,Ann,pay,3,1,200.00
     """
-  expect mistakes_in(rows) == [
+  expect row_mistakes(rows) == [
     `2: date must be a real date, written as 2027-01-31, but is "1/2/27"`,
     "3: subscriber must be a name, but is blank",
     `4: event must be pay, pause, resume or cancel, but is "renew"`,
@@ -70,7 +59,7 @@ test "every bad line of a history is reported" {
 test "a row is only skipped if every cell is blank" {
   expect parse(header + " ,\t,, ,\n").is_empty()
   row = each(",Ann,pay,3,5", ",Ann,,,", ",,cancel,,", ",,,3,", ",,,,5")
-  expect mistakes_in(row) == ["2: date must be a real date, written as 2027-01-31, but is blank"]
+  expect row_mistakes(row) == ["2: date must be a real date, written as 2027-01-31, but is blank"]
 }
 
 test "the spaces around a name, and how its accents were typed, don't matter" {
@@ -84,12 +73,12 @@ test "an accent or a space between other letters makes a name someone else's" {
   expect parse(header + "2027-01-01,{spelling},pay,3,5\n2027-01-02,Zoë Lee,pay,3,5\n").size == 2
 }
 
-expect mistakes_in("2027-01-01,\u{a0},pay,3,5") == ["2: subscriber must be a name, but is blank"]
+expect row_mistakes("2027-01-01,\u{a0},pay,3,5") == ["2: subscriber must be a name, but is blank"]
 
 test "a mistake's line counts blank lines, and the line breaks inside a cell" {
   rows =
     "\n2027-01-01,\"Ann\nLee\",pay,3,5\r\n,,,,\n2027-01-01,Bo,pay,x,5\n2027-01-01,\"Cy,pay,3,5\n"
-  expect mistakes_in(rows)
+  expect row_mistakes(rows)
     == [`6: issues must be a whole number, 1 or more, but is "x"`, "7: a quote isn't closed"]
 }
 
@@ -99,13 +88,13 @@ test "columns with no name may repeat, as a spreadsheet exports them" {
 
 test "totals that would overflow are refused" {
   largest = each("1,92233720368547758.07", "9223372036854775807,1")
-  expect mistakes_in("2027-01-01,Ann,pay,{largest}\n2027-01-02,Ann,pay,1,0.01")
+  expect row_mistakes("2027-01-01,Ann,pay,{largest}\n2027-01-02,Ann,pay,1,0.01")
     == ["3: the payments so far are too large to add up"]
 }
 
 test "the totals count every payment so far" {
   third = each("1,40000000000000000.00", "4000000000000000000,1")
-  expect mistakes_in([1, 2, 3].map(day => "2027-01-0{day},Ann,pay,{third}\n").join(""))
+  expect row_mistakes([1, 2, 3].map(day => "2027-01-0{day},Ann,pay,{third}\n").join(""))
     == ["4: the payments so far are too large to add up"]
 }
 
@@ -115,14 +104,8 @@ test "two ditto marks don't hide the row between them" {
     2027-01-02,Bo,pay,6,20,"
     2027-01-05,Ann,cancel,,,"
     """
-  expect parse("{header.trim()},note\n{rows}") fails Mistakes {
-    all: [
-      sheets.Mistake {
-        line: 3,
-        message: "a quote here isn't closed until a later line, which looks like another row",
-      },
-    ],
-  }
+  expect history_mistakes("{header.trim()},note\n{rows}")
+    == ["3: a quote here isn't closed until a later line, which looks like another row"]
 }
 
 test "a renewal whose name was pasted with a no-break space is the same subscriber's" {
@@ -130,7 +113,7 @@ test "a renewal whose name was pasted with a no-break space is the same subscrib
   expect parse(header + rows).map(subscriber => subscriber.events.size) == [2]
 }
 
-expect mistakes_in("2027-01-01,\u{200b},pay,3,5") == ["2: subscriber must be a name, but is blank"]
+expect row_mistakes("2027-01-01,\u{200b},pay,3,5") == ["2: subscriber must be a name, but is blank"]
 
 table Space | typed: Str {
   plain     | " "
@@ -211,7 +194,7 @@ test "rows belong to one subscriber just when their names read the same" (
 
 test "a name that shows nothing is blank" (parts: List<(Unseen, Space)>) {
   name = parts.map(((unseen, space)) => "{unseen.typed}{space.typed}").join("")
-  expect mistakes_in("2027-01-01,{name},pay,3,5") == ["2: subscriber must be a name, but is blank"]
+  expect row_mistakes("2027-01-01,{name},pay,3,5") == ["2: subscriber must be a name, but is blank"]
 }
 
 table Glyph        | typed: Str | can_name: Bool {
@@ -238,32 +221,26 @@ type Glyphs = List<Glyph> where it.size <= 3
 test "any event is accepted just when its subscriber shows a letter or a digit" (glyphs: Glyphs) {
   name = glyphs.map(glyph => glyph.typed).join("")
   for event in ["pay,3,5", "pause,,", "resume,,", "cancel,,"] {
-    mistakes = mistakes_in("2027-01-01,\"{name}\",{event}")
+    mistakes = row_mistakes("2027-01-01,\"{name}\",{event}")
     expect mistakes.is_empty() == glyphs.any(glyph => glyph.can_name)
     expect mistakes.all(mistake => mistake.starts_with("2: subscriber must be a name"))
   }
 }
 
 test "1,200.00 isn't read as 1.00 and a note when the note is left out" {
-  expect parse("{header.trim()},note\n2027-01-02,Library,pay,12,1,200.00\n") fails Mistakes {
-    all: [
-      sheets.Mistake {
-        line: 2,
-        message: "amount and the next cell look like 1,200.00, so write 1200.00 or 1.00",
-      },
-    ],
-  }
+  expect history_mistakes("{header.trim()},note\n2027-01-02,Library,pay,12,1,200.00\n")
+    == ["2: amount and the next cell look like 1,200.00, so write 1200.00 or 1.00"]
 }
 
 test "1,200.5 isn't read as 1.00 and a note when the note is left out" {
   rows = "2027-01-10,Ann,pay,6,1,200.5\n2027-04-20,Ann,cancel,,,\n"
-  expect mistakes_in_file("{header.trim()},note\n{rows}")
+  expect history_mistakes("{header.trim()},note\n{rows}")
     == ["2: amount and the next cell look like 1,200.5, so write 1200.5 or 1.00"]
 }
 
 test "a correct 20 before a cell of 120.5 needs its cents" {
   start = "{header.trim()},balance\n2027-01-10,Ann,pay,6"
-  expect mistakes_in_file("{start},20,120.5")
+  expect history_mistakes("{start},20,120.5")
     == ["2: amount and the next cell look like 20,120.5, so write 20120.5 or 20.00"]
   expect actions_in("{start},20.00,120.5") == [:pay(20, 6)]
   next = each("12.5", "1200.5", "120.", "120.555", "120.x")
@@ -348,7 +325,7 @@ test "a row is a repeat just when it's a payment with an earlier row's text in e
     }
   }
 
-  expect mistakes_in_file(text) == expected
+  expect history_mistakes(text) == expected
 }
 
 fn repeat_mistake(line: Int, first: Int) -> Text {
@@ -358,7 +335,7 @@ fn repeat_mistake(line: Int, first: Int) -> Text {
 
 test "each repeat is listed among the malformed lines, and isn't added to the totals" {
   large = "2027-01-01,Ann,pay,3,50000000000000000.00\n"
-  expect mistakes_in("{large}{large}2027-01-01,,pay,3,5\n{large}2027-01-01,Bo,pay,3,5")
+  expect row_mistakes("{large}{large}2027-01-01,,pay,3,5\n{large}2027-01-01,Bo,pay,3,5")
     == [repeat_mistake(3, 2), "4: subscriber must be a name, but is blank", repeat_mistake(5, 2)]
 }
 
@@ -398,14 +375,14 @@ test "a payment's row can't be pasted again, even above the header or inside a n
 
 test "a pasted row is a repeat even if the editor changed the line breaks in its note" {
   row = "2027-01-02,Ann,pay,3,5,\"Flat 2,\nYork\"\n"
-  expect mistakes_in_file("{header.trim()},note\n{row}{row.replace("\n", "\r\n")}")
+  expect history_mistakes("{header.trim()},note\n{row}{row.replace("\n", "\r\n")}")
     == [repeat_mistake(4, 2)]
 }
 
 test "a pasted row is a repeat even if its line feed became a lone carriage return" {
   row = "2027-01-10,Ann,pay,6,20.00,\"12 Elm St\nLeeds\""
   rows = "{row}\n{row.replace("\n", "\r")}\n2027-04-20,Ann,cancel,,,\n"
-  expect mistakes_in_file("{header.trim()},note\n{rows}") == [repeat_mistake(4, 2)]
+  expect history_mistakes("{header.trim()},note\n{rows}") == [repeat_mistake(4, 2)]
 }
 
 // Payments that differ only in where their lines break, which is at each slash.
@@ -424,7 +401,7 @@ test "where a payment's lines break tells it from another, but the kind of break
   for one in LineBreak.all {
     for other in LineBreak.all {
       above = "{header.trim()},note\n2027-01-02,{first.cells.replace("/", one.typed)}\n"
-      found = mistakes_in_file("{above}2027-01-02,{second.cells.replace("/", other.typed)}\n")
+      found = history_mistakes("{above}2027-01-02,{second.cells.replace("/", other.typed)}\n")
       if first == second {
         expect found == [repeat_mistake(above.count("\n") + 1, 2)]
       } else {

@@ -1,10 +1,10 @@
 // These tests run the real main on a simulated machine. This file has the tests of the command
 // line, and the helpers that it shares with each main_*.tests, which has one subject.
 import server/scenarios { CommandResult, run_command, start_command, write_file }
+import ./fixtures { header }
 
 pub const calendar_file: [u8] = embed "../examples/calendar.csv"
 const history_file: [u8] = embed "../examples/history.csv"
-pub const header = "date,subscriber,event,issues,amount\n"
 pub const in_july = "--as-of 2027-07-31"
 
 // The scene begins with the files in examples/.

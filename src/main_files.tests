@@ -1,8 +1,7 @@
 // What the command reads from its two files, and what it refuses. The helpers are in main.tests.
 import server/scenarios { write_file }
-import ./main {
-  header, in_july, printed, refusal, run_with, statements_on, with_tool, write_history,
-}
+import ./fixtures { header }
+import ./main { in_july, printed, refusal, run_with, statements_on, with_tool, write_history }
 import ./main_ledgers { ledger_header }
 
 test "mistakes are listed by file and line, and there's no report" with scenarios {

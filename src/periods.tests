@@ -1,4 +1,4 @@
-fn day(text: Str) -> time.Date { time.Date.parse(text) else panic("the test's date is valid") }
+import ./fixtures { day }
 
 fn months_of(from: Str, through: Str) -> Text {
   period = Period { from: day(from), through: day(through) }

@@ -1,5 +1,5 @@
 import ./calendars
-import ./histories
+import ./fixtures { ann, day }
 
 const calendar_file = """
   date,issue,kind
@@ -11,9 +11,7 @@ const calendar_file = """
   """
 
 fn statement(as_of: Str, rows: [Str]) -> Statement {
-  history = "date,event,issues,amount,subscriber\n" + rows.map(row => "{row},Ann\n").join("")
-  day = time.Date.parse(as_of) else panic("the test's date is valid")
-  prepare(calendars.parse(calendar_file), histories.parse(history)[0], day)
+  prepare(calendars.parse(calendar_file), ann(rows), day(as_of))
 }
 
 fn Statement.mailings(self) -> List<Int> { @account.deliveries.map(delivery => delivery.mailing) }
@@ -54,16 +52,16 @@ expect final_issue(["2027-01-01,pay,8,9", "2027-09-01,cancel,,"]) == :canceled_a
 expect final_issue(["9999-12-31,pay,8,9"]) == :after_calendar(8)
 
 test "an event is out of reach only after both the last mailing and the report's day" {
-  (as_of, day, is_out_of_reach) = each(
+  (as_of, date, is_out_of_reach) = each(
     ("2027-01-31", "2027-06-10", false),
     ("2027-01-31", "2027-06-11", true),
     ("2027-08-01", "2027-08-01", false),
     ("2027-08-01", "2027-08-02", true),
   )
-  expect statement(as_of, ["2027-01-01,pay,8,9", "{day},pause,,"]).final_issue
+  expect statement(as_of, ["2027-01-01,pay,8,9", "{date},pause,,"]).final_issue
     == if is_out_of_reach { :paused_after_calendar } else { :paused }
 
-  rows = ["2027-01-01,pay,8,9", "{day},cancel,,", "2027-09-01,pay,3,9"]
+  rows = ["2027-01-01,pay,8,9", "{date},cancel,,", "2027-09-01,pay,3,9"]
   expect statement(as_of, rows).final_issue
     == if is_out_of_reach { :canceled_after_calendar } else { :after_calendar(3) }
 }
