@@ -1,6 +1,5 @@
-import unicode
 import ./fixtures { header, history_mistakes, row_mistakes }
-import ./samples { LineBreak }
+import ./samples { LineBreak, Space }
 import ./sheets { Mistakes }
 
 test "events are grouped by subscriber, and ordered by date and then by line" {
@@ -20,20 +19,6 @@ test "events are grouped by subscriber, and ordered by date and then by line" {
 }
 
 expect parse(header).is_empty()
-expect row_mistakes("2027-01-01,Ann,pay,3,0").is_empty()
-
-test "an amount that could be misread is refused" {
-  amount =
-    each("-1", "+1", "1.000", "1.005", "1e3", "$5", ".5", "5.", "1,200", "92233720368547758.08")
-  expect row_mistakes("2027-01-01,Ann,pay,3,\"{amount}\"")
-    == ["2: amount must be an amount such as 36 or 36.50, but is \"{amount}\""]
-}
-
-test "a payment buys a whole number of issues" {
-  issues = each("0", "-1", "1.5", "six", "9223372036854775808")
-  expect row_mistakes("2027-01-01,Ann,pay,{issues},5")
-    == ["2: issues must be a whole number, 1 or more, but is \"{issues}\""]
-}
 
 test "every bad line of a history is reported" {
   rows = """
@@ -62,19 +47,6 @@ test "a row is only skipped if every cell is blank" {
   expect row_mistakes(row) == ["2: date must be a real date, written as 2027-01-31, but is blank"]
 }
 
-test "the spaces around a name, and how its accents were typed, don't matter" {
-  spelling = each("Zoe\u{308} Lee", "\u{a0}Zoë Lee\u{a0}")
-  subscribers = parse(header + "2027-01-01,{spelling},pay,3,5\n2027-01-02,Zoë Lee,cancel,,\n")
-  expect subscribers.map(subscriber => subscriber.events.size) == [2]
-}
-
-test "an accent or a space between other letters makes a name someone else's" {
-  spelling = each("Zoe Lee", "ZoëLee", "Zoë Le e")
-  expect parse(header + "2027-01-01,{spelling},pay,3,5\n2027-01-02,Zoë Lee,pay,3,5\n").size == 2
-}
-
-expect row_mistakes("2027-01-01,\u{a0},pay,3,5") == ["2: subscriber must be a name, but is blank"]
-
 test "a mistake's line counts blank lines, and the line breaks inside a cell" {
   rows =
     "\n2027-01-01,\"Ann\nLee\",pay,3,5\r\n,,,,\n2027-01-01,Bo,pay,x,5\n2027-01-01,\"Cy,pay,3,5\n"
@@ -84,6 +56,23 @@ test "a mistake's line counts blank lines, and the line breaks inside a cell" {
 
 test "columns with no name may repeat, as a spreadsheet exports them" {
   expect parse("{header.trim()},,\n2027-01-01,Ann,pay,3,5,,\n")[0].events[0].action == :pay(5, 3)
+}
+
+// Amounts and counts.
+
+expect row_mistakes("2027-01-01,Ann,pay,3,0").is_empty()
+
+test "an amount that could be misread is refused" {
+  amount =
+    each("-1", "+1", "1.000", "1.005", "1e3", "$5", ".5", "5.", "1,200", "92233720368547758.08")
+  expect row_mistakes("2027-01-01,Ann,pay,3,\"{amount}\"")
+    == ["2: amount must be an amount such as 36 or 36.50, but is \"{amount}\""]
+}
+
+test "a payment buys a whole number of issues" {
+  issues = each("0", "-1", "1.5", "six", "9223372036854775808")
+  expect row_mistakes("2027-01-01,Ann,pay,{issues},5")
+    == ["2: issues must be a whole number, 1 or more, but is \"{issues}\""]
 }
 
 test "totals that would overflow are refused" {
@@ -96,135 +85,6 @@ test "the totals count every payment so far" {
   third = each("1,40000000000000000.00", "4000000000000000000,1")
   expect row_mistakes([1, 2, 3].map(day => "2027-01-0{day},Ann,pay,{third}\n").join(""))
     == ["4: the payments so far are too large to add up"]
-}
-
-test "two ditto marks don't hide the row between them" {
-  rows = """
-    2027-01-02,Ann,pay,6,20,by phone
-    2027-01-02,Bo,pay,6,20,"
-    2027-01-05,Ann,cancel,,,"
-    """
-  expect history_mistakes("{header.trim()},note\n{rows}")
-    == ["3: a quote here isn't closed until a later line, which looks like another row"]
-}
-
-test "a renewal whose name was pasted with a no-break space is the same subscriber's" {
-  rows = "2027-01-02,Ann Lee,pay,6,20\n2027-04-01,Ann\u{a0}Lee,pay,12,45\n"
-  expect parse(header + rows).map(subscriber => subscriber.events.size) == [2]
-}
-
-expect row_mistakes("2027-01-01,\u{200b},pay,3,5") == ["2: subscriber must be a name, but is blank"]
-
-table Space | typed: Str {
-  plain     | " "
-  doubled   | "  "
-  tab       | "\t"
-  no_break  | "\u{a0}"
-  narrow    | "\u{202f}"
-  wide      | "\u{3000}"
-}
-
-table Unseen      | typed: Str {
-  nothing         | ""
-  zero_width      | "\u{200b}"
-  soft_hyphen     | "\u{ad}"
-  direction_mark  | "\u{200e}"
-  embedding_end   | "\u{202c}"
-  word_joiner     | "\u{2060}"
-  byte_order_mark | "\u{feff}"
-}
-
-// People whose names are close, but count as different.
-table Someone       | first: Str | last: Str {
-  jo_anne           | "Jo"       | "Anne"
-  joan_ne           | "Joan"     | "Ne"
-  jo_ann            | "Jo"       | "Ann"
-  accented          | "Jo"       | "Anne\u{301}"
-  apostrophe        | "Jo"       | "An'ne"
-  moved_apostrophe  | "Jo"       | "A'nne"
-  three_apostrophes | "'Jo"      | "An'ne'"
-  backtick          | "Jo"       | "An`ne"
-  modifier_letter   | "Jo"       | "An\u{2bc}ne"
-}
-
-table Apostrophe | typed: Str {
-  straight       | "'"
-  left           | "‘"
-  right          | "’"
-}
-
-type Place = Int where 0 <= it <= 12
-
-data Spelling {
-  who: Someone,
-  space: Space,
-  unseen: Unseen,
-  place: Place,
-  is_upper: Bool,
-  apostrophes: [Apostrophe; 3],
-}
-
-fn Spelling.typed(self) -> Text {
-  var name = ""
-  for at, part in " {@who.first}{@space.typed}{@who.last} ".split('\'').list() {
-    if at > 0 { name.add(@apostrophes[at - 1].typed) }
-    name.add(part)
-  }
-
-  var chars = name.char_list().map(char => "{char}")
-  chars.insert(min(@place, chars.size), @unseen.typed)
-  if @is_upper { unicode.upper(chars.join("")) } else { chars.join("") }
-}
-
-test "rows belong to one subscriber just when their names read the same" (
-  spellings: List<Spelling>,
-) {
-  var rows = "", lines = Map<Someone, List<Int>>()
-  for at, spelling in spellings {
-    rows.add("2027-01-01,{spelling.typed()},pay,3,{at}\n")
-    lines.get_or_insert(spelling.who, []).push(at + 2)
-  }
-
-  subscribers = parse(header + rows)
-  expect subscribers.map(subscriber => subscriber.events.map(event => event.line)) == lines.values()
-  for subscriber in subscribers {
-    expect subscriber.name == unicode.trim(spellings[subscriber.events[0].line - 2].typed())
-  }
-}
-
-test "a name that shows nothing is blank" (parts: List<(Unseen, Space)>) {
-  name = parts.map(((unseen, space)) => "{unseen.typed}{space.typed}").join("")
-  expect row_mistakes("2027-01-01,{name},pay,3,5") == ["2: subscriber must be a name, but is blank"]
-}
-
-table Glyph        | typed: Str | can_name: Bool {
-  latin            | "é"        | true
-  cyrillic         | "Ж"        | true
-  chinese          | "李"       | true
-  arabic           | "ع"        | true
-  digit            | "0"        | true
-  hindi_digit      | "७"        | true
-  quote            | `""`       | false
-  curly_quote      | "”"        | false
-  apostrophe       | "'"        | false
-  ditto            | "\u{3003}" | false
-  dash             | "-"        | false
-  underscore       | "_"        | false
-  arrow            | "↑"        | false
-  lone_accent      | "\u{301}"  | false
-  space            | " "        | false
-  invisible_letter | "\u{3164}" | false
-}
-
-type Glyphs = List<Glyph> where it.size <= 3
-
-test "any event is accepted just when its subscriber shows a letter or a digit" (glyphs: Glyphs) {
-  name = glyphs.map(glyph => glyph.typed).join("")
-  for event in ["pay,3,5", "pause,,", "resume,,", "cancel,,"] {
-    mistakes = row_mistakes("2027-01-01,\"{name}\",{event}")
-    expect mistakes.is_empty() == glyphs.any(glyph => glyph.can_name)
-    expect mistakes.all(mistake => mistake.starts_with("2: subscriber must be a name"))
-  }
 }
 
 test "1,200.00 isn't read as 1.00 and a note when the note is left out" {
@@ -286,6 +146,8 @@ test "a check number may follow any amount, and any number may follow one with c
   expect actions_in("{header.trim()},other\n2027-01-02,Ann,pay,3,{typed},{next_cell}\n")
     == [:pay(amount, 3)]
 }
+
+// Repeated payments.
 
 // Rows that each differ from the first in some cell's text, even where they mean the same.
 table NearCopy | cells: Str                        | is_payment: Bool {

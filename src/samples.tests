@@ -70,6 +70,16 @@ pub table LineBreak   | typed: Str {
   paragraph_separator | "\u{2029}"
 }
 
+// The spaces that a clerk may type or paste.
+pub table Space | typed: Str {
+  plain         | " "
+  doubled       | "  "
+  tab           | "\t"
+  no_break      | "\u{a0}"
+  narrow        | "\u{202f}"
+  wide          | "\u{3000}"
+}
+
 // Where a small sample's two weeks begin.
 table Start | date: Str {
   one_month | "2027-01-01"

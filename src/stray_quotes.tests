@@ -1,5 +1,6 @@
 import random
 import ./calendars
+import ./fixtures { history_mistakes }
 import ./histories
 import ./samples { LineBreak, pick }
 import ./sheets { each_row }
@@ -159,6 +160,16 @@ test "a note of several lines is read unless it puts one of the file's words on 
       expect file.refused_lines(text) == List.filled(if is_refused { 1 } else { 0 }, line)
     }
   }
+}
+
+test "two ditto marks don't hide the row between them" {
+  rows = """
+    2027-01-02,Ann,pay,6,20,by phone
+    2027-01-02,Bo,pay,6,20,"
+    2027-01-05,Ann,cancel,,,"
+    """
+  expect history_mistakes("{File.history.header},note\n{rows}")
+    == ["3: a quote here isn't closed until a later line, which looks like another row"]
 }
 
 test "a hidden row is noticed if its word touches the ditto mark, or is all that's mistyped" {
