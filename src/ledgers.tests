@@ -1,9 +1,7 @@
 import ./calendars
 import ./histories
-import ./models {
-  Model, live, senseless_lines, with_calendar_cut, with_earlier_mailings, without_senseless_lines,
-}
-import ./samples { LongDay, Person, Sample, SmallDay, SmallSample, long_sample, money }
+import ./models { model_ledger, model_mistakes, with_calendar_cut, without_senseless_lines }
+import ./samples { LongDay, Person, Sample, SmallDay, SmallSample, long_sample }
 
 test name_cell {
   "Ann-Marie O'Neil" => "Ann-Marie O'Neil"
@@ -38,99 +36,6 @@ fn rows_in(text: Str) -> List<List<Text>> {
 
 fn Files.ledger(self, period: Period) -> List<List<Text>> {
   rows_in(by_subscriber(@calendar, @subscribers, period))
-}
-
-// The ledger that the day-by-day model gives.
-
-fn cents_owed(model: Model) -> Int {
-  var cents = 0
-  for at, purchase in model.purchases {
-    cents += purchase.cents * model.tickets.count(ticket => ticket == at) / purchase.issues
-  }
-
-  cents
-}
-
-// Mailings, three counts of issues, and three amounts in cents.
-fn figures_so_far(model: Model) -> List<Int> {
-  paid = model.purchases.sum(purchase => purchase.cents)
-  refunded = model.purchases.sum(purchase => purchase.cents * purchase.refunded / purchase.issues)
-  [
-    model.days_mailed.size,
-    model.purchases.sum(purchase => purchase.issues),
-    model.purchases.sum(purchase => purchase.delivered),
-    model.purchases.sum(purchase => purchase.refunded),
-    paid,
-    paid - refunded - cents_owed(model),
-    refunded,
-  ]
-}
-
-fn model_figures(opening: Model, closing: Model) -> List<Int> {
-  (before, after) = (figures_so_far(opening), figures_so_far(closing))
-  grown = List.filled_by(after.size, at => after[at] - before[at])
-  issues: List<Int> = [opening.tickets.size, grown[1], grown[2], grown[3], closing.tickets.size]
-  cents: List<Int> = [cents_owed(opening), grown[4], grown[5], grown[6], cents_owed(closing)]
-  grown[..1] + issues + cents
-}
-
-fn figures_text(figures: [Int]) -> Text {
-  (figures[..6].map(count => "{count}") + figures[6..].map(cents => money(cents))).join(",")
-}
-
-fn model_assumes(sample: Sample, is_early: Bool, through: Int) -> Text {
-  days = sample.mailing_days()
-  (some(first), some(last)) = (days.min(), days.max()) else return "nothing was mailed"
-  match (is_early, through > last) {
-    (false, false) => ""
-    (true, false) => "nothing was mailed before {sample.date(first)}"
-    (false, true) => "nothing was mailed after {sample.date(last)}"
-    (true, true) => "nothing was mailed before {sample.date(first)} or after {sample.date(last)}"
-  }
-}
-
-fn warns_of_start(sample: Sample, person: Person, from: Int, through: Int) -> Bool {
-  days = sample.mailing_days()
-  (some(first), some(last)) = (days.min(), days.max()) else return false
-  (opening, closing) = (live(sample, person, from - 1).0, live(sample, person, through).0)
-  bought = closing.purchases[opening.purchases.size..]
-  if opening.has_early_ticket(sample) or bought.any(each => each.date < sample.date(first)) {
-    return true
-  }
-
-  // A row that earlier mailings would change can't go without any warning.
-  fuller = with_earlier_mailings(sample)
-  actual = model_figures(live(fuller, person, from - 1).0, live(fuller, person, through).0)
-  through <= last and actual != model_figures(opening, closing)
-}
-
-fn model_final_mailing(sample: Sample, person: Person, as_of: Int) -> Text {
-  end = live(sample, person, sample.last_day()).0
-  final = end.final_issue(sample, max(as_of, sample.mailing_days().last() else 0))
-  if final.cut('(').1 is some(date) { date.trim_suffix(")") } else { "" }
-}
-
-fn model_ledger(sample: Sample, from: Int, through: Int) -> List<Text> {
-  var people = List<Person>(), rows = List<Text>(), total = List.filled(11, 0), any_early = false
-  for line in sample.lines { people.push_unique(line.person) }
-  for person in people {
-    (opening, closing) = (live(sample, person, from - 1).0, live(sample, person, through).0)
-    has_event = sample.lines.any(line => line.person == person and from <= line.day <= through)
-    if opening.tickets.is_empty() and not has_event { continue }
-
-    figures = model_figures(opening, closing)
-    for at, figure in figures { total[at] += figure }
-    is_early = warns_of_start(sample, person, from, through)
-    any_early = any_early or is_early
-    is_expired = closing.state == "active" and closing.tickets.is_empty()
-    status = if is_expired { "expired" } else { closing.state }
-    final = model_final_mailing(sample, person, through)
-    assumes = model_assumes(sample, is_early, through)
-    rows.push("{person.name},{status},{figures_text(figures)},{final},{assumes}")
-  }
-
-  assumes = if rows.is_empty() { "" } else { model_assumes(sample, any_early, through) }
-  rows + [",total,{figures_text(total)},,{assumes}"]
 }
 
 fn expect_model_ledger(drawn: Sample, one_end: Int, other_end: Int) {
@@ -179,8 +84,7 @@ test "a ledger reports each subscriber's first senseless line, whatever its peri
   _ = by_subscriber(files.calendar, files.subscribers, period) catch found { plain = found.all }
   _ = by_month(files.calendar, files.subscribers, period) catch found { monthly = found.all }
 
-  firsts = Person.all.filter_map(person => senseless_lines(sample, person).first())
-  expect plain.map(mistake => mistake.line - 2) == firsts.sorted() and monthly == plain
+  expect plain.map(mistake => mistake.line) == model_mistakes(sample) and monthly == plain
 }
 
 // The tests below compare the program's ledgers with each other, so they don't rely on the model.

@@ -1,19 +1,14 @@
-// A slow, plain model. It holds a ticket for each issue that was bought, lives through one day at a
-// time, and calls nothing of the program's.
+// A slow, plain model of the statements and the ledger. It holds a ticket for each issue that was
+// bought, and lives through one day at a time. It calls nothing of the program's, even where they
+// look alike, so that one slip can't change both.
 import time
 import ./samples { Deed, Line, Person, Sample, Slot, money }
 
-pub data Purchase {
-  date: time.Date,
-  cents: Int,
-  issues: Int,
-  delivered: Int = 0,
-  refunded: Int = 0,
-}
+data Purchase { date: time.Date, cents: Int, issues: Int, delivered: Int = 0, refunded: Int = 0 }
 
-pub data Payout { day: Int, issues: Int, cents: Int, has_early_ticket: Bool }
+data Payout { day: Int, issues: Int, cents: Int, has_early_ticket: Bool }
 
-pub data Model {
+data Model {
   purchases: List<Purchase> = [],
   tickets: List<Int> = [],  // the purchase that each unused issue came from, oldest first
   state: Text = "active",
@@ -33,8 +28,8 @@ fn Model.allows(self, deed: Deed) -> Bool {
   }
 }
 
-pub fn Model.has_early_ticket(self, sample: Sample) -> Bool {
-  first = sample.mailing_days().min() else return false
+fn Model.has_early_ticket(self, sample: Sample) -> Bool {
+  (first, _) = sample.calendar_ends() else return false
   @tickets.any(ticket => @purchases[ticket].date < sample.date(first))
 }
 
@@ -69,6 +64,11 @@ fn Model.record(edit self, line: Line, sample: Sample) {
 
 fn Model.is_waiting(self) -> Bool { @state == "active" and @tickets.size > 0 }
 
+fn Model.status(self) -> Text {
+  if @purchases.is_empty() { return "not started" }
+  if @state == "active" and @tickets.is_empty() { "expired" } else { @state }
+}
+
 fn Model.receive(edit self, day: Int, slot: Slot) {
   if slot == :nothing or not @is_waiting() { return }
   @days_mailed.push(day)
@@ -83,7 +83,7 @@ fn Model.receive(edit self, day: Int, slot: Slot) {
 }
 
 // Returns the model at the end of `last_day`, and the positions of the lines that it had to skip.
-pub fn live(sample: Sample, person: Person, last_day: Int) -> (Model, List<Int>) {
+fn live(sample: Sample, person: Person, last_day: Int) -> (Model, List<Int>) {
   var model = Model {}, skipped = List<Int>()
   for day in 1..=last_day {
     if model.is_waiting() { model.last_day_waiting = day }
@@ -99,30 +99,41 @@ pub fn live(sample: Sample, person: Person, last_day: Int) -> (Model, List<Int>)
   (model, skipped)
 }
 
-pub fn Model.final_issue(self, sample: Sample, last_known_day: Int) -> Text {
-  if @tickets.size > 0 and @state == "paused" {
-    if @last_day_paused > last_known_day { return "unknown until the calendar reaches the pause" }
+fn final_issue(sample: Sample, person: Person, as_of: Int) -> Text {
+  end = live(sample, person, sample.last_day()).0
+  last_known_day = max(as_of, sample.mailing_days().last() else 0)
+  if end.tickets.size > 0 and end.state == "paused" {
+    if end.last_day_paused > last_known_day {
+      return "unknown until the calendar reaches the pause"
+    }
+
     return "unknown until the pause ends"
   }
 
-  if @tickets.size > 0 {
-    if @payouts.any(payout => payout.day > last_known_day) {
+  if end.tickets.size > 0 {
+    if end.payouts.any(payout => payout.day > last_known_day) {
       return "unknown until the calendar reaches the cancellation"
     }
 
-    return "{@tickets.size.with_noun("issue")} past the end of the calendar"
+    return "{end.tickets.size.with_noun("issue")} past the end of the calendar"
   }
 
-  if @last_day_waiting > last_known_day {
+  if end.last_day_waiting > last_known_day {
     return "unknown until the calendar reaches the cancellation"
   }
 
-  if @days_mailed.last() is some(day) { sample.issue(day) } else { "none" }
+  if end.days_mailed.last() is some(day) { sample.issue(day) } else { "none" }
 }
 
 // The positions of the lines that make no sense for one person, in the order that they happen.
-pub fn senseless_lines(sample: Sample, person: Person) -> List<Int> {
+fn senseless_lines(sample: Sample, person: Person) -> List<Int> {
   live(sample, person, sample.last_day()).1
+}
+
+// The line in the history file of each person's first senseless event, in order.
+pub fn model_mistakes(sample: Sample) -> List<Int> {
+  firsts = Person.all.filter_map(person => senseless_lines(sample, person).first())
+  firsts.map(at => at + 2).sorted()
 }
 
 pub fn without_senseless_lines(drawn: Sample) -> Sample {
@@ -145,7 +156,159 @@ pub fn with_calendar_cut(sample: Sample, first: Int, last: Int) -> Sample {
 }
 
 // Mails a double issue on each of the sample's days before the calendar's start.
-pub fn with_earlier_mailings(sample: Sample) -> Sample {
-  first = sample.mailing_days().min() else return sample
+fn with_earlier_mailings(sample: Sample) -> Sample {
+  (first, _) = sample.calendar_ends() else return sample
   Sample { ..sample, slots: List.filled(first - 1, Slot.double) + sample.slots[first - 1..] }
+}
+
+// The statements, without the spaces that line up their columns.
+
+fn Model.delivery_lines(self, sample: Sample) -> Text {
+  used = @purchases.sum(purchase => purchase.delivered)
+  var text = "Delivered {used.with_noun("issue")} in {@days_mailed.size.with_noun("mailing")}"
+  if @free > 0 { text.add(", plus {@free} free to complete a double") }
+  for run in sample.mailing_days().split_where(day => not @days_mailed.has(day)) {
+    if run.size > 0 { text.add("\n{sample.issue(run[0])}") }
+    if run.size > 1 { text.add(" to {sample.issue(run[run.size - 1])}") }
+  }
+
+  text + "\n"
+}
+
+fn Model.payment_lines(self) -> Text {
+  if @purchases.is_empty() { return "" }
+  var text = "Payment Issues Delivered Remaining Paid Earned Refunded Owed\n"
+  for at, Purchase { date, cents, issues, delivered, refunded } in @purchases {
+    left = @tickets.count(ticket => ticket == at)
+    given_back = cents * refunded / issues
+    owed = cents * left / issues
+    text.add("{date} {issues} {delivered} {left} {money(cents)} ")
+    text.add("{money(cents - given_back - owed)} {money(given_back)} {money(owed)}\n")
+  }
+
+  text
+}
+
+// `fuller` is the same refund, had there been mailings before the calendar's start.
+fn refund_lines(sample: Sample, payout: Payout, fuller: Payout) -> Text {
+  issues = payout.issues.with_noun("issue")
+  var text = "Refund {money(payout.cents)} for {issues}, canceled on {sample.date(payout.day)}\n"
+  if payout.issues == 0 { return text }
+  (first, last) = sample.calendar_ends() else return text + "assumes nothing was mailed\n"
+  if payout.has_early_ticket or (payout.day <= last and fuller.issues != payout.issues) {
+    text.add("assumes nothing was mailed before {sample.date(first)}\n")
+  }
+
+  if payout.day > last {
+    text.add("assumes nothing was mailed after {sample.date(last)}\n")
+  }
+
+  text
+}
+
+fn model_statement(sample: Sample, person: Person, as_of: Int) -> Text {
+  now = live(sample, person, as_of).0
+  var text = "{person.name}: {now.status()}\n{now.delivery_lines(sample)}"
+  text.add("Remaining {now.tickets.size.with_noun("issue")}\n")
+  text.add("Final issue {final_issue(sample, person, as_of)}\n")
+  fuller = live(with_earlier_mailings(sample), person, as_of).0
+  for at, payout in now.payouts { text.add(refund_lines(sample, payout, fuller.payouts[at])) }
+  for line in sample.lines.sorted_by(each => each.day) {
+    if line.person == person and line.day > as_of {
+      text.add("Booked {line.deed.word()} on {sample.date(line.day)}\n")
+    }
+  }
+
+  text + now.payment_lines()
+}
+
+pub fn model_statements(sample: Sample, as_of: Int) -> List<Text> {
+  sample.people().map(person => model_statement(sample, person, as_of))
+}
+
+// The ledger, without its header.
+
+fn cents_owed(model: Model) -> Int {
+  var cents = 0
+  for at, purchase in model.purchases {
+    cents += purchase.cents * model.tickets.count(ticket => ticket == at) / purchase.issues
+  }
+
+  cents
+}
+
+// Mailings, three counts of issues, and three amounts in cents.
+fn figures_so_far(model: Model) -> List<Int> {
+  paid = model.purchases.sum(purchase => purchase.cents)
+  refunded = model.purchases.sum(purchase => purchase.cents * purchase.refunded / purchase.issues)
+  [
+    model.days_mailed.size,
+    model.purchases.sum(purchase => purchase.issues),
+    model.purchases.sum(purchase => purchase.delivered),
+    model.purchases.sum(purchase => purchase.refunded),
+    paid,
+    paid - refunded - cents_owed(model),
+    refunded,
+  ]
+}
+
+fn model_figures(opening: Model, closing: Model) -> List<Int> {
+  (before, after) = (figures_so_far(opening), figures_so_far(closing))
+  grown = List.filled_by(after.size, at => after[at] - before[at])
+  issues: List<Int> = [opening.tickets.size, grown[1], grown[2], grown[3], closing.tickets.size]
+  cents: List<Int> = [cents_owed(opening), grown[4], grown[5], grown[6], cents_owed(closing)]
+  grown[..1] + issues + cents
+}
+
+fn figures_text(figures: [Int]) -> Text {
+  (figures[..6].map(count => "{count}") + figures[6..].map(cents => money(cents))).join(",")
+}
+
+fn model_assumes(sample: Sample, is_early: Bool, through: Int) -> Text {
+  (first, last) = sample.calendar_ends() else return "nothing was mailed"
+  match (is_early, through > last) {
+    (false, false) => ""
+    (true, false) => "nothing was mailed before {sample.date(first)}"
+    (false, true) => "nothing was mailed after {sample.date(last)}"
+    (true, true) => "nothing was mailed before {sample.date(first)} or after {sample.date(last)}"
+  }
+}
+
+fn warns_of_start(sample: Sample, person: Person, from: Int, through: Int) -> Bool {
+  (first, last) = sample.calendar_ends() else return false
+  (opening, closing) = (live(sample, person, from - 1).0, live(sample, person, through).0)
+  bought = closing.purchases[opening.purchases.size..]
+  if opening.has_early_ticket(sample) or bought.any(each => each.date < sample.date(first)) {
+    return true
+  }
+
+  // A row that earlier mailings would change can't go without any warning.
+  fuller = with_earlier_mailings(sample)
+  actual = model_figures(live(fuller, person, from - 1).0, live(fuller, person, through).0)
+  through <= last and actual != model_figures(opening, closing)
+}
+
+fn model_final_mailing(sample: Sample, person: Person, as_of: Int) -> Text {
+  final = final_issue(sample, person, as_of)
+  if final.cut('(').1 is some(date) { date.trim_suffix(")") } else { "" }
+}
+
+pub fn model_ledger(sample: Sample, from: Int, through: Int) -> List<Text> {
+  var rows = List<Text>(), total = List.filled(11, 0), any_early = false
+  for person in sample.people() {
+    (opening, closing) = (live(sample, person, from - 1).0, live(sample, person, through).0)
+    has_event = sample.lines.any(line => line.person == person and from <= line.day <= through)
+    if opening.tickets.is_empty() and not has_event { continue }
+
+    figures = model_figures(opening, closing)
+    for at, figure in figures { total[at] += figure }
+    is_early = warns_of_start(sample, person, from, through)
+    any_early = any_early or is_early
+    final = model_final_mailing(sample, person, through)
+    assumes = model_assumes(sample, is_early, through)
+    rows.push("{person.name},{closing.status()},{figures_text(figures)},{final},{assumes}")
+  }
+
+  assumes = if rows.is_empty() { "" } else { model_assumes(sample, any_early, through) }
+  rows + [",total,{figures_text(total)},,{assumes}"]
 }

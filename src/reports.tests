@@ -1,78 +1,8 @@
 // Compares whole reports with the slow, plain model.
 import ./calendars
 import ./histories
-import ./models {
-  Model, Payout, Purchase, live, senseless_lines, with_calendar_cut, with_earlier_mailings,
-  without_senseless_lines,
-}
-import ./samples { Person, Sample, SmallSample, money }
-
-fn Model.delivery_lines(self, sample: Sample) -> Text {
-  used = @purchases.sum(purchase => purchase.delivered)
-  var text = "Delivered {used.with_noun("issue")} in {@days_mailed.size.with_noun("mailing")}"
-  if @free > 0 { text.add(", plus {@free} free to complete a double") }
-  for run in sample.mailing_days().split_where(day => not @days_mailed.has(day)) {
-    if run.size > 0 { text.add("\n{sample.issue(run[0])}") }
-    if run.size > 1 { text.add(" to {sample.issue(run[run.size - 1])}") }
-  }
-
-  text + "\n"
-}
-
-fn Model.payment_lines(self) -> Text {
-  if @purchases.is_empty() { return "" }
-  var text = "Payment Issues Delivered Remaining Paid Earned Refunded Owed\n"
-  for at, Purchase { date, cents, issues, delivered, refunded } in @purchases {
-    left = @tickets.count(ticket => ticket == at)
-    given_back = cents * refunded / issues
-    owed = cents * left / issues
-    text.add("{date} {issues} {delivered} {left} {money(cents)} ")
-    text.add("{money(cents - given_back - owed)} {money(given_back)} {money(owed)}\n")
-  }
-
-  text
-}
-
-// `fuller` is the same refund, had there been mailings before the calendar's start.
-fn refund_lines(sample: Sample, payout: Payout, fuller: Payout) -> Text {
-  issues = payout.issues.with_noun("issue")
-  var text = "Refund {money(payout.cents)} for {issues}, canceled on {sample.date(payout.day)}\n"
-  if payout.issues == 0 { return text }
-  days = sample.mailing_days()
-  (some(first), some(last)) =
-    (days.min(), days.max()) else return text + "assumes nothing was mailed\n"
-  if payout.has_early_ticket or (payout.day <= last and fuller.issues != payout.issues) {
-    text.add("assumes nothing was mailed before {sample.date(first)}\n")
-  }
-
-  if payout.day > last {
-    text.add("assumes nothing was mailed after {sample.date(last)}\n")
-  }
-
-  text
-}
-
-fn model_statement(sample: Sample, person: Person, as_of: Int) -> Text {
-  now = live(sample, person, as_of).0
-  end = live(sample, person, sample.last_day()).0
-  var state = copy now.state
-  if state == "active" and now.tickets.is_empty() { state = "expired" }
-  if now.purchases.is_empty() { state = "not started" }
-
-  var text = "{person.name}: {state}\n{now.delivery_lines(sample)}"
-  text.add("Remaining {now.tickets.size.with_noun("issue")}\n")
-  last_known_day = max(as_of, sample.mailing_days().last() else 0)
-  text.add("Final issue {end.final_issue(sample, last_known_day)}\n")
-  fuller = live(with_earlier_mailings(sample), person, as_of).0
-  for at, payout in now.payouts { text.add(refund_lines(sample, payout, fuller.payouts[at])) }
-  for line in sample.lines.sorted_by(each => each.day) {
-    if line.person == person and line.day > as_of {
-      text.add("Booked {line.deed.word()} on {sample.date(line.day)}\n")
-    }
-  }
-
-  text + now.payment_lines()
-}
+import ./models { model_mistakes, model_statements, with_calendar_cut, without_senseless_lines }
+import ./samples { Sample, SmallSample }
 
 fn real_report(sample: Sample, as_of: Int) -> Text {
   calendar = calendars.parse(sample.calendar_file())
@@ -90,10 +20,7 @@ fn statements_in(text: Str) -> List<Text> {
 
 fn expect_model_report(drawn: Sample, as_of: Int) {
   sample = without_senseless_lines(drawn)
-  var people = List<Person>()
-  for line in sample.lines { people.push_unique(line.person) }
-  expect statements_in(real_report(sample, as_of))
-    == people.map(person => model_statement(sample, person, as_of))
+  expect statements_in(real_report(sample, as_of)) == model_statements(sample, as_of)
 }
 
 test "the report matches the model over two weeks" (drawn: SmallSample, as_of: samples.SmallDay) {
@@ -105,12 +32,10 @@ test "the report matches the model over several years" (seed: u64, as_of: sample
 }
 
 fn expect_model_mistakes(sample: Sample, as_of: Int) {
-  firsts =
-    Person.all.filter_map(person => senseless_lines(sample, person).first().map(at => at + 2))
   var reported = List<Int>()
   _ = real_report(sample, as_of) catch found { reported = found.all.map(mistake => mistake.line) }
 
-  expect reported == firsts.sorted()
+  expect reported == model_mistakes(sample)
 }
 
 test "each subscriber's first senseless line is reported" (

@@ -37,6 +37,19 @@ pub fn Sample.mailing_days(self) -> List<Int> {
   days
 }
 
+// The days of the first and last mailings, unless there are none.
+pub fn Sample.calendar_ends(self) -> (Int, Int)? {
+  days = @mailing_days()
+  (try days.first(), try days.last())
+}
+
+// In the order that the history first names them.
+pub fn Sample.people(self) -> List<Person> {
+  var people = List<Person>()
+  for line in @lines { people.push_unique(line.person) }
+  people
+}
+
 // The calendar is written backward.
 pub fn Sample.calendar_file(self) -> Text {
   var text = "date,issue,kind\n"
