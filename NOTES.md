@@ -59,8 +59,6 @@
 ### Statements and ledgers
 - Subscribers are listed in the order that the history first names them, with that spelling. A line
   break or another control character in a name becomes `�`, so each row of a ledger is one line.
-- A subscriber is `active`, `paused`, `canceled`, `expired` (no issues left) or `not started` (the
-  first payment is after the report's day).
 - A payment after a cancellation or an expiry starts with the next mailing. No back issues are sent.
 - Nothing counts as mailed after the calendar's last date, and a report for a later day says so.
 - The final issue isn't guessed when the pause has no booked end or the calendar is too short. The

@@ -1,13 +1,47 @@
 # entitlements
 
-Tracks the magazine issues owed to subscribers through pauses, double issues and cancellations, and
-works out refunds to the cent. It reads two files, prints a statement for each subscriber or a
-ledger for a period, and changes nothing.
+This command is for a magazine's circulation desk. It tracks the issues owed to subscribers through
+pauses, double issues and cancellations, and works out refunds to the cent. It reads two files,
+prints a statement for each subscriber or a ledger for a period, and changes nothing.
+
+## Printing the statements
+The **calendar** has one line for each mailing, past or planned. This is examples/calendar.csv:
+
+    date,issue,kind
+    2027-01-10,January,single
+    2027-02-10,February,single
+    2027-03-10,March,single
+    2027-04-10,April,single
+    2027-05-10,May,single
+    2027-06-10,June,single
+    2027-07-10,July/August,double
+    2027-09-10,September,single
+    2027-10-10,October,single
+    2027-11-10,November,single
+    2027-12-10,December,single
+
+The **history** has one line for each event. Only `pay` has `issues` and an `amount`. This is
+examples/history.csv:
+
+    date,subscriber,event,issues,amount
+    2027-01-02,Ann Lee,pay,6,20.00
+    2027-01-04,Bo Diaz,pay,7,21.00
+    2027-01-05,Cy Okafor,pay,9,30.00
+    2027-02-20,Cy Okafor,pause,,
+    2027-04-01,Ann Lee,pay,12,45.00
+    2027-04-20,Ann Lee,cancel,,
+    2027-05-01,Cy Okafor,resume,,
+    2027-06-15,Di Novak,pay,12,45.00
+    2027-07-20,Di Novak,pause,,
+    2027-10-01,Di Novak,resume,,
+
+Build the program once, and then give it the two files:
 
     stet build
     tmp/main examples/calendar.csv examples/history.csv --as-of 2027-07-31
 
-The report is for the end of that day, or of today without `--as-of`. This one begins:
+The report is for the end of that day, or of today without `--as-of`. All of this one is in
+examples/report.txt, and it begins:
 
     As of 2027-07-31
     The history begins on 2027-01-02 and the calendar on 2027-01-10, so nothing counts as mailed in between.
@@ -23,53 +57,12 @@ The report is for the end of that day, or of today without `--as-of`. This one b
       2027-01-02       6          4          0  20.00   13.34      6.66  0.00
       2027-04-01      12          0          0  45.00    0.00     45.00  0.00
 
-examples/report.txt has the rest. The exit code is 1 for mistakes in a file, which are listed by
-line in place of the report, 2 for a bad option or a file that can't be read, and 3 if the report
-couldn't be written.
+A subscriber is `active`, `paused`, `canceled`, `expired` (no issues left) or `not started` (the
+first payment is after the report's day).
 
-## The files
-Both are UTF-8 CSV with a header. Columns may be in any order, other columns are ignored, and every
-row needs a cell for each column. Rows may be in any order too, except that a subscriber's events on
-one day have to be in the order that they happened. Cents are optional, since spreadsheets drop
-them, and the last line needs no line break.
-
-A quoted cell may run over several lines, but two stray quotes, such as ditto marks, join rows in
-the same way. So a row of several lines is a mistake, at its first line, if two of its lines each
-have an event word alone between commas or line ends, whatever its case and the quotes and spaces
-around it. In the calendar the words are `single` and `double`, and in a header one such line after
-the first is enough. Every kind of line break ends a line for that rule. It's also a mistake if a
-cell of several lines has a whole row's commas, and a date alone between commas or line ends. For
-this second rule, only LF and CRLF end a line.
-
-The **calendar** has one line for each mailing, past or planned, and at most one for a day. It has
-to go back as far as the history does, or refunds will include issues that were sent. The program
-can't tell whether there were earlier mailings, so the heading gives both dates if the history
-begins first.
-
-    date,issue,kind
-    2027-06-10,June,single
-    2027-07-10,July/August,double
-
-A mailing is a mistake if it has the same name as the one just before it by date, as when a
-postponed issue's old line is kept. Names are compared as subscribers' are. One may come back after
-another mailing, as January does each year.
-
-The **history** has one line for each event. Only `pay` has `issues` and an `amount`.
-
-    date,subscriber,event,issues,amount
-    2027-01-05,Cy Okafor,pay,9,30.00
-    2027-02-20,Cy Okafor,pause,,
-    2027-05-01,Cy Okafor,resume,,
-    2027-08-01,Cy Okafor,cancel,,
-
-A `pay` row is a mistake if every cell, even in an ignored column, has the same text as in an
-earlier row, apart from spaces around it. LF, CRLF, CR, vertical tab, form feed, U+0085, U+2028 and
-U+2029 all count as the same line break. A real second payment needs something to tell it apart,
-such as a note or a check number.
-
-`subscriber` is a name or an account number, and case, extra spaces and invisible characters are
-ignored. `‘` and `’` count as `'`. Two people with the same name need to be told apart there. It needs
-a letter or a digit, of any script, so a ditto mark or a dash is a mistake.
+One bad line stops the whole report, since it may belong to any subscriber. The mistakes are listed
+by line in its place, and the exit code is 1. The code is 2 for a bad option or a file that can't be
+read, and 3 if the report couldn't be written.
 
 ## The rules
 - Each mailing is charged to the oldest payment that has issues left. A double issue uses two, which
@@ -77,16 +70,6 @@ a letter or a digit, of any script, so a ditto mark or a dash is a mistake.
 - **A subscriber with one issue left gets the whole double issue.** The second half is free, and
   isn't taken from a later renewal.
 - A cancellation refunds every remaining issue, at the price of the payment that bought it.
-- **A refund that the calendar can't vouch for says so,** on the lines under it. A payment is *early*
-  if it's dated before the calendar's first date. A refund `assumes nothing was mailed before` that
-  date if an early payment still had issues left, even free ones or ones that a pause was saving,
-  and `after` the last date if the cancellation is after that one. With an empty calendar it just
-  `assumes nothing was mailed`. A refund for 0 issues assumes nothing.
-- **A used-up early payment is warned of only if a figure that it could change would otherwise have
-  no warning.** For someone who renewed before it ran out, a mailing before the calendar would have
-  started the renewal sooner. So their warning lasts until they have no issues left, unless they
-  were paused until the calendar began, or the figure has the `after` warning. To end it sooner,
-  take the calendar back to the last mailing on or before the day of that payment.
 - **Leftover cents stay with the publisher.** A payment's refund, or its value still owed, is
   `paid × undelivered ÷ issues`, rounded down once to a cent. The rest is earned.
 - A day's events happen in the file's order, even a cancellation and a payment, and before that
@@ -98,7 +81,22 @@ a letter or a digit, of any script, so a ditto mark or a dash is a mistake.
   issues left after all the mailings and events, the final issue is `unknown until the calendar
   reaches the pause` if they end up paused by a pause that's out of reach. It's `unknown until the
   calendar reaches the cancellation` if they end up active, and have a cancellation out of reach.
-- One bad line stops the whole report, since it may belong to any subscriber.
+
+## When the calendar is too short
+The calendar has to go back as far as the history does, or refunds will include issues that were
+sent. The program can't tell whether there were earlier mailings, so the report's heading gives both
+dates if the history begins first.
+
+- **A refund that the calendar can't vouch for says so,** on the lines under it. A payment is *early*
+  if it's dated before the calendar's first date. A refund `assumes nothing was mailed before` that
+  date if an early payment still had issues left, even free ones or ones that a pause was saving,
+  and `after` the last date if the cancellation is after that one. With an empty calendar it just
+  `assumes nothing was mailed`. A refund for 0 issues assumes nothing.
+- **A used-up early payment is warned of only if a figure that it could change would otherwise have
+  no warning.** For someone who renewed before it ran out, a mailing before the calendar would have
+  started the renewal sooner. So their warning lasts until they have no issues left, unless they
+  were paused until the calendar began, or the figure has the `after` warning. To end it sooner,
+  take the calendar back to the last mailing on or before the day of that payment.
 
 ## Closing the books
 `--ledger-from DATE` prints CSV in place of the statements, for the days from DATE through the
@@ -133,6 +131,35 @@ report's day. DATE can't be after that day, and a mistake anywhere in the files 
 Adding `--monthly` prints one row for each calendar month, with the first and last cut to the
 period. Each has the figures and `assumes` of the total in a ledger for just those days. The columns
 `from,through` replace `subscriber,status`, and there's no `final_mailing` and no total row.
+
+## Writing the files
+Both files are UTF-8 CSV with a header. Columns may be in any order, other columns are ignored, and
+every row needs a cell for each column. Rows may be in any order too, except that a subscriber's
+events on one day have to be in the order that they happened. Cents are optional, since spreadsheets
+drop them, and the last line needs no line break.
+
+**Subscribers.** `subscriber` is a name or an account number. Case, extra spaces and invisible
+characters are ignored, and `‘` and `’` count as `'`. Two people with the same name need to be told
+apart there. It needs a letter or a digit, of any script, so a ditto mark or a dash is a mistake.
+
+**Repeated mailings.** The calendar has at most one mailing for a day. A mailing is also a mistake
+if it has the same name as the one just before it by date, as when a postponed issue's old line is
+kept. Names are compared as subscribers' are. One may come back after another mailing, as January
+does each year.
+
+**Repeated payments.** A `pay` row is a mistake if every cell, even in an ignored column, has the
+same text as in an earlier row, apart from spaces around it. The eight kinds of line break, LF,
+CRLF, CR, vertical tab, form feed, U+0085, U+2028 and U+2029, all count as the same. A real second
+payment needs something to tell it apart, such as a note or a check number.
+
+**Stray quotes.** A quoted cell may run over several lines, but two stray quotes, such as ditto
+marks, join rows in the same way. So a row of several lines is a mistake, at its first line, if it
+shows either of these signs:
+- Two of its lines each have an event word alone between commas or line ends, whatever its case and
+  the quotes and spaces around it. In the calendar the words are `single` and `double`, and in a
+  header one such line after the first is enough. Any of the eight kinds of break ends a line here.
+- A cell of several lines has a whole row's commas, and a date alone between commas or line ends.
+  Only LF and CRLF end a line here.
 
 ## Limits
 These slips can't be told from a correct file, so they give a wrong figure with no warning:
