@@ -169,9 +169,13 @@ These slips can't be told from a correct file, so they give a wrong figure with 
   either ends both. Add an account number to tell them apart.
 - An unquoted `1,200` or `36,50`, in a row that also lacks a cell, is read as 1.00 or 36.00.
 - A file that's cut off inside its last amount is read as it stands, so `20.00` may become `2`.
-- A payment that's entered again with different text, such as `20` for `20.00`, counts twice.
-- So does an issue that's listed twice under different names, or with another mailing in between.
+- A payment that's entered again with different text, such as `20` for `20.00`, `ANN` for `Ann` or
+  an invisible character in the name, counts twice.
+- An issue that's listed twice under different names, or with another mailing in between, counts
+  twice.
 - A `cancel` that's pasted again after a payment of the same day cancels that payment too.
+- Sorting the history can swap a payment and a cancellation of the same day, which changes whether
+  that payment is refunded.
 - A mistyped year is taken as written, so a cancellation dated 2072 for 2027 is only booked.
 - A mailing that's left out between the calendar's first and last dates counts as never sent.
 - Stray quotes can still join two rows if one's event or kind is misspelled, is missing, or has run
@@ -183,7 +187,20 @@ These correct files are refused:
   `cancel`, or `single` in the calendar. Put the note on one line, or add a word beside that word or
   date, as in `will cancel`.
 - One with a whole amount of up to three digits just before a cell such as `120.5` or `120.25`,
-  since `20,120.5` may be one amount. Give the amount its cents, as in `20.00`.
+  since `20,120.5` may be one amount. Give the amount its cents, as in `20.00`. A whole number may
+  follow any amount, since it may be a check number.
+
+The "assumes" warnings don't cover everything:
+- A refund or a row that warns only of the calendar's end may still change with a mailing before its
+  start.
+- A ledger row's `final_mailing` may change with a longer calendar, even if the row assumes nothing.
+- A new magazine that took payments before its first issue has no earlier mailing to add, so it
+  can't end their warnings sooner. One such subscriber puts the warning on the total and the month.
+
+Large files take time and memory. With ten years of history, 200,000 subscribers who renew every
+few years take a few seconds, and 50,000 who pay monthly take about 10 seconds and 1.2 GB. **A
+monthly ledger that ends far in the future is slow,** since it works out every month for every
+subscriber. For those 200,000 it takes about 20 seconds through 2099, and many minutes through 9999.
 
 ## What's proved, and what's tested
 **The proofs start after the rows are read, and stop before the figures and warnings are printed.**
