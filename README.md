@@ -204,89 +204,38 @@ subscriber. For those 200,000 it takes about 20 seconds through 2099, and many m
 
 ## What's proved, and what's tested
 **The proofs start after the rows are read, and stop before the figures and warnings are printed.**
-So they can't tell if a row was lost or misread. A *longer calendar* below is one with mailings
-added before its start or after its end.
+So they can't tell if a row was lost or misread. These are proved for every calendar, history and
+day, where a *longer calendar* is one with mailings added before its start or after its end:
+- **Money.** Each payment's earned, refunded and owed add up to exactly what was paid, and none is
+  negative. A cancellation refunds every issue that's owed, at its own payment's price, never over
+  and less than a cent short for each payment. Refunds never exceed payments.
+- **Issues.** Each issue bought is delivered, remaining or refunded, and the oldest payment is used
+  first. A subscriber gets just the mailings that find them active and owed an issue, once each and
+  in order. Each uses one issue, or two for a double, or their last. A pause loses nothing.
+- **The final issue.** One that's named is the last delivered, and "none" means that nothing ever
+  is. With issues left, the answer follows the rule for events out of reach. A count past the
+  calendar, or a wait for a pause to end, stays true when mailings are added after both the
+  calendar's end and the report's day.
+- **Ledgers.** Every row balances, with nothing negative. A subscriber has a row just when they
+  should, and otherwise has no figure but 0. Their figures are what the files give, close as their
+  statement does, and add up to the cent wherever the period is cut.
+- **Warnings.** A refund or a subscriber's row that assumes nothing has the same counts and amounts
+  with a longer calendar. One that counts an early payment's issue warns of the calendar's start.
+- **Mistakes.** A subscriber's events are refused just when one makes no sense, and their statement
+  names the earliest. Nothing is printed after that, or after a refused row or broken CSV.
 
-These are proved for every payment and every account:
-- Earned, refunded and owed add up to exactly what was paid, and none is negative.
-- A payment's refund is never more than the exact price of its undelivered issues, and is less than
-  a cent short of it. A cancellation's refund is the sum of those, and an account's refunds never
-  exceed its payments.
-- Each issue bought is delivered, remaining or refunded, and only one of those. A payment is used
-  only when the earlier ones have no issues left.
-- A mailing that's offered to an active account with issues left is delivered, and uses as many as
-  it counts for, or the last one. It changes nothing in an account that's paused, canceled or used
-  up. Pausing and resuming change no issues or amounts.
+These are only tested, by examples, by comparing whole reports and ledgers with a day-by-day model
+on generated histories, and by scripts that run up to 200,000 subscribers:
+- **Reading.** That covers accepting a correct file, keeping every row, reading dates, amounts and
+  names, grouping rows by subscriber, and noticing repeats, stray quotes and stray commas.
+- **Printing.** That covers the wording, layout, order, statuses, totals and warnings of a statement
+  or a ledger, a ledger's days and `final_mailing`, the messages, the exit codes and today's date.
+- **A ledger's total and its months.** Only their balance is proved. Dividing a period into months,
+  adding up the subscribers and carrying over their warnings are tested.
+- **The other rules for warnings.** One is left off where it doesn't apply, as for a used-up
+  payment, and a calendar that has ended or is empty gets the right one.
+- **A named final issue with later mailings.** It stays the same, unless the report's day was past
+  the calendar's end. A mailing added before the calendar's start can move it.
 
-These are proved for every calendar, every subscriber's events and every report day:
-- A calendar is in order of date, with at most one mailing on a day. A subscriber's events are in
-  order of date, and then of line.
-- A subscriber gets just the mailings, up to the report's day, that find them active and owed an
-  issue. Each comes once, in order of date, and uses one issue, or two for a double, or their last.
-  None comes during a pause, or between a cancellation and the next payment.
-- The account has one payment for each `pay` up to that day, and one refund for each `cancel`, of
-  all the issues that were owed then. The issues paid for equal those delivered, remaining and
-  refunded. Later events are kept as booked.
-- A refund prices its issues as the last ones bought, each by its own payment.
-- A refund with no "assumes" warning has the same amount and issues with a longer calendar. One that
-  warns only of the calendar's end may still change with a mailing before its start.
-- A refund that includes an early payment's issue has the warning "nothing was mailed before".
-- If a report names a final issue, that's the last one delivered in every report on the same files
-  from that issue's day on. If it says there's none, nothing is ever delivered. It gives neither
-  answer only when issues are left after the last mailing and event, or a cancellation is booked
-  past the calendar's end.
-- For someone with issues left then, the final issue waits for the calendar just when they end up
-  paused and have a pause out of reach, or end up active and have a cancellation out of reach.
-  Otherwise it's a count past the calendar's end, or waits for the pause to end. Either stays true
-  when mailings are added after both the calendar's end and the report's day: the count is all the
-  issues that they'll get or be owed beyond the calendar's, and the paused still have issues saved.
-- A subscriber's events are refused if and only if one makes no sense, such as a pause while paused.
-  Their statement is refused at the earliest such event.
-- The command writes statements or a ledger only if no header or row was refused, the CSV wasn't
-  broken and every subscriber's events made sense. For the statements, it replays each subscriber
-  against the calendar that it read, and for the day that `--as-of` gives.
-
-These are proved of a ledger, for every period too:
-- The figures for every row balance exactly, in issues and in cents, and none is negative. That
-  includes the total and each month.
-- A subscriber's figures are just what the calendar and their events give for those days. They close
-  with the issues remaining and the value owed in their statement for the last day.
-- A subscriber has a row just when they're owed an issue as the period opens, or have an event in
-  it. Anyone else's figures are all 0, even with a longer calendar.
-- Wherever a period is cut in two, a subscriber's second part opens as their first closed, and the
-  parts add up to the whole, to the cent.
-- A subscriber's row that assumes nothing has the same counts and amounts with a longer calendar.
-  Its `final_mailing` may change.
-- A subscriber's row that counts an early payment's issue has the warning "nothing was mailed
-  before".
-
-src/entitlements.stet defines what's due, and the claims on `prepare` in src/statements.stet hold
-the replay to that. src/books.stet and the claims in src/entries.stet do the same for a ledger.
-src/promises.stet and src/ledger_promises.stet state the harms separately.
-
-These are only tested:
-- Accepting a correct file, turning cells into dates, amounts and names, keeping every row, noticing
-  stray quotes and commas, and grouping rows by subscriber.
-- Finding repeated payments and repeated issues, and counting curly apostrophes as straight.
-- That a warning is left off where it doesn't apply, as for a used-up payment, and that the right
-  one is given for a calendar that has ended or is empty.
-- Printing the whole report, with its wording and layout, each subscriber's status, the totals and
-  ranges under "Delivered", and all its warnings.
-- Dividing a period into months, and adding the subscribers' figures into a ledger's total or its
-  months. So for those rows, it's only tested that they close as the statements do, add up across a
-  split, carry their subscribers' warnings, and stay the same with a longer calendar if they assume
-  nothing.
-- Printing a ledger: that it's for the days that you asked for, that each subscriber's figures reach
-  their row, and its order, names, quoting, status, `final_mailing` and `assumes`.
-- The messages and the lines that they name, the exit codes, and finding today's date.
-- That a named final issue stays the same when later mailings are added, unless the report's day was
-  past the calendar's end. A mailing added before the calendar's start can move it.
-
-The tests have examples, compare whole reports and ledgers with a day-by-day model, each day's final
-issue with a later report, and each month with its own ledger. Their generated histories run from
-two weeks to several years. Others split a period, cut the calendar short, paste each payment at
-every line, and vary how names are typed. Scripts run the statements for 50,000 subscribers, and
-close ten years of books for 200,000.
-
-Overflow is checked at run time: a history whose payments are too large to add up is refused. It
-isn't proved that the program never panics.
+Overflow is checked at run time, so a history whose payments are too large to add up is refused. It
+isn't proved that the program never panics. `stet prove --list-claims` prints the exact claims.
