@@ -87,11 +87,11 @@ The calendar has to go back as far as the history does, or refunds will include 
 sent. The program can't tell whether there were earlier mailings, so the report's heading gives both
 dates if the history begins first.
 
-- **A refund that the calendar can't vouch for says so,** on the lines under it. A payment is *early*
-  if it's dated before the calendar's first date. A refund `assumes nothing was mailed before` that
-  date if an early payment still had issues left, even free ones or ones that a pause was saving,
-  and `after` the last date if the cancellation is after that one. With an empty calendar it just
-  `assumes nothing was mailed`. A refund for 0 issues assumes nothing.
+- **A refund that the calendar can't vouch for says so,** on the lines under it. A payment is
+  *early* if it's dated before the calendar's first date. A refund `assumes nothing was mailed
+  before` that date if an early payment still had issues left, even free ones or ones that a pause
+  was saving, and `after` the last date if the cancellation is after that one. With an empty
+  calendar it just `assumes nothing was mailed`. A refund for 0 issues assumes nothing.
 - **A used-up early payment is warned of only if a figure that it could change would otherwise have
   no warning.** For someone who renewed before it ran out, a mailing before the calendar would have
   started the renewal sooner. So their warning lasts until they have no issues left, unless they
@@ -213,23 +213,25 @@ day, where a *longer calendar* is one with mailings added before its start or af
   first. A subscriber gets just the mailings that find them active and owed an issue, once each and
   in order. Each uses one issue, or two for a double, or their last. A pause loses nothing.
 - **The final issue.** One that's named is the last delivered, and "none" means that nothing ever
-  is. With issues left, the answer follows the rule for events out of reach. A count past the
-  calendar, or a wait for a pause to end, stays true when mailings are added after both the
-  calendar's end and the report's day.
+  is. Any other answer needs issues left at the end, or a cancellation out of reach. With issues
+  left, it follows the rule for events out of reach. A count past the calendar, or a wait for a
+  pause to end, stays true when mailings are added after the calendar's end and the report's day.
 - **Ledgers.** Every row balances, with nothing negative. A subscriber has a row just when they
   should, and otherwise has no figure but 0. Their figures are what the files give, close as their
   statement does, and add up to the cent wherever the period is cut.
 - **Warnings.** A refund or a subscriber's row that assumes nothing has the same counts and amounts
   with a longer calendar. One that counts an early payment's issue warns of the calendar's start.
 - **Mistakes.** A subscriber's events are refused just when one makes no sense, and their statement
-  names the earliest. Nothing is printed after that, or after a refused row or broken CSV.
+  names the earliest. No statement or ledger is printed then, or if a header or a row was refused or
+  the CSV was broken.
 
 These are only tested, by examples, by comparing whole reports and ledgers with a day-by-day model
 on generated histories, and by scripts that run up to 200,000 subscribers:
 - **Reading.** That covers accepting a correct file, keeping every row, reading dates, amounts and
   names, grouping rows by subscriber, and noticing repeats, stray quotes and stray commas.
 - **Printing.** That covers the wording, layout, order, statuses, totals and warnings of a statement
-  or a ledger, a ledger's days and `final_mailing`, the messages, the exit codes and today's date.
+  or a ledger, the messages, the exit codes and today's date. It also covers a ledger's days, its
+  `final_mailing`, and that each subscriber's figures reach their row.
 - **A ledger's total and its months.** Only their balance is proved. Dividing a period into months,
   adding up the subscribers and carrying over their warnings are tested.
 - **The other rules for warnings.** One is left off where it doesn't apply, as for a used-up
