@@ -139,8 +139,8 @@ pub fn for_period(calendar: Calendar, subscriber: Subscriber, period: Period) ->
   for_parts(calendar, subscriber, period.eve(), [period.through])[0]
 }
 
-// The same for periods that follow each other, from one replay. The first opens at the end of
-// `eve`, and each of the others as the one before it closed.
+// The entries for periods that follow each other, from one replay. The first opens at the end of
+// `eve`, and each of the others as the one before it closed. It fails as `for_period` does.
 pub fn for_parts(
   calendar: Calendar,
   subscriber: Subscriber,

@@ -1,6 +1,6 @@
 // The harms that a statement must never do. Their claims are worded from the subscriber's side,
-// without the definitions in entitlements.stet, so that they check those too. The lemmas
-// that prove them, and the promises about a ledger, are in this module's parts.
+// without the definitions in entitlements.stet, so that they check those too. The lemmas that prove
+// them, and the promises about a ledger, are in this module's parts.
 part ledger_promises
 part lemmas/covered_periods, lemmas/early_payments, lemmas/events, lemmas/longer_calendars
 
