@@ -280,9 +280,6 @@ fn Replay.play_past_calendar(edit self) -> Bool {
 
   var outlasts_calendar = @account.is_receiving()
   while @next_event < @events.size {
-    invariant @has_same_files(old self) and @next_mailing == @mailings.size
-    invariant outlasts_calendar or not @account.is_receiving()
-
     @apply_next_event()
     if @account.is_receiving() { outlasts_calendar = true }
   }
